@@ -1,0 +1,65 @@
+// One thing that a workshop buys, builds or sells.
+import json { Json }
+import unicode
+
+// Quantities multiply at every level, so a few slips of the finger could pass any integer. The page
+// stops counting here, and says so.
+pub const max_count = 999_999_999
+
+pub type Id = Size
+pub type Count = Int where 0 <= it <= max_count, "Enter a whole number from 0 to 999,999,999."
+pub type Quantity = Int where 1 <= it <= max_count, "Enter a whole number from 1 to 999,999,999."
+pub type Money = Decimal(2)
+pub type Price = Money where 0 <= it <= 9_999_999, "Enter a price from 0 to 9,999,999."
+
+// A product is an assembly that customers can order. A part is bought.
+pub table Kind | label: Str {
+  product      | "Product"
+  assembly     | "Assembly"
+  part         | "Part"
+}
+
+pub Kind is Json
+
+pub data Item {
+  key id: Id,
+  name: Text,
+  kind: Kind,
+  // How many of each other item go directly into one of these.
+  contents: Map<Id, Quantity> = Map(),
+  stock: Count = 0,
+  ordered: Count = 0,
+  // What a part is counted in, such as "cm". It's empty for pieces.
+  unit: Text = "",
+  pack_size: Quantity = 1,
+  pack_price: Price? = none,
+  supplier: Text = "",
+}
+
+pub Item is Json
+
+// A new value for one of an item's details.
+pub type Change =
+  | name(Text)
+  | kind(Kind)
+  | stock(Count)
+  | ordered(Count)
+  | unit(Text)
+  | pack_size(Quantity)
+  | pack_price(Price?)
+  | supplier(Text)
+
+pub fn Item.changed(self, change: Change) -> Item {
+  claim result.id == @id and identical(result.contents, @contents)
+
+  match change {
+    :name(name) => Item { ..self, name: unicode.trim(name) }
+    :kind(kind) => Item { ..self, kind, ordered: if kind == :product { @ordered } else { 0 } }
+    :stock(stock) => Item { ..self, stock }
+    :ordered(ordered) => Item { ..self, ordered: if @kind == :product { ordered } else { 0 } }
+    :unit(unit) => Item { ..self, unit: unicode.trim(unit) }
+    :pack_size(pack_size) => Item { ..self, pack_size }
+    :pack_price(pack_price) => Item { ..self, pack_price }
+    :supplier(supplier) => Item { ..self, supplier: unicode.trim(supplier) }
+  }
+}
