@@ -1,0 +1,58 @@
+// Workshops for the rules' tests.
+import ./item { Count, Id }
+import ./workshop { Workshop }
+
+pub fn id_of(shop: Workshop, name: Str) -> Id {
+  shop.named(name)?.id else panic("there's no {name}")
+}
+
+pub fn set_stock(edit shop: Workshop, name: Str, stock: Count) {
+  shop.change(id_of(shop, name), :stock(stock))
+}
+
+pub fn set_order(edit shop: Workshop, name: Str, ordered: Count) {
+  shop.change(id_of(shop, name), :ordered(ordered))
+}
+
+// Two products share a wheel, and bolts are used at two depths. The shelves are empty.
+pub fn carts() -> Workshop {
+  var shop = Workshop()
+  cart = shop.add("Cart", :product)
+  barrow = shop.add("Barrow", :product)
+  wheel = shop.add("Wheel", :assembly)
+  spoke = shop.add("Spoke", :part)
+  bolt = shop.add("Bolt", :part)
+  shop.nest(cart, wheel, 4)
+  shop.nest(cart, bolt, 6)
+  shop.nest(barrow, wheel, 1)
+  shop.nest(wheel, spoke, 8)
+  shop.nest(wheel, bolt, 1)
+  shop
+}
+
+pub type Few = Int where 0 <= it <= 2
+pub type Pick = Int where 0 <= it <= 6
+pub type Shelf = Int where 0 <= it <= 40
+pub data Sketch { stock: Shelf, ordered: Few, pack: Pick, inside: [(Pick, Few); 3] }
+pub type Sketches = [Sketch; 7]
+
+// Builds a tangle of four assemblies and three parts from generated numbers. A link that would
+// make a loop is refused and left out, so an assembly may end up empty.
+pub fn from_sketches(sketches: Sketches) -> Workshop {
+  var shop = Workshop(), ids = List<Id>()
+  for at, sketch in sketches {
+    id = shop.add("Item {at}", if at < 4 { :product } else { :part })
+    shop.change(id, :stock(if at < 4 { sketch.stock % 4 } else { sketch.stock * 3 }))
+    shop.change(id, :ordered(sketch.ordered * 2))
+    shop.change(id, :pack_size(sketch.pack + 1))
+    ids.push(id)
+  }
+
+  for at, sketch in sketches[..4] {
+    for (step, extra) in sketch.inside {
+      shop.nest(ids[at], ids[(at + 1 + step) % 7], extra + 1) catch :inside_itself {}
+    }
+  }
+
+  shop
+}
