@@ -1,0 +1,117 @@
+// Finds how many of an assembly can be built from what's on the shelves, and what runs out.
+import ./item { Count, Id, Item, max_count }
+import ./plan { Counts, Plan, TooMany, count, is_plan_for, plan_for, used_up }
+import ./supply { can_supply, delivers, holds_up, plan_decides }
+import ./workshop { Workshop }
+
+// Whether there's any way to end up with `number` more of `product` than there are now.
+spec fn can_make(items: [Item], product: Item, number: Int) -> Bool {
+  any wanted: Counts {
+    count(wanted, product.id) >= product.stock + number and can_supply(items, wanted)
+  }
+}
+
+// The items in `runs_out` last for `number` of a product, and are short for one more.
+pub data Limit { key number: Int, runs_out: List<Item>, one_more: Plan }
+
+pub fn Limit.missing(self, item: Item) -> Count { count(@one_more.short, item.id) }
+
+// Returns how many new ones of `product` can be built if nothing else is, and what stops the next.
+pub fn buildable(shop: Workshop, product: Item) -> Limit {
+  require is_listed(shop, product)
+  claim if succeeds { can_make(shop.items, product, result.number) }
+  claim if succeeds { not can_make(shop.items, product, result.number + 1) }
+  claim if succeeds { result.number >= 0 and not result.runs_out.is_empty() }
+
+  proof making_none_is_possible(shop, product, only(product.id, product.stock), only(product.id, 0))
+  limit_of(shop, product, shop.items)
+}
+
+fn is_listed(shop: Workshop, product: Item) -> Bool {
+  shop.items.any(item => item.id == product.id and item.stock == product.stock)
+}
+
+// Finds how far the `watched` items go, supposing that there's plenty of every other part.
+fn limit_of(shop: Workshop, product: Item, watched: [Item]) -> Limit {
+  claim if succeeds {
+    result.number == 0 or lasts(shop, product, result.number, watched)
+  }
+
+  claim if succeeds {
+    identical(plan_more(shop, product, result.number + 1), some(result.one_more))
+  }
+
+  claim if succeeds {
+    result.runs_out == watched.filter(item => holds_up(item, result.one_more))
+  }
+
+  claim if succeeds {
+    0 <= result.number <= max_count and not result.runs_out.is_empty()
+  }
+
+  var enough = 0, too_many = 1
+  while lasts(shop, product, too_many, watched) {
+    invariant 0 <= enough < too_many and (enough == 0 or lasts(shop, product, enough, watched))
+
+    (enough, too_many) = (too_many, too_many * 2)
+  }
+
+  while too_many - enough > 1 {
+    invariant 0 <= enough < too_many and (enough == 0 or lasts(shop, product, enough, watched))
+    invariant not lasts(shop, product, too_many, watched)
+
+    middle = (enough + too_many) / 2
+    if lasts(shop, product, middle, watched) { enough = middle } else { too_many = middle }
+  }
+
+  one_more = plan_more(shop, product, too_many) else fail TooMany {}
+  Limit { number: enough, runs_out: watched.filter(item => holds_up(item, one_more)), one_more }
+}
+
+// A guess that's too large to count is treated as too high, since the answer may be well below it.
+fn lasts(shop: Workshop, product: Item, number: Int, watched: [Item]) -> Bool {
+  plan = plan_more(shop, product, number) else return false
+  not watched.any(item => holds_up(item, plan))
+}
+
+// Plans `number` new ones, on top of those that are finished. It's none if that's too many to
+// count.
+fn plan_more(shop: Workshop, product: Item, number: Int) -> Plan? {
+  claim if result is some(plan) {
+    0 <= product.stock + number <= max_count
+      and is_plan_for(shop.items, only(product.id, product.stock + number), plan)
+      and can_make(shop.items, product, number) == not shop.items.any(item => holds_up(item, plan))
+  }
+
+  order = only(product.id, try Count.of(product.stock + number))
+  plan = plan_for(shop, order) catch TooMany(_) { return none }
+  proof plan_decides(shop, order, plan)
+  prove every wanted: Counts {
+    every built: Counts {
+      if count(wanted, product.id) >= product.stock + number
+          and delivers(shop.items, built, wanted) {
+        delivers(shop.items, built, order)
+      }
+    }
+  }
+
+  plan
+}
+
+fn only(id: Id, number: Count) -> Counts {
+  var counts = Counts()
+  counts[id] = number
+  counts
+}
+
+proof fn making_none_is_possible(shop: Workshop, product: Item, wanted: Counts, built: Counts) {
+  require is_listed(shop, product)
+  require every id: Id {
+    count(built, id) == 0 and count(wanted, id) == if id == product.id { product.stock } else { 0 }
+  }
+
+  claim can_make(shop.items, product, 0)
+
+  prove every item in shop.items { used_up(shop.items, built, item.id) == 0 }
+  prove delivers(shop.items, built, wanted)
+}

@@ -1,0 +1,54 @@
+// Says what it means that an order can be made from stock, and proves that a plan settles it.
+import ./item { Item }
+import ./plan { Counts, Plan, count, is_plan_for, used_by, used_up }
+import ./workshop { Workshop }
+
+// Whether building the numbers in `built` leaves `wanted` on the shelves. This knows nothing of
+// plans, and allows any way of working, so long as nothing is made out of thin air.
+pub spec fn delivers(items: [Item], built: Counts, wanted: Counts) -> Bool {
+  every item in items {
+    item.stock + count(built, item.id) - used_up(items, built, item.id) >= count(wanted, item.id)
+      and (not item.contents.is_empty() or count(built, item.id) == 0)
+  }
+}
+
+pub spec fn can_supply(items: [Item], wanted: Counts) -> Bool {
+  any built: Counts { delivers(items, built, wanted) }
+}
+
+// An item holds a plan up if it's short and can't be built. That's a part, or an assembly that has
+// nothing listed in it yet.
+pub fn holds_up(item: Item, plan: Plan) -> Bool {
+  item.contents.is_empty() and count(plan.short, item.id) > 0
+}
+
+// A plan that nothing holds up can be carried out. If something does, no other way would work.
+pub proof fn plan_decides(shop: Workshop, order: Counts, plan: Plan) {
+  require is_plan_for(shop.items, order, plan)
+  claim can_supply(shop.items, order) == not shop.items.any(item => holds_up(item, plan))
+
+  prove if not shop.items.any(item => holds_up(item, plan)) {
+    delivers(shop.items, plan.short, order)
+  }
+
+  prove every built: Counts {
+    if delivers(shop.items, built, order) { not shop.items.any(item => holds_up(item, plan)) }
+  } by {
+    plan_builds_least(shop, order, plan, built, shop.items.size)
+  }
+}
+
+// Any way of filling an order builds at least as many as the plan, of each of the first `size`
+// items.
+proof fn plan_builds_least(shop: Workshop, order: Counts, plan: Plan, built: Counts, size: Size) {
+  require size <= shop.items.size
+  require is_plan_for(shop.items, order, plan) and delivers(shop.items, built, order)
+  claim every at in 0..size {
+    count(plan.short, shop.items[at].id) <= count(built, shop.items[at].id)
+  }
+
+  if size == 0 { return }
+  plan_builds_least(shop, order, plan, built, size - 1)
+  id = shop.items[size - 1].id
+  sum_le(shop.items, above => used_by(above, plan.short, id), above => used_by(above, built, id))
+}
