@@ -41,10 +41,18 @@ pub fn Workshop.new() -> Workshop { Workshop { items: [] } }
 
 pub fn Workshop.find(self, id: Id) -> read Item? { @items.first_where(item => item.id == id) }
 
+// This is for an id that came from this workshop, such as one among an assembly's contents.
+pub fn Workshop.item(self, id: Id) -> read Item { @find(id) else panic("item {id} isn't listed") }
+
 // Finds an item by its name, whatever the case and the spaces around it.
 pub fn Workshop.named(self, name: Str) -> read Item? {
   wanted = unicode.name_key(name)
   @items.first_where(item => unicode.name_key(item.name) == wanted)
+}
+
+// The products, in the order that they were entered.
+pub fn Workshop.products(self) -> List<Item> {
+  @items.filter(item => item.kind == :product).sorted_by(item => item.id)
 }
 
 fn Workshop.position(self, id: Id) -> Size {

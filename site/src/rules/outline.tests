@@ -1,0 +1,48 @@
+import ./plan { next_order, plan_for }
+import ./shops { Sketches, carts, from_sketches, set_order, set_stock }
+
+fn described(shop: Workshop) -> List<Text> {
+  outline = outline_of(shop, 100)
+  var lines = List<Text>()
+  for at, row in outline.rows {
+    path = outline.path(at).map(id => shop.item(id).name).join("/")
+    lines.push("{path}: {row.from_shelf} of {row.needed}")
+  }
+
+  lines
+}
+
+test "the upper branch gets the stock, and the lower one what's left" {
+  var shop = carts()
+  set_order(edit shop, "Cart", 1)
+  set_order(edit shop, "Barrow", 3)
+  set_stock(edit shop, "Wheel", 5)
+  set_stock(edit shop, "Bolt", 7)
+  expect described(shop) == [
+    "Cart: 0 of 1",
+    "Cart/Wheel: 4 of 4",
+    "Cart/Wheel/Spoke: 0 of 0",
+    "Cart/Wheel/Bolt: 0 of 0",
+    "Cart/Bolt: 6 of 6",
+    "Barrow: 0 of 3",
+    "Barrow/Wheel: 1 of 3",
+    "Barrow/Wheel/Spoke: 0 of 16",
+    "Barrow/Wheel/Bolt: 1 of 2",
+  ]
+}
+
+test "an outline says when it has been cut off" {
+  expect not outline_of(carts(), 9).is_cut_off
+  expect outline_of(carts(), 8).is_cut_off
+  expect outline_of(carts(), 8).rows.size == 8
+}
+
+test "each item's rows add up to the plan" (sketches: Sketches) {
+  shop = from_sketches(sketches)
+  (outline, plan) = (outline_of(shop, 1000), plan_for(shop, next_order(shop)))
+  for item in shop.items {
+    rows = outline.rows.filter(row => row.item == item.id)
+    expect rows.sum(row => row.needed) == count(plan.needed, item.id)
+    expect rows.sum(row => row.from_shelf) == plan.from_shelf(item.id)
+  }
+}
