@@ -1,0 +1,50 @@
+// Turns what a plan is short of into whole packs to buy.
+import ./item { Count, Item, Money }
+import ./plan { Plan, count }
+import ./supply { holds_up }
+import ./workshop { Workshop }
+
+pub data Purchase { part: Item, short: Count, packs: Count }
+
+pub fn Purchase.bought(self) -> Int { @packs * @part.pack_size }
+
+pub fn Purchase.spare(self) -> Int { @bought() - @short }
+
+pub fn Purchase.cost(self) -> Money? {
+  price: Money = try @part.pack_price
+  price * @packs
+}
+
+pub fn shopping_list(shop: Workshop, plan: Plan) -> List<Purchase> {
+  claim result.map(line => line.part)
+    == shop.items.filter(item => item.kind == :part and count(plan.short, item.id) > 0)
+  claim every line in result { line.short == count(plan.short, line.part.id) }
+
+  // The packs are enough, and one fewer wouldn't be.
+  claim every line in result {
+    (line.packs - 1) * line.part.pack_size < line.short <= line.packs * line.part.pack_size
+  }
+
+  parts = shop.items.filter(item => item.kind == :part and count(plan.short, item.id) > 0)
+  parts.map(part => purchase(part, count(plan.short, part.id)))
+}
+
+fn purchase(part: Item, short: Count) -> Purchase {
+  Purchase { part, short, packs: short.ceil_div(part.pack_size) }
+}
+
+// Adds up the lines that have a price. It's none if that's more than a Money can hold.
+pub fn total_cost(list: [Purchase]) -> Money? {
+  var cents = 0
+  for line in list {
+    if line.cost() is some(cost) { cents = try cents.checked_add(cost.units) }
+  }
+
+  Money.units(cents)
+}
+
+// The assemblies that the plan has to build, but that have nothing listed in them. No shopping will
+// make up for those.
+pub fn unlisted(shop: Workshop, plan: Plan) -> List<Item> {
+  shop.items.filter(item => item.kind != :part and holds_up(item, plan))
+}
