@@ -1,0 +1,19 @@
+.page { --gutter: max(1.5rem, (100% - 86rem) / 2) }
+
+.top {
+  display: flex;
+  align-items: center;
+  gap: 0.25rem;
+  min-height: 3.25rem;
+  padding: 0 var(--gutter);
+  background: #16324f;
+}
+
+h1 { display: flex; flex: 1; margin: 0; align-items: center; gap: 0.6rem; font-size: 1.1rem; white-space: nowrap }
+h1 :global(svg) { color: #f2c14e }
+
+main { display: grid; grid-template-columns: minmax(0, 1fr); gap: 1rem; padding: 1rem var(--gutter) 3rem }
+
+@media (max-width: 40rem) {
+  .page { --gutter: 0.6rem }
+}

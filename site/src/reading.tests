@@ -1,0 +1,9 @@
+// Reads what the page shows, for the page tests.
+import test_tabs { BrowserTab, css }
+
+// Each row of the outline: its name, what's needed, what comes off the shelf, and the rest.
+pub fn outline_rows(tab: BrowserTab) -> List<Text> {
+  (needed, taken) = (tab.texts(css(".branch .needed")), tab.texts(css(".branch .taken")))
+  (names, rest) = (tab.texts(css(".branch .name")), tab.texts(css(".branch .rest")))
+  List.filled_by(names.size, at => "{names[at]} | {needed[at]} | {taken[at]} | {rest[at]}")
+}

@@ -1,0 +1,39 @@
+.outline { container-type: inline-size }
+
+.headings, .branch { display: flex; align-items: center; gap: 0.5rem }
+.headings { padding: 0.25rem 0.5rem 0.5rem }
+.branch { flex: 1; min-width: 0; font-variant-numeric: tabular-nums }
+
+.name { display: flex; flex: 1; align-items: center; gap: 0.4rem; min-width: 0 }
+.name :global(svg) { flex: none; color: var(--muted-foreground) }
+.words { overflow: hidden; text-overflow: ellipsis }
+.times { flex: none; color: var(--muted-foreground); font-size: 0.85em; font-weight: 400 }
+.is-product { font-weight: 700 }
+.is-assembly .words { font-weight: 600 }
+.idle { color: var(--muted-foreground) }
+
+.figure, .rest { flex: none; text-align: end }
+.figure { min-width: 5.5rem }
+.rest { min-width: 7rem }
+.branch .rest { font-size: 0.85em }
+.taken { color: var(--ink, var(--muted-foreground)) }
+
+.tag { padding: 0.15em 0.6em; border-radius: 1em; background: var(--tint); color: var(--ink); font-weight: 600 }
+.unlisted { --ink: var(--destructive); --tint: var(--destructive-soft) }
+
+.bar-room { flex: none; width: 7rem }
+.bar { display: flex; height: 6px; overflow: hidden; border-radius: 3px }
+.bar span { background: var(--mark) }
+
+@container (max-width: 44rem) {
+  .bar-room { display: none }
+}
+
+@container (max-width: 34rem) {
+  .headings, .branch { gap: 0.25rem }
+  .headings { font-size: 0.62rem; letter-spacing: 0 }
+  .headings .figure { width: 2.5rem }
+  .figure { min-width: 2.5rem }
+  .rest { min-width: 4.75rem }
+  .name :global(svg) { display: none }
+}
