@@ -27,6 +27,29 @@ pub fn buildable(shop: Workshop, product: Item) -> Limit {
   limit_of(shop, product, shop.items)
 }
 
+// Returns up to `most` limits: today's, then the one that would follow if what ran out were
+// restocked, and so on.
+pub fn limits(shop: Workshop, product: Item, most: Size) -> List<Limit> {
+  require is_listed(shop, product)
+  claim if succeeds {
+    result.first() is some(today)
+      and can_make(shop.items, product, today.number)
+      and not can_make(shop.items, product, today.number + 1)
+  }
+
+  today = buildable(shop, product)
+  inside = shop.within(product.id)
+  var watched = shop.items.filter(item => inside.has(item.id) and item.contents.is_empty())
+  var later = List<Limit>()
+  while later.size + 1 < most {
+    watched.retain(item => not holds_up(item, (later.last() else today).one_more))
+    if watched.is_empty() { break }
+    later.push(limit_of(shop, product, watched) catch TooMany(_) { break })
+  }
+
+  [today] + later
+}
+
 fn is_listed(shop: Workshop, product: Item) -> Bool {
   shop.items.any(item => item.id == product.id and item.stock == product.stock)
 }

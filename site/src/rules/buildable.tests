@@ -24,6 +24,17 @@ test "parts that run out together are all named" {
   expect limit_for(carts(), "Cart") == "0, then short of 32 Spoke and 10 Bolt"
 }
 
+test "later limits suppose that what ran out has been restocked" {
+  var shop = carts()
+  set_stock(edit shop, "Wheel", 5)
+  set_stock(edit shop, "Spoke", 500)
+  set_stock(edit shop, "Bolt", 34)
+  cart = shop.item(id_of(shop, "Cart"))
+  expect limits(shop, cart, 5).map(described)
+    == ["3, then short of 1 Bolt", "16, then short of 4 Spoke"]
+  expect limits(shop, cart, 1).size == 1
+}
+
 test "products that are finished already aren't counted as buildable" {
   var shop = carts()
   set_stock(edit shop, "Barrow", 9)

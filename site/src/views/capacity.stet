@@ -1,0 +1,57 @@
+// How many of an assembly can be built today, and a chart of what runs out.
+import ../rules/buildable { Limit, limits }
+import ../rules/item { Id }
+import ../rules/workshop { Workshop }
+import ../store
+import ../wording { amount }
+
+const bars_shown = 3
+const names_shown = 3
+
+fn limits_for(shop: Workshop, id: Id) -> List<Limit> {
+  item = shop.find(id) else return []
+  limits(shop, item, bars_shown) catch _ { [] }
+}
+
+pub view Capacity(id: Id) {
+  live found = limits_for(store.shop, id)
+
+  <div class="capacity">
+    if @found.first() is some(today) and @found.last() is some(farthest) {
+      <p class="buildable" class.nothing={today.number == 0}>
+        <strong>{today.number.with_commas()}</strong>
+        <span>" can be built today"</span>
+      </p>
+      <p class="first-out">
+        "Runs out first: "
+        <b>{names(today)}</b>
+        if today.runs_out is [item] { " ({amount(today.missing(item), item)} short for the next)" }
+      </p>
+      <ol aria-label="How far the scarcest parts go">
+        for limit in @found {
+          <LimitBar limit={limit} scale={max(farthest.number, 1)}/>
+        }
+      </ol>
+    } else {
+      <p class="muted">{wording.too_many}</p>
+    }
+  </div>
+}
+
+fn names(limit: Limit) -> Text {
+  all = limit.runs_out.map(item => item.name)
+  if all.size <= names_shown { return all.join(", ") }
+  "{all[..names_shown].join(", ")} and {all.size - names_shown} more"
+}
+
+view LimitBar(limit: Limit, scale: Int) {
+  <li class="limit">
+    <span class="names" title={limit.runs_out.map(item => item.name).join(", ")}>
+      {names(limit)}
+    </span>
+    <span class="track">
+      <span class="fill" style.width="{limit.number * 100 / scale}%"></span>
+    </span>
+    <span class="lasts">" enough for {limit.number.with_commas()}"</span>
+  </li>
+}

@@ -1,0 +1,11 @@
+.products { display: grid; gap: 0.5rem }
+
+header { display: flex; align-items: center; gap: 0.75rem }
+header p { flex: 1; margin: 0; font-size: 0.85rem }
+h2, h3 { margin: 0; font-size: 1.05rem; overflow-wrap: anywhere }
+
+.cards { display: grid; grid-template-columns: repeat(auto-fill, minmax(min(22rem, 100%), 1fr)); gap: 1rem }
+.product { display: grid; align-content: start; gap: 0.75rem }
+
+.title { display: flex; align-items: center; gap: 0.5rem }
+.title > div { flex: 1; min-width: 0 }

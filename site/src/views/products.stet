@@ -1,0 +1,39 @@
+// A card for each product, with how many are ordered and how many can be built.
+import ../rules/item { Item }
+import ../store
+import ./capacity { Capacity }
+import ./stepper { Stepper }
+
+pub view Products() {
+  live products = store.shop.products()
+
+  <section class="products" aria-labelledby="products-heading">
+    <header>
+      <h2 id="products-heading">"Products"</h2>
+      <p class="muted">
+        if @products.size > 1 { "Each is counted as if it had the shelves to itself." }
+      </p>
+    </header>
+    <div class="cards">
+      for product in @products { <ProductCard product={product}/> }
+    </div>
+  </section>
+}
+
+view ProductCard(product: Item) {
+  <article class="panel product" aria-label={product.name}>
+    <div class="title">
+      <div>
+        <h3>{product.name}</h3>
+        <small class="muted finished">"{product.stock.with_commas()} finished on the shelf"</small>
+      </div>
+      <span class="eyebrow" aria-hidden="true">"Order"</span>
+      <Stepper
+        label="{product.name} ordered"
+        number={product.ordered}
+        on.change={store.change(product.id, :ordered(value))}
+      />
+    </div>
+    <Capacity id={product.id}/>
+  </article>
+}

@@ -1,0 +1,59 @@
+import test_tabs { css, open_tab }
+import ../reading { outline_rows }
+
+with test_tabs
+
+test "each product shows how many can be built, and what runs out" {
+  tab = open_tab("/")
+
+  // There are 5 swing arms and springs for 8 more, and 4 lamp heads and shades for 9 more.
+  expect tab.texts(css(".buildable strong")) == ["6", "10", "4"]
+  expect tab.texts(css(".finished"))[0] == "2 finished on the shelf"
+  expect tab.texts(css(".first-out")) == [
+    "Runs out first: Tension spring (2 short for the next)",
+    "Runs out first: Wall plate (1 short for the next)",
+    "Runs out first: Enamel shade (2 short for the next)",
+  ]
+}
+
+test "the chart shows how far the scarcest parts go" {
+  tab = open_tab("/")
+  chart = "[aria-label='Desk lamp'] .limit"
+  expect tab.texts(css("{chart} .names")) == ["Tension spring", "Cast iron base", "Brass tube"]
+  expect tab.texts(css("{chart} .lasts")) == ["enough for 6", "enough for 8", "enough for 11"]
+  widths = tab.bounding_boxes(css("{chart} .fill")).map(box => box.width)
+  expect widths.map(width => (width / widths[2] * 11.0).to_fixed(0)) == ["6", "8", "11"]
+}
+
+test "the order can be typed or stepped, and is there after a reload" {
+  tab = open_tab("/")
+  tab.type("Desk lamp ordered", "3")
+  tab.click("Desk lamp ordered, one more")
+  tab.click("Desk lamp ordered, one more")
+  tab.click("Desk lamp ordered, one fewer")
+  tab.reload()
+  expect outline_rows(tab)[..3] == [
+    "Desk lamp | 4 | 2 | build 2",
+    "Lamp head × 1 | 2 | 2 | covered",
+    "Enamel shade × 1 | 0 | 0 | not needed",
+  ]
+}
+
+test "an order that isn't a whole number changes nothing" {
+  tab = open_tab("/")
+  for mistake in ["-1", "2.5", "lots", "", "1000000000"] {
+    tab.type("Desk lamp ordered", mistake)
+    tab.press("tab")
+    expect tab.value("Desk lamp ordered") == "12"
+  }
+}
+
+test "an order that's too large to count is explained, and can be corrected" {
+  tab = open_tab("/")
+  tab.type("Desk lamp ordered", "999999999")
+  tab.press("enter")
+  expect tab.has_text(css("main"), "a billion times or more") and outline_rows(tab).is_empty()
+  tab.type("Desk lamp ordered", "1")
+  tab.press("enter")
+  expect outline_rows(tab)[0] == "Desk lamp | 1 | 1 | covered"
+}
