@@ -16,6 +16,7 @@ body { background: var(--paper) }
 .to-buy { --ink: var(--warning); --tint: var(--warning-soft); --mark: light-dark(#e59a1f, #f2b544) }
 
 .panel {
+  --background: var(--card);
   min-width: 0;
   padding: 1rem 1.25rem;
   border: 1px solid var(--border);

@@ -14,6 +14,23 @@ h1 :global(svg) { color: #f2c14e }
 
 main { display: grid; grid-template-columns: minmax(0, 1fr); gap: 1rem; padding: 1rem var(--gutter) 3rem }
 
+.bench { display: flex; align-items: start; gap: 1rem }
+.lists { flex: 1; padding-top: 0.4rem }
+.lists :global([role=tabpanel]) { padding-top: 0.75rem }
+
+aside {
+  position: sticky;
+  top: 1rem;
+  flex: none;
+  width: max(22rem, (100% - 2rem) / 3);
+  max-height: calc(100dvh - 2rem);
+  overflow-y: auto;
+}
+
+@media (max-width: 60rem) {
+  aside { display: none }
+}
+
 @media (max-width: 40rem) {
   .page { --gutter: 0.6rem }
 }

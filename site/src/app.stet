@@ -1,7 +1,17 @@
 import icons { Icon }
+import widgets/tabs
 import widgets/toasts
 import ./views/outline_tab { OutlineTab }
 import ./views/products { Products }
+import ./views/shopping_tab { ShoppingTab }
+import ./views/summary { Summary }
+
+table Tab  | label: Str {
+  outline  | "Outline"
+  shopping | "Shopping list"
+}
+
+var shown_tab = Tab.outline
 
 view Page() {
   <div class="page">
@@ -10,8 +20,31 @@ view Page() {
     </header>
     <main>
       <Products/>
-      <section class="panel"><OutlineTab/></section>
+      <div class="bench">
+        <Lists/>
+        if @shown_tab != :shopping { <aside class="panel"><Summary/></aside> }
+      </div>
     </main>
     <toasts.ToastList/>
   </div>
+}
+
+view Lists() {
+  <section class="panel lists">
+    <tabs.Tabs
+      id="lists"
+      aria-label="Lists"
+      items={Tab.all}
+      selected={@shown_tab}
+      on.select={@shown_tab = value}
+    >
+      view label(tab) { {tab.label} }
+    </tabs.Tabs>
+    <tabs.Panel id="lists">
+      match @shown_tab {
+        :outline => <OutlineTab/>
+        :shopping => <ShoppingTab/>
+      }
+    </tabs.Panel>
+  </section>
 }

@@ -7,3 +7,11 @@ pub fn outline_rows(tab: BrowserTab) -> List<Text> {
   (names, rest) = (tab.texts(css(".branch .name")), tab.texts(css(".branch .rest")))
   List.filled_by(names.size, at => "{names[at]} | {needed[at]} | {taken[at]} | {rest[at]}")
 }
+
+pub fn summary_lines(tab: BrowserTab) -> List<Text> { tab.texts(css(".summary li")) }
+
+// Types a value into a field, and confirms it.
+pub fn enter(tab: BrowserTab, field: Str, text: Str) {
+  tab.type(field, text)
+  tab.press("enter")
+}

@@ -1,9 +1,18 @@
 // How the page writes its numbers.
-import ./rules/item { Item }
+import ./rules/item { Item, Money }
 
 pub const too_many = "Some item would be needed a billion times or more. Check the quantities."
 
 // Writes a number of an item in its own unit, as in "1,200 cm".
-pub fn amount(number: Int, item: Item) -> Text {
-  if item.unit.is_empty() { number.with_commas() } else { "{number.with_commas()} {item.unit}" }
+pub fn amount(number: Int, item: Item) -> Text { with_unit(number, item.unit) }
+
+pub fn with_unit(number: Int, unit: Str) -> Text {
+  if unit.is_empty() { number.with_commas() } else { "{number.with_commas()} {unit}" }
 }
+
+// Prices are in whatever currency the owner uses, so they have no sign.
+pub fn money(cost: Money) -> Text {
+  "{(cost.units / 100).with_commas()}.{(cost.units % 100).zero_pad(2)}"
+}
+
+expect money(1234.05) == "1,234.05"

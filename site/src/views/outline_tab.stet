@@ -28,7 +28,7 @@ view OutlineTree(unfolded: Outline) {
       <span class="figure">"From shelf"</span>
       <span class="rest">"The rest"</span>
     </div>
-    <tree_view.Rows tree={@tree} label="Outline">
+    <tree_view.Rows tree={@tree} label="Products and their contents">
       view row(it) {
         <tree_view.TreeRow tree={@tree} row={it}>
           if unfolded.rows.get(it.position) is some(row) { <Branch row={row}/> }

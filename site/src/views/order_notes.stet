@@ -1,0 +1,40 @@
+// What both the shopping list and its summary say about the order.
+import ../figures
+import ../rules/shopping { total_cost }
+import ../store
+import ../wording
+
+pub view Total() {
+  live unpriced = figures.lines.count(line => line.cost is none)
+
+  <p class="total">
+    if @unpriced == figures.lines.size {
+      <small class="muted">"Give these parts prices to see a total."</small>
+    } else if total_cost(figures.purchases) is some(cost) {
+      "Total "
+      <strong>{wording.money(cost)}</strong>
+      if @unpriced > 0 {
+        <small class="muted">" plus {@unpriced} with no price"</small>
+      }
+    }
+  </p>
+}
+
+pub view UnlistedWarning() {
+  if not figures.unlisted.is_empty() {
+    names = figures.unlisted.map(item => item.name).join(", ")
+    <p class="alert warning">
+      "This list isn't complete, since nothing is listed inside: {names}."
+    </p>
+  }
+}
+
+pub view NothingToBuy() {
+  if figures.order_plan is none {
+    <p class="alert warning">{wording.too_many}</p>
+  } else if store.shop.items.all(item => item.ordered == 0) {
+    <p class="empty">"Nothing is ordered. Put a number on a product to see what it needs."</p>
+  } else if figures.unlisted.is_empty() {
+    <p class="alert success">"There's nothing to buy. The whole order can be made from stock."</p>
+  }
+}

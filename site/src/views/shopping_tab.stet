@@ -1,0 +1,85 @@
+// What to buy for the order, by supplier.
+import browser
+import icons { Icon }
+import extra/data_table { column }
+import widgets/toasts
+import ../figures
+import ../rules/item { Money }
+import ../rules/shopping { total_cost }
+import ../shopping_text { Line, as_csv, as_message }
+import ./order_notes { NothingToBuy, Total, UnlistedWarning }
+import ../wording
+
+pub view ShoppingTab() {
+  <div class="stack shopping">
+    <UnlistedWarning/>
+    if figures.lines.is_empty() { <NothingToBuy/> } else { <ShoppingTable/> }
+  </div>
+}
+
+view ShoppingTable() {
+  live columns = [
+    column("name", "Part", cell_class: "wrap"),
+    column("supplier", "Supplier", hidden: true),
+    column("buy", "Buy", sortable: false),
+    column("needed", "Needed"),
+    column("stock", "On the shelf"),
+    column("short", "Short"),
+    column("spare", "Left over"),
+    column("cost", "Cost"),
+  ]
+  live table = data_table.table(figures.lines, line => "{line.id}", @columns, is_paged: false)
+
+  <div class="row">
+    <Total/>
+    <button class="ghost end" on.click={copy_list()}><Icon name={icons.copy_icon}/>"Copy"</button>
+    <button
+      class="ghost"
+      on.click={Files.download(File([as_csv(figures.lines)], "shopping-list.csv"))}
+    >
+      <Icon name={icons.download}/>"Download CSV"
+    </button>
+  </div>
+  <data_table.GroupedTable table={@table} label="Parts to buy" group_by="supplier">
+    view cell(line, field) { <Cell line={line} field={field}/> }
+    view subtotal(group, field) {
+      if field == "cost" {
+        <span class="subtotal"><Cost cost={cost_from(group.name)}/></span>
+      }
+    }
+  </data_table.GroupedTable>
+}
+
+view Cell(line: Line, field: Str) {
+  match field {
+    "name" => <span class="part">{line.name}</span>
+    "buy" => <b class="buy">{line.buy}</b>
+    "needed" => "{wording.with_unit(line.needed, line.unit)}"
+    "stock" => "{wording.with_unit(line.stock, line.unit)}"
+    "short" => "{wording.with_unit(line.short, line.unit)}"
+    "spare" => "{wording.with_unit(line.spare, line.unit)}"
+    else => <Cost cost={line.cost}/>
+  }
+}
+
+view Cost(cost: Money?) {
+  if cost is some(known) { {wording.money(known)} } else { <span class="muted">"no price"</span> }
+}
+
+fn cost_from(supplier: Str) -> Money? {
+  ids = figures.lines
+    .filter(line => line.supplier == supplier and line.cost is not none)
+    .map(line => line.id)
+  if ids.is_empty() { return none }
+  total_cost(figures.purchases.filter(purchase => ids.has(purchase.part.id)))
+}
+
+action copy_list() {
+  skip if running
+
+  if await Clipboard.write(as_message(figures.lines)) {
+    toasts.show("The list is copied.", kind: :success)
+  } else {
+    toasts.show("This browser wouldn't copy the list.", kind: :warning)
+  }
+}

@@ -1,0 +1,50 @@
+import test_tabs { BrowserTab, css, open_tab }
+import ../reading { enter, summary_lines }
+
+with test_tabs
+
+// Orders only desk lamps.
+fn order_desk_lamps(number: Int) -> BrowserTab {
+  tab = open_tab("/")
+  enter(tab, "Desk lamp ordered", "{number}")
+  enter(tab, "Wall light ordered", "0")
+  enter(tab, "Triple pendant ordered", "0")
+  tab
+}
+
+test "the list rounds the whole order's shortages to packs, and prices them" {
+  tab = open_tab("/")
+  tab.click("Shopping list")
+  cells = tab.texts(css("tr:has(.part) td"))
+  expect cells.chunks(7).map(row => row.join(" | ")) == [
+    "Bulb holder | 1 pack of 10 | 27 | 25 | 2 | 8 | 17.50",
+    "M4 screw | 1 pack of 100 | 93 | 64 | 29 | 71 | 4.90",
+    "Tension spring | 2 packs of 20 | 42 | 16 | 26 | 14 | 19.20",
+    "Brass tube | 1 pack of 200 cm | 735 cm | 600 cm | 135 cm | 65 cm | 14.80",
+    "Cast iron base | 2 | 10 | 8 | 2 | 0 | 25.00",
+    "Enamel shade | 5 packs of 4 | 27 | 9 | 18 | 2 | 230.00",
+  ]
+  expect tab.texts(css(".subtotal")) == ["17.50", "24.10", "269.80"]
+  expect tab.texts(css(".total")) == ["Total 311.40"]
+}
+
+test "the summary is empty until the order passes what's finished and buildable" {
+  tab = order_desk_lamps(0)
+  expect tab.has_text(css(".summary"), "Nothing is ordered.")
+  enter(tab, "Desk lamp ordered", "8")
+  expect tab.has_text(css(".summary"), "There's nothing to buy.")
+  tab.click("Desk lamp ordered, one more")
+  expect summary_lines(tab) == ["Tension spring 1 pack of 20"]
+  expect tab.texts(css(".total")) == ["Total 9.60"]
+}
+
+test "the list can be copied as a message, or downloaded for a spreadsheet" {
+  tab = order_desk_lamps(12)
+  tab.click("Shopping list")
+  tab.click("Copy")
+  expect tab.copied()
+    == "Fastenry\n- Tension spring: 1 pack of 20\n\nHolt Metalworks\n- Cast iron base: 2"
+  tab.click("Download CSV")
+  expect tab.downloads()[0].text().lines()[1..]
+    == ["Fastenry,Tension spring,,14,20,1,9.60", "Holt Metalworks,Cast iron base,,2,1,2,25.00"]
+}

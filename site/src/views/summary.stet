@@ -1,0 +1,18 @@
+// The shopping list in brief, which stays beside the other tabs so that each edit's effect shows.
+import ../figures
+import ./order_notes { NothingToBuy, Total, UnlistedWarning }
+
+pub view Summary() {
+  <div class="summary stack">
+    <h2>"To buy for this order"</h2>
+    <UnlistedWarning/>
+    if figures.lines.is_empty() {
+      <NothingToBuy/>
+    } else {
+      <ul>
+        for line in figures.lines { <li><span>"{line.name} "</span><b>{line.buy}</b></li> }
+      </ul>
+      <footer><Total/></footer>
+    }
+  </div>
+}
