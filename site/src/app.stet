@@ -3,11 +3,13 @@ import widgets/tabs
 import widgets/toasts
 import ./views/outline_tab { OutlineTab }
 import ./views/products { Products }
+import ./views/shelves_tab { ShelvesTab }
 import ./views/shopping_tab { ShoppingTab }
 import ./views/summary { Summary }
 
 table Tab  | label: Str {
   outline  | "Outline"
+  shelves  | "Shelves"
   shopping | "Shopping list"
 }
 
@@ -43,6 +45,7 @@ view Lists() {
     <tabs.Panel id="lists">
       match @shown_tab {
         :outline => <OutlineTab/>
+        :shelves => <ShelvesTab/>
         :shopping => <ShoppingTab/>
       }
     </tabs.Panel>

@@ -15,11 +15,7 @@
 .figure, .rest { flex: none; text-align: end }
 .figure { min-width: 5.5rem }
 .rest { min-width: 7rem }
-.branch .rest { font-size: 0.85em }
 .taken { color: var(--ink, var(--muted-foreground)) }
-
-.tag { padding: 0.15em 0.6em; border-radius: 1em; background: var(--tint); color: var(--ink); font-weight: 600 }
-.unlisted { --ink: var(--destructive); --tint: var(--destructive-soft) }
 
 .bar-room { flex: none; width: 7rem }
 .bar { display: flex; height: 6px; overflow: hidden; border-radius: 3px }

@@ -7,6 +7,7 @@ import ../rules/workshop { Workshop }
 import ../store
 import ../wording { amount }
 import ./kind_icon { KindIcon }
+import ./remainder { Remainder }
 
 pub view OutlineTab() {
   if figures.unfolded is some(unfolded) {
@@ -86,18 +87,6 @@ view Branch(row: Row) {
       {row.from_shelf.with_commas()}
     </span>
     <span class="sr-only">", "</span>
-    <span class="rest">
-      if row.needed == 0 {
-        "not needed"
-      } else if row.short() == 0 {
-        <span class="tag from-shelf">"covered"</span>
-      } else if is_bought {
-        <span class="tag to-buy">"buy {amount(row.short(), item)}"</span>
-      } else if item.contents.is_empty() {
-        <span class="tag unlisted">"no contents"</span>
-      } else {
-        <span class="tag to-build">"build {row.short().with_commas()}"</span>
-      }
-    </span>
+    <span class="rest"><Remainder item={item} needed={row.needed} short={row.short()}/></span>
   </span>
 }
