@@ -5,6 +5,7 @@
 :root {
   --radius: 8px;
   --font-size: 15px;
+  --background: var(--card);
   --paper: light-dark(#f4f1ea, #131211);
 }
 
@@ -16,7 +17,6 @@ body { background: var(--paper) }
 .to-buy { --ink: var(--warning); --tint: var(--warning-soft); --mark: light-dark(#e59a1f, #f2b544) }
 
 .panel {
-  --background: var(--card);
   min-width: 0;
   padding: 1rem 1.25rem;
   border: 1px solid var(--border);

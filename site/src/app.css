@@ -18,19 +18,6 @@ main { display: grid; grid-template-columns: minmax(0, 1fr); gap: 1rem; padding:
 .lists { flex: 1; padding-top: 0.4rem }
 .lists :global([role=tabpanel]) { padding-top: 0.75rem }
 
-aside {
-  position: sticky;
-  top: 1rem;
-  flex: none;
-  width: max(22rem, (100% - 2rem) / 3);
-  max-height: calc(100dvh - 2rem);
-  overflow-y: auto;
-}
-
-@media (max-width: 60rem) {
-  aside { display: none }
-}
-
 @media (max-width: 40rem) {
   .page { --gutter: 0.6rem }
 }

@@ -5,7 +5,7 @@ import ./views/outline_tab { OutlineTab }
 import ./views/products { Products }
 import ./views/shelves_tab { ShelvesTab }
 import ./views/shopping_tab { ShoppingTab }
-import ./views/summary { Summary }
+import ./views/side { Side }
 
 table Tab  | label: Str {
   outline  | "Outline"
@@ -24,7 +24,7 @@ view Page() {
       <Products/>
       <div class="bench">
         <Lists/>
-        if @shown_tab != :shopping { <aside class="panel"><Summary/></aside> }
+        <Side shows_summary={@shown_tab != :shopping}/>
       </div>
     </main>
     <toasts.ToastList/>

@@ -15,3 +15,5 @@ pub fn enter(tab: BrowserTab, field: Str, text: Str) {
   tab.type(field, text)
   tab.press("enter")
 }
+
+pub fn open_row(tab: BrowserTab, words: Str) { tab.click(css(".branch .name", text: words)) }

@@ -10,6 +10,7 @@
 .times { flex: none; color: var(--muted-foreground); font-size: 0.85em; font-weight: 400 }
 .is-product { font-weight: 700 }
 .is-assembly .words { font-weight: 600 }
+.chosen { color: var(--primary-text); text-decoration: underline 2px; text-underline-offset: 2px }
 .idle { color: var(--muted-foreground) }
 
 .figure, .rest { flex: none; text-align: end }

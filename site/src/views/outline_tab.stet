@@ -4,6 +4,7 @@ import extra/viewers/trees
 import ../figures
 import ../rules/outline { Outline, Row }
 import ../rules/workshop { Workshop }
+import ../selection
 import ../store
 import ../wording { amount }
 import ./kind_icon { KindIcon }
@@ -19,7 +20,17 @@ pub view OutlineTab() {
 
 view OutlineTree(unfolded: Outline) {
   live branches = as_tree(unfolded, store.shop)
-  live tree = tree_view.tree(@branches)
+  live tree = tree_view.tree(
+    @branches,
+    selected: selection.row,
+    selects_branches: true,
+    on.select: select(value),
+  )
+
+  fn select(id: Str) {
+    position = trees.find(@branches, id) else return
+    selection.open(unfolded.rows[position].item, from_row: id)
+  }
 
   <div class="outline">
     <div class="headings eyebrow" aria-hidden="true">
@@ -68,7 +79,7 @@ view Branch(row: Row) {
   <span class="branch is-{item.kind.name}" class.idle={row.needed == 0}>
     <span class="name">
       <KindIcon kind={item.kind}/>
-      <span class="words">{item.name}</span>
+      <span class="words" class.chosen={selection.item?.id == item.id}>{item.name}</span>
       if row.link is some(link) {
         <span class="times">" × {amount(link.quantity, item)}"</span>
       }

@@ -2,6 +2,7 @@
 import ../rules/item { Item }
 import ../store
 import ./capacity { Capacity }
+import ./item_link { ItemLink }
 import ./stepper { Stepper }
 
 pub view Products() {
@@ -24,7 +25,7 @@ view ProductCard(product: Item) {
   <article class="panel product" aria-label={product.name}>
     <div class="title">
       <div>
-        <h3>{product.name}</h3>
+        <h3><ItemLink id={product.id} name={product.name}/></h3>
         <small class="muted finished">"{product.stock.with_commas()} finished on the shelf"</small>
       </div>
       <span class="eyebrow" aria-hidden="true">"Order"</span>

@@ -6,6 +6,7 @@ import ../rules/item { Id, Item, Kind }
 import ../rules/plan { Plan, count }
 import ../store
 import ../wording { amount }
+import ./item_link { ItemLink }
 import ./kind_icon { KindIcon }
 import ./remainder { Remainder }
 import ./stepper { Stepper }
@@ -53,7 +54,9 @@ pub view ShelvesTab() {
 
 view Cell(item: Item, field: Str) {
   match field {
-    "name" => <span class="item"><KindIcon kind={item.kind}/>{item.name}</span>
+    "name" => <span class="item">
+      <KindIcon kind={item.kind}/><ItemLink id={item.id} name={item.name}/>
+    </span>
     "stock" => <span class="stock">
       <Stepper
         label="{item.name} on the shelf"

@@ -7,6 +7,7 @@ import ../figures
 import ../rules/item { Money }
 import ../rules/shopping { total_cost }
 import ../shopping_text { Line, as_csv, as_message }
+import ./item_link { ItemLink }
 import ./order_notes { NothingToBuy, Total, UnlistedWarning }
 import ../wording
 
@@ -52,7 +53,7 @@ view ShoppingTable() {
 
 view Cell(line: Line, field: Str) {
   match field {
-    "name" => <span class="part">{line.name}</span>
+    "name" => <span class="part"><ItemLink id={line.id} name={line.name}/></span>
     "buy" => <b class="buy">{line.buy}</b>
     "needed" => "{wording.with_unit(line.needed, line.unit)}"
     "stock" => "{wording.with_unit(line.stock, line.unit)}"

@@ -1,0 +1,76 @@
+// Everything about one item. A change here shows in every product that uses it.
+import icons { Icon }
+import ../rules/item { Item, Kind }
+import ../selection
+import ../store
+import ./capacity { Capacity }
+import ./kind_icon { KindIcon }
+import ./stepper { Stepper }
+import ./uses { Uses }
+
+pub view Editor(item: Item) {
+  <div class="editor">
+    <header>
+      <KindIcon kind={item.kind}/>
+      // The outline keeps the focus, so that its keys go on working.
+      <h2 tabindex="-1" autofocus={selection.row is none}>{item.name}</h2>
+      <button class="ghost icon small" aria-label="Close the editor" on.click={selection.close()}>
+        <Icon name={icons.x}/>
+      </button>
+    </header>
+    <Basics item={item}/>
+    if item.kind == :part { <Buying part={item}/> }
+    if item.kind == :assembly { <section><Capacity id={item.id}/></section> }
+    <Uses item={item}/>
+  </div>
+}
+
+view Basics(item: Item) {
+  <div class="fields">
+    <label>"Name" <input value={item.name} on.change={store.change(item.id, :name(value))}/></label>
+    <label>
+      "Kind"
+      <select value={item.kind} on.change={store.change(item.id, :kind(value))}>
+        for kind in Kind.all { <option value={kind.name}>{kind.label}</option> }
+      </select>
+    </label>
+  </div>
+  <div class="on-shelf">
+    if item.kind == :part { "In stock" } else { "Finished and in stock" }
+    <Stepper label="Stock" number={item.stock} on.change={store.change(item.id, :stock(value))}/>
+  </div>
+}
+
+view Buying(part: Item) {
+  <section class="fields">
+    <label>
+      "Pack size"
+      <input
+        inputmode="numeric"
+        value={part.pack_size}
+        on.change={store.change(part.id, :pack_size(value))}
+      />
+    </label>
+    <label>
+      "Counted in"
+      <input
+        placeholder="pieces"
+        maxlength="8"
+        value={part.unit}
+        on.change={store.change(part.id, :unit(value))}
+      />
+    </label>
+    <label>
+      "Supplier"
+      <input value={part.supplier} on.change={store.change(part.id, :supplier(value))}/>
+    </label>
+    <label>
+      "Pack price"
+      <input
+        inputmode="decimal"
+        value={part.pack_price}
+        on.change={store.change(part.id, :pack_price(value))}
+      />
+    </label>
+  </section>
+}

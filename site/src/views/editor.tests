@@ -1,0 +1,73 @@
+import test_tabs { css, open_tab }
+import ../reading { enter, open_row, outline_rows, summary_lines }
+
+with test_tabs
+
+test "an item's stock is traced to each branch that's promised some" {
+  tab = open_tab("/")
+  open_row(tab, "M4 screw × 4")
+  expect tab.texts(css(".parents li")) == ["Lamp head", "Pivot joint", "Wall light"]
+  expect tab.value("Stock") == "64"
+  expect tab.texts(css(".shares li")) == [
+    "Desk lamp › Lamp head gets 12 of 12",
+    "Desk lamp › Swing arm › Pivot joint gets 9 of 9",
+    "Wall light › Lamp head gets 12 of 12",
+    "Wall light › Swing arm › Pivot joint gets 6 of 6",
+    "Wall light gets 24 of 24",
+    "Triple pendant › Lamp head gets 1 of 30",
+  ]
+}
+
+test "a new pack size or price reaches the shopping list, even if Enter isn't pressed" {
+  tab = open_tab("/")
+  open_row(tab, "Cast iron base × 1")
+  enter(tab, "Stock", "3")
+  tab.type("Pack size", "6")
+  tab.type("Pack price", "60.5")
+  tab.click("Close the editor")
+  expect summary_lines(tab)[4] == "Cast iron base 2 packs of 6"
+  expect tab.texts(css(".total")) == ["Total 407.40"]
+}
+
+test "the total says when a part has no price" {
+  tab = open_tab("/")
+  open_row(tab, "Cast iron base × 1")
+  enter(tab, "Pack price", "")
+  enter(tab, "Supplier", "")
+  tab.click("Shopping list")
+  expect tab.texts(css(".total")) == ["Total 286.40 plus 1 with no price"]
+  expect tab.texts(css(".subtotal")) == ["no price", "17.50", "24.10", "244.80"]
+}
+
+test "what's half entered for one item doesn't land on the next" {
+  tab = open_tab("/")
+  open_row(tab, "Cast iron base × 1")
+  tab.type("Stock", "9")
+  open_row(tab, "Wall plate × 1")
+  expect tab.value("Stock") == "10"
+  expect outline_rows(tab).has("Cast iron base × 1 | 10 | 9 | buy 1")
+}
+
+test "a refused change is explained, and the field goes back" {
+  tab = open_tab("/")
+  open_row(tab, "Lamp head × 3")
+  enter(tab, "Name", "plug")
+  expect tab.is_visible("Something else already has that name.")
+  tab.type("Kind", "Part")
+  expect tab.value("Name") == "Lamp head" and tab.value("Kind") == "assembly"
+  enter(tab, "Name", "Hood")
+  expect outline_rows(tab).count(row => row.starts_with("Hood ×")) == 3
+}
+
+test "on a phone the editor is a sheet, and a tap outside keeps what was typed" {
+  tab = open_tab("/")
+  tab.resize(390, 800)
+  tab.click(css(".product .item-link", text: "Desk lamp"))
+  expect tab.is_visible(css("dialog .editor"))
+  tab.type("Stock", "7")
+  tab.point_at(css("dialog"), 20.0, -20.0)
+  tab.pointer_down()
+  tab.pointer_up()
+  expect not tab.is_visible(css(".editor"))
+  expect tab.texts(css(".finished"))[0] == "7 finished on the shelf"
+}

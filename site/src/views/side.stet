@@ -1,0 +1,30 @@
+// The editor stands beside the lists if there's room, and otherwise slides over them.
+import widgets/dialog
+import ../selection
+import ./editor { Editor }
+import ./summary { Summary }
+
+const wide_screen = "(min-width: 60rem)"
+
+pub view Side(shows_summary: Bool) {
+  var is_wide = Window.matches_media(wide_screen)
+
+  task follow_the_window {
+    loop {
+      await Window.wait_for(["resize"])
+      @is_wide = Window.matches_media(wide_screen)
+    }
+  }
+
+  if selection.item is some(item) {
+    if @is_wide {
+      <aside class="panel" aria-label="Editor"><Editor key={item.id} item={item}/></aside>
+    } else {
+      <dialog.Sheet side={:bottom} aria-label="Editor" on.close={selection.close()}>
+        <Editor key={item.id} item={item}/>
+      </dialog.Sheet>
+    }
+  } else if @is_wide and shows_summary {
+    <aside class="panel" aria-label="Summary"><Summary/></aside>
+  }
+}
