@@ -3,7 +3,7 @@ import json { Json }
 import storage
 import widgets/toasts
 import ./example
-import ./rules/item { Change, Id }
+import ./rules/item { Change, Id, Kind, Quantity }
 import ./rules/workshop { Refusal, Workshop }
 
 data Saved { workshop: Workshop }
@@ -15,7 +15,7 @@ live slot =
 pub live shop = @slot.value.workshop
 
 // Every edit goes through here.
-fn edit_shop(make_change: pure fn(edit Workshop) fails Refusal) {
+fn edit_shop<R: Owned>(make_change: pure fn(edit Workshop) -> R fails Refusal) -> R {
   @slot.change(saved => make_change(edit saved.workshop))
 }
 
@@ -23,4 +23,25 @@ fn explain(refusal: Refusal) { toasts.show(refusal.message, kind: :warning) }
 
 pub fn change(id: Id, detail: Change) {
   edit_shop(it => it.change(id, detail)) catch refusal { explain(refusal) }
+}
+
+// One is ordered to begin with, so that the outline has something to multiply.
+pub fn add_product(name: Str) -> Id {
+  edit_shop(it => {
+    id = it.add(name, :product)
+    it.change(id, :ordered(1))
+    id
+  })
+}
+
+pub fn add_inside(parent: Id, name: Str, kind: Kind, quantity: Quantity) {
+  edit_shop(it => it.add_inside(parent, name, kind, quantity))
+}
+
+pub fn set_quantity(parent: Id, child: Id, quantity: Quantity) {
+  edit_shop(it => it.nest(parent, child, quantity)) catch refusal { explain(refusal) }
+}
+
+pub fn take_out(parent: Id, child: Id) {
+  edit_shop(it => it.take_out(parent, child)) catch refusal { explain(refusal) }
 }

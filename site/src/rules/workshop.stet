@@ -7,6 +7,7 @@ pub table Refusal    | message: Str {
   gone               | "That item has been deleted."
   blank_name         | "Give it a name."
   name_taken         | "Something else already has that name."
+  already_inside     | "That's in it already. Change its quantity instead."
   inside_itself      | "An assembly can't go inside itself, or inside anything that it's made of."
   part_with_contents | "A part is bought whole, so it can't have anything inside it."
 }
@@ -145,6 +146,14 @@ fn Workshop.split(self, moving: Set<Id>) -> (List<Item>, List<Item>) {
 
 spec fn is_among(item: Item, items: [Item]) -> Bool {
   any other in items { identical(other, item) }
+}
+
+// Nests the item that has this name. If there's none, it first adds one of the kind given.
+pub fn Workshop.add_inside(edit self, parent: Id, name: Str, kind: Kind, quantity: Quantity) {
+  assembly = copy @items[@position(parent)]
+  child = @named(name)?.id else @add(name, kind)
+  if assembly.contents.has(child) { fail Refusal.already_inside }
+  @nest(parent, child, quantity)
 }
 
 // Takes `child` out of one assembly. It stays on the shelves, and in any others.

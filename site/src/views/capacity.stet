@@ -17,7 +17,9 @@ pub view Capacity(id: Id) {
   live found = limits_for(store.shop, id)
 
   <div class="capacity">
-    if @found.first() is some(today) and @found.last() is some(farthest) {
+    if store.shop.find(id) is some(item) and item.contents.is_empty() {
+      <p class="muted">"Nothing is listed inside it yet, so none can be built."</p>
+    } else if @found.first() is some(today) and @found.last() is some(farthest) {
       <p class="buildable" class.nothing={today.number == 0}>
         <strong>{today.number.with_commas()}</strong>
         <span>" can be built today"</span>

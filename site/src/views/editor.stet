@@ -4,6 +4,7 @@ import ../rules/item { Item, Kind }
 import ../selection
 import ../store
 import ./capacity { Capacity }
+import ./contents { Contents }
 import ./kind_icon { KindIcon }
 import ./stepper { Stepper }
 import ./uses { Uses }
@@ -19,7 +20,7 @@ pub view Editor(item: Item) {
       </button>
     </header>
     <Basics item={item}/>
-    if item.kind == :part { <Buying part={item}/> }
+    if item.kind == :part { <Buying part={item}/> } else { <Contents assembly={item}/> }
     if item.kind == :assembly { <section><Capacity id={item.id}/></section> }
     <Uses item={item}/>
   </div>

@@ -3,6 +3,7 @@ import ../rules/item { Item }
 import ../store
 import ./capacity { Capacity }
 import ./item_link { ItemLink }
+import ./new_product { NewProduct }
 import ./stepper { Stepper }
 
 pub view Products() {
@@ -14,6 +15,7 @@ pub view Products() {
       <p class="muted">
         if @products.size > 1 { "Each is counted as if it had the shelves to itself." }
       </p>
+      <NewProduct/>
     </header>
     <div class="cards">
       for product in @products { <ProductCard product={product}/> }
