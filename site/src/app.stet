@@ -1,11 +1,15 @@
 import icons { Icon }
+import widgets/shortcuts { Command }
 import widgets/tabs
 import widgets/toasts
+import widgets/tooltips
+import ./store
 import ./views/outline_tab { OutlineTab }
 import ./views/products { Products }
 import ./views/shelves_tab { ShelvesTab }
 import ./views/shopping_tab { ShoppingTab }
 import ./views/side { Side }
+import ./views/toolbar { Toolbar }
 
 table Tab  | label: Str {
   outline  | "Outline"
@@ -13,12 +17,29 @@ table Tab  | label: Str {
   shopping | "Shopping list"
 }
 
+type Shortcut = undo | redo
+
+const commands: List<Command<Shortcut>> = [
+  Command { id: :undo, label: "Undo", keys: "mod+z" },
+  Command { id: :redo, label: "Redo", keys: "mod+shift+z" },
+]
+
+var keys = shortcuts.Listener()
 var shown_tab = Tab.outline
 
+fn hear(key: KeyEvent) {
+  shortcut = @keys.press(key, commands) else return
+  match shortcut {
+    :undo => store.undo_edit()
+    :redo => store.redo_edit()
+  }
+}
+
 view Page() {
-  <div class="page">
+  <div class="page" on.keydown={hear(event)}>
     <header class="top dark">
       <h1><Icon name={icons.list_tree}/>"Nested Parts List"</h1>
+      <Toolbar/>
     </header>
     <main>
       <Products/>
@@ -28,6 +49,7 @@ view Page() {
       </div>
     </main>
     <toasts.ToastList/>
+    <tooltips.Tooltips/>
   </div>
 }
 

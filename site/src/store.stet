@@ -1,6 +1,7 @@
 // The workshop that's saved in this browser.
 import json { Json }
 import storage
+import extra/undo
 import widgets/toasts
 import ./example
 import ./rules/item { Change, Id, Kind, Quantity }
@@ -9,14 +10,39 @@ import ./rules/workshop { Refusal, Workshop }
 data Saved { workshop: Workshop }
 Saved is Json
 
-live slot =
-  storage.slot("nested-parts-list", Saved { workshop: example.lamp_workshop() }, area: :unsent)
+var history = undo.History<Saved>.new(max_steps: 200)
+
+// When another tab saves, the history goes, or Undo would erase that tab's work.
+live slot = storage.slot(
+  "nested-parts-list",
+  Saved { workshop: example.lamp_workshop() },
+  area: :unsent,
+  on.outside_change: @history.clear(),
+)
 
 pub live shop = @slot.value.workshop
+pub live can_undo = @history.can_undo()
+pub live can_redo = @history.can_redo()
+
+pub fn undo_edit() {
+  var saved = copy @slot.value
+  if @history.undo(edit saved) { @slot.set(saved) }
+}
+
+pub fn redo_edit() {
+  var saved = copy @slot.value
+  if @history.redo(edit saved) { @slot.set(saved) }
+}
 
 // Every edit goes through here.
 fn edit_shop<R: Owned>(make_change: pure fn(edit Workshop) -> R fails Refusal) -> R {
-  @slot.change(saved => make_change(edit saved.workshop))
+  (before, answer) = @slot.change(saved => {
+    was = copy saved
+    (was, make_change(edit saved.workshop))
+  })
+
+  if before != @slot.value { @history.record(before) }
+  answer
 }
 
 fn explain(refusal: Refusal) { toasts.show(refusal.message, kind: :warning) }
@@ -44,4 +70,10 @@ pub fn set_quantity(parent: Id, child: Id, quantity: Quantity) {
 
 pub fn take_out(parent: Id, child: Id) {
   edit_shop(it => it.take_out(parent, child)) catch refusal { explain(refusal) }
+}
+
+pub fn delete(id: Id) {
+  name = copy (@shop.find(id)?.name else return)
+  edit_shop(it => it.delete(id)) catch refusal { return explain(refusal) }
+  toasts.show("{name} is deleted. Undo brings it back.")
 }

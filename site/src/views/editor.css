@@ -8,3 +8,4 @@ h2 { flex: 1; margin: 0; outline: none; font-size: 1.05rem; overflow-wrap: anywh
 input, select { width: 100%; min-width: 0 }
 
 .on-shelf { display: flex; align-items: center; justify-content: space-between; font-weight: 500 }
+.delete { color: var(--destructive) }

@@ -23,6 +23,11 @@ pub view Editor(item: Item) {
     if item.kind == :part { <Buying part={item}/> } else { <Contents assembly={item}/> }
     if item.kind == :assembly { <section><Capacity id={item.id}/></section> }
     <Uses item={item}/>
+    <section>
+      <button class="ghost small delete" on.click={store.delete(item.id)}>
+        <Icon name={icons.trash_2}/>"Delete everywhere"
+      </button>
+    </section>
   </div>
 }
 
