@@ -9,6 +9,10 @@
   background: #16324f;
 }
 
+.top > :global(button), h1 { color: #fff }
+.top > :global(button:is(:hover, [aria-expanded=true])) { background: #ffffff24 }
+.top > :global(button:focus-visible) { outline-color: #f2c14e }
+
 h1 { display: flex; flex: 1; margin: 0; align-items: center; gap: 0.6rem; font-size: 1.1rem; white-space: nowrap }
 h1 :global(svg) { color: #f2c14e }
 

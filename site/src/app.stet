@@ -4,6 +4,7 @@ import widgets/tabs
 import widgets/toasts
 import widgets/tooltips
 import ./store
+import ./views/notices { Notices }
 import ./views/outline_tab { OutlineTab }
 import ./views/products { Products }
 import ./views/shelves_tab { ShelvesTab }
@@ -37,11 +38,12 @@ fn hear(key: KeyEvent) {
 
 view Page() {
   <div class="page" on.keydown={hear(event)}>
-    <header class="top dark">
+    <header class="top">
       <h1><Icon name={icons.list_tree}/>"Nested Parts List"</h1>
       <Toolbar/>
     </header>
     <main>
+      <Notices/>
       <Products/>
       <div class="bench">
         <Lists/>

@@ -7,20 +7,26 @@ import ./example
 import ./rules/item { Change, Id, Kind, Quantity }
 import ./rules/workshop { Refusal, Workshop }
 
-data Saved { workshop: Workshop }
+data Saved { workshop: Workshop, is_example: Bool = false }
 Saved is Json
+
+fn the_example() -> Saved {
+  Saved { workshop: example.lamp_workshop(), is_example: true }
+}
 
 var history = undo.History<Saved>.new(max_steps: 200)
 
 // When another tab saves, the history goes, or Undo would erase that tab's work.
 live slot = storage.slot(
   "nested-parts-list",
-  Saved { workshop: example.lamp_workshop() },
+  the_example(),
   area: :unsent,
   on.outside_change: @history.clear(),
 )
 
 pub live shop = @slot.value.workshop
+pub live is_example = @slot.value.is_example
+pub live is_unreadable = @slot.is_unreadable
 pub live can_undo = @history.can_undo()
 pub live can_redo = @history.can_redo()
 
@@ -34,15 +40,25 @@ pub fn redo_edit() {
   if @history.redo(edit saved) { @slot.set(saved) }
 }
 
-// Every edit goes through here.
-fn edit_shop<R: Owned>(make_change: pure fn(edit Workshop) -> R fails Refusal) -> R {
+// Every edit goes through here, and is one step to undo. One that's refused changes nothing.
+fn save<R: Owned, E>(make_change: pure fn(edit Saved) -> R fails E) -> R fails E {
   (before, answer) = @slot.change(saved => {
     was = copy saved
-    (was, make_change(edit saved.workshop))
+    (was, make_change(edit saved))
   })
 
   if before != @slot.value { @history.record(before) }
   answer
+}
+
+pub fn replace_with(workshop: Workshop) { save(saved => saved = Saved { workshop }) }
+
+pub fn load_example() { save(saved => saved = the_example()) }
+
+pub fn keep_example() { save(saved => saved.is_example = false) }
+
+fn edit_shop<R: Owned>(make_change: pure fn(edit Workshop) -> R fails Refusal) -> R {
+  save(saved => make_change(edit saved.workshop))
 }
 
 fn explain(refusal: Refusal) { toasts.show(refusal.message, kind: :warning) }

@@ -11,7 +11,9 @@ import ./kind_icon { KindIcon }
 import ./remainder { Remainder }
 
 pub view OutlineTab() {
-  if figures.unfolded is some(unfolded) {
+  if store.shop.products().is_empty() {
+    <p class="empty">"Each product unfolds here into its assemblies and parts."</p>
+  } else if figures.unfolded is some(unfolded) {
     <OutlineTree unfolded={unfolded}/>
   } else {
     <p class="alert warning">{wording.too_many}</p>

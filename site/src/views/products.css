@@ -9,3 +9,7 @@ h2, h3 { margin: 0; font-size: 1.05rem; overflow-wrap: anywhere }
 
 .title { display: flex; align-items: center; gap: 0.5rem }
 .title > div { flex: 1; min-width: 0 }
+
+.cards:empty { display: none }
+.steps { display: grid; gap: 0.4rem; margin: 0; padding-inline-start: 2.5rem }
+.steps li::marker { color: var(--primary-text); font-weight: 700 }

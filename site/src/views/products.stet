@@ -17,6 +17,7 @@ pub view Products() {
       </p>
       <NewProduct/>
     </header>
+    if @products.is_empty() { <FirstSteps/> }
     <div class="cards">
       for product in @products { <ProductCard product={product}/> }
     </div>
@@ -39,4 +40,14 @@ view ProductCard(product: Item) {
     </div>
     <Capacity id={product.id}/>
   </article>
+}
+
+view FirstSteps() {
+  <ol class="panel steps">
+    <li><b>"Add the first thing that you make"</b>" with New product."</li>
+    <li>
+      <b>"List what goes into it."</b>" An assembly is entered once, and can be reused anywhere."
+    </li>
+    <li><b>"Count the shelves,"</b>" and see what you can build and what to buy."</li>
+  </ol>
 }

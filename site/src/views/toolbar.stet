@@ -1,5 +1,12 @@
 // The buttons that act on the whole workshop.
+import browser
 import icons { Icon }
+import json
+import uploads
+import widgets/dialog
+import widgets/menus { Menu, MenuItem }
+import ../rules/workshop { Workshop }
+import ../selection
 import ../store
 
 pub view Toolbar() {
@@ -21,4 +28,70 @@ pub view Toolbar() {
   >
     <Icon name={icons.redo_2}/>
   </button>
+  <WorkshopMenu/>
+}
+
+view WorkshopMenu() {
+  var is_opening = false
+
+  <Menu class="ghost" aria-label="Workshop">
+    view label() {
+      <Icon name={icons.folder_open}/><span class="wide-only">"Workshop"</span>
+    }
+    <MenuItem on.click={save_to_file()}>"Save to a file"</MenuItem>
+    <MenuItem on.click={@is_opening = true}>"Open a file…"</MenuItem>
+    <MenuItem on.click={start_over(with_example: false)}>"Start an empty one…"</MenuItem>
+    <MenuItem on.click={start_over(with_example: true)}>"Load the example…"</MenuItem>
+  </Menu>
+  if @is_opening { <OpenDialog on.close={@is_opening = false}/> }
+  <dialog.ConfirmDialog/>
+}
+
+fn save_to_file() {
+  Files.download(File([json.encode(store.shop)], "workshop.json"))
+}
+
+action start_over(with_example: Bool) {
+  skip if running
+
+  detail = "Undo brings it back only until you leave the page. To keep it, save it to a file first."
+  if not await dialog.confirm("Replace this workshop?", detail, accept: "Replace") { return }
+  selection.close()
+  if with_example { store.load_example() } else { store.replace_with(Workshop()) }
+}
+
+view OpenDialog(on.close) {
+  var is_refused = false
+
+  action open(files: List<File>) {
+    restart if running
+
+    file = files.first() else return
+    text = await Files.read_text(file)
+    if json.try_decode<Workshop>(text else "") is some(workshop) {
+      selection.close()
+      store.replace_with(workshop)
+      await on.close()
+    } else {
+      @is_refused = true
+    }
+  }
+
+  <dialog.Dialog aria-label="Open a file" on.close={on.close()}>
+    <div class="stack">
+      <h2>"Open a saved workshop"</h2>
+      <uploads.DropZone class="empty" on.files={open(value)}>
+        <p>"Drop its file here. It replaces the workshop that's open now."</p>
+        <uploads.FileButton accept=".json" multiple={false} on.files={open(value)}>
+          "Choose a file"
+        </uploads.FileButton>
+      </uploads.DropZone>
+      if @is_refused {
+        <p class="alert danger" role="alert">
+          "That isn't a workshop saved by this page, so nothing was changed."
+        </p>
+      }
+      <div class="row"><button class="end" on.click={on.close()}>"Cancel"</button></div>
+    </div>
+  </dialog.Dialog>
 }
