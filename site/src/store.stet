@@ -5,6 +5,7 @@ import extra/undo
 import widgets/toasts
 import ./example
 import ./rules/item { Change, Id, Kind, Quantity }
+import ./rules/movements { Delivery, after_receiving, after_sending }
 import ./rules/workshop { Refusal, Workshop }
 
 data Saved { workshop: Workshop, is_example: Bool = false }
@@ -92,4 +93,14 @@ pub fn delete(id: Id) {
   name = copy (@shop.find(id)?.name else return)
   edit_shop(it => it.delete(id)) catch refusal { return explain(refusal) }
   toasts.show("{name} is deleted. Undo brings it back.")
+}
+
+pub fn receive(deliveries: [Delivery]) {
+  edit_shop(it => it = after_receiving(it, deliveries)) catch refusal { return explain(refusal) }
+  toasts.show("The packs are on the shelves.", kind: :success)
+}
+
+pub fn send_order() {
+  edit_shop(it => it = after_sending(it)) catch refusal { return explain(refusal) }
+  toasts.show("What the order used is off the shelves.", kind: :success)
 }

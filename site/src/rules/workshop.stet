@@ -10,6 +10,8 @@ pub table Refusal    | message: Str {
   already_inside     | "That's in it already. Change its quantity instead."
   inside_itself      | "An assembly can't go inside itself, or inside anything that it's made of."
   part_with_contents | "A part is bought whole, so it can't have anything inside it."
+  too_much_stock     | "That would put a billion or more on one shelf."
+  order_is_short     | "The shelves don't have enough for this order."
 }
 
 // Each item is listed once, and above everything that goes into it. So nothing is inside itself at

@@ -5,10 +5,12 @@ import extra/data_table { column }
 import widgets/toasts
 import ../figures
 import ../rules/item { Money }
+import ../rules/movements { Delivery }
 import ../rules/shopping { total_cost }
 import ../shopping_text { Line, as_csv, as_message }
 import ./item_link { ItemLink }
 import ./order_notes { NothingToBuy, Total, UnlistedWarning }
+import ../store
 import ../wording
 
 pub view ShoppingTab() {
@@ -29,7 +31,22 @@ view ShoppingTable() {
     column("spare", "Left over"),
     column("cost", "Cost"),
   ]
-  live table = data_table.table(figures.lines, line => "{line.id}", @columns, is_paged: false)
+  live table = data_table.table(
+    figures.lines,
+    line => "{line.id}",
+    @columns,
+    is_paged: false,
+    selectable: true,
+  )
+
+  fn receive_ticked() {
+    ticked = @table.selected_rows()
+    @table.clear_selection()
+    store.receive(ticked.map(line => Delivery {
+      part: line.id,
+      number: line.packs * line.pack_size,
+    }))
+  }
 
   <div class="row">
     <Total/>
@@ -39,6 +56,9 @@ view ShoppingTable() {
       on.click={Files.download(File([as_csv(figures.lines)], "shopping-list.csv"))}
     >
       <Icon name={icons.download}/>"Download CSV"
+    </button>
+    <button disabled={@table.selected.is_empty()} on.click={receive_ticked()}>
+      <Icon name={icons.package_plus}/>"Put ticked parts on the shelves"
     </button>
   </div>
   <data_table.GroupedTable table={@table} label="Parts to buy" group_by="supplier">

@@ -15,7 +15,7 @@ fn order_desk_lamps(number: Int) -> BrowserTab {
 test "the list rounds the whole order's shortages to packs, and prices them" {
   tab = open_tab("/")
   tab.click("Shopping list")
-  cells = tab.texts(css("tr:has(.part) td"))
+  cells = tab.texts(css("tr:has(.part) td:not(:has([type=checkbox]))"))
   expect cells.chunks(7).map(row => row.join(" | ")) == [
     "Bulb holder | 1 pack of 10 | 27 | 25 | 2 | 8 | 17.50",
     "M4 screw | 1 pack of 100 | 93 | 64 | 29 | 71 | 4.90",
@@ -47,4 +47,30 @@ test "the list can be copied as a message, or downloaded for a spreadsheet" {
   tab.click("Download CSV")
   expect tab.downloads()[0].text().lines()[1..]
     == ["Fastenry,Tension spring,,14,20,1,9.60", "Holt Metalworks,Cast iron base,,2,1,2,25.00"]
+}
+
+test "ticked parts go on the shelves in whole packs, once" {
+  tab = order_desk_lamps(12)
+  tab.click("Shopping list")
+  expect tab.is_disabled("Put ticked parts on the shelves")
+  tab.click("Select Tension spring")
+  tab.double_click("Put ticked parts on the shelves")
+  expect tab.texts(css(".part")) == ["Cast iron base"]
+  tab.click("Shelves")
+  expect tab.value("Tension spring on the shelf") == "36"
+}
+
+test "an order that's marked as sent comes off the shelves" {
+  tab = order_desk_lamps(5)
+  tab.click("Mark the order as sent…")
+  tab.click("Cancel")
+  expect tab.value("Desk lamp ordered") == "5"
+  tab.click("Mark the order as sent…")
+  tab.click("Yes, it's sent")
+  expect tab.value("Desk lamp ordered") == "0"
+
+  // Three lamps were built, from finished assemblies and one new swing arm.
+  tab.click("Shelves")
+  names = ["Desk lamp", "Lamp head", "Enamel shade", "Swing arm", "Brass tube", "Pivot joint"]
+  expect names.map(name => tab.value("{name} on the shelf")) == ["0", "1", "9", "0", "565", "5"]
 }
