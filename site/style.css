@@ -9,7 +9,7 @@
   --paper: light-dark(#f4f1ea, #131211);
 }
 
-body { background: var(--paper) }
+html, body { background: var(--paper) }
 
 /* Each source has one color, wherever it appears. */
 .from-shelf { --ink: var(--success); --tint: var(--success-soft); --mark: var(--success-mark) }

@@ -1,5 +1,6 @@
 import test_tabs { css, open_tab, wait }
-import ./reading { enter, open_row, outline_rows }
+import ./large
+import ./reading { enter, open_row, outline_rows, summary_lines }
 
 with test_tabs
 
@@ -53,4 +54,45 @@ test "two tabs keep each other's edits, and Undo can't erase the other's" {
   expect second.is_disabled("Undo")
   first.click("Undo")
   expect first.value("Desk lamp ordered") == "12" and first.value("Wall light ordered") == "9"
+}
+
+test "no list is wider than the screen, with or without the editor" {
+  set_time_limit(2m)
+  tab = open_tab("/")
+  for width in [360, 1000, 1360] {
+    tab.resize(width, 800)
+    if width == 1000 { tab.click(css(".product .item-link", text: "Desk lamp")) }
+    for list in ["Outline", "Shelves", "Shopping list"] {
+      tab.click(list)
+      expect not tab.overflows_horizontally(css("html"))
+      room = tab.bounding_box(css(".lists")).width
+      expect tab.bounding_box(css(".lists :is(table, [role=tree])")).width <= room
+    }
+  }
+}
+
+test "a workshop of 500 items is counted" {
+  set_time_limit(2m)
+  tab = large.open_with(large.catalog())
+
+  // Product 1 takes 2 each of parts 20 to 24, and 4 each of parts 25 to 44.
+  expect tab.texts(css(".buildable strong"))[1] == "6"
+  expect tab.texts(css(".first-out"))[1] == "Runs out first: Part 25, Part 26, Part 27"
+
+  // A long outline only draws the rows that are near the screen.
+  tab.resize(1360, 1600)
+  tab.click("Product 0 ordered, one more")
+  expect outline_rows(tab)[2] == "Part 0 × 2 | 22 | 0 | buy 22"
+}
+
+test "an outline of millions of rows is cut off, and its shopping list is still exact" {
+  set_time_limit(2m)
+  tab = large.open_with(large.doubling())
+  expect tab.has_text(css(".outline"), "Only the first 5,000 rows are shown.")
+  expect summary_lines(tab) == ["Bolt 33,554,432"]
+}
+
+test "random clicking and typing never breaks the page" {
+  set_time_limit(5m)
+  open_tab("/").run_random_steps(150)
 }

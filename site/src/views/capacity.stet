@@ -8,13 +8,13 @@ import ../wording { amount }
 const bars_shown = 3
 const names_shown = 3
 
-fn limits_for(shop: Workshop, id: Id) -> List<Limit> {
+fn limits_for(shop: Workshop, id: Id, most: Size) -> List<Limit> {
   item = shop.find(id) else return []
-  limits(shop, item, bars_shown) catch _ { [] }
+  limits(shop, item, most) catch _ { [] }
 }
 
-pub view Capacity(id: Id) {
-  live found = limits_for(store.shop, id)
+pub view Capacity(id: Id, has_chart: Bool = true) {
+  live found = limits_for(store.shop, id, if has_chart { bars_shown } else { 1 })
 
   <div class="capacity">
     if store.shop.find(id) is some(item) and item.contents.is_empty() {
@@ -29,11 +29,13 @@ pub view Capacity(id: Id) {
         <b>{names(today)}</b>
         if today.runs_out is [item] { " ({amount(today.missing(item), item)} short for the next)" }
       </p>
-      <ol aria-label="How far the scarcest parts go">
-        for limit in @found {
-          <LimitBar limit={limit} scale={max(farthest.number, 1)}/>
-        }
-      </ol>
+      if has_chart {
+        <ol aria-label="How far the scarcest parts go">
+          for limit in @found {
+            <LimitBar limit={limit} scale={max(farthest.number, 1)}/>
+          }
+        </ol>
+      }
     } else {
       <p class="muted">{wording.too_many}</p>
     }

@@ -69,5 +69,5 @@ test "on a phone the editor is a sheet, and a tap outside keeps what was typed" 
   tab.pointer_down()
   tab.pointer_up()
   expect not tab.is_visible(css(".editor"))
-  expect tab.texts(css(".finished"))[0] == "7 finished on the shelf"
+  expect tab.texts(css(".finished"))[0] == "7 already built"
 }

@@ -1,8 +1,9 @@
 .outline { container-type: inline-size }
 
 .headings, .branch { display: flex; align-items: center; gap: 0.5rem }
-.headings { padding: 0.25rem 0.5rem 0.5rem }
-.branch { flex: 1; min-width: 0; font-variant-numeric: tabular-nums }
+.headings { position: sticky; top: 0; z-index: 1; padding: 0.4rem 0.5rem; background: var(--card) }
+.outline :global([role=treeitem]) { scroll-margin-top: 2rem }
+.branch { flex: 1; min-width: 0; font-variant-numeric: tabular-nums; white-space: nowrap }
 
 .name { display: flex; flex: 1; align-items: center; gap: 0.4rem; min-width: 0 }
 .name :global(svg) { flex: none; color: var(--muted-foreground) }
@@ -28,9 +29,10 @@
 
 @container (max-width: 34rem) {
   .headings, .branch { gap: 0.25rem }
-  .headings { font-size: 0.62rem; letter-spacing: 0 }
-  .headings .figure { width: 2.5rem }
-  .figure { min-width: 2.5rem }
-  .rest { min-width: 4.75rem }
+  .figure { min-width: 2rem }
+  .rest { min-width: 5.75rem }
   .name :global(svg) { display: none }
+
+  /* This column makes way for the names, but screen readers still get it. */
+  .figure + .figure, .taken { position: absolute; clip-path: inset(50%) }
 }

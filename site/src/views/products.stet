@@ -6,8 +6,12 @@ import ./item_link { ItemLink }
 import ./new_product { NewProduct }
 import ./stepper { Stepper }
 
+// With more products than this, the charts are left to the editor, to keep the lists in sight.
+const max_charts = 4
+
 pub view Products() {
   live products = store.shop.products()
+  live is_compact = @products.size > max_charts
 
   <section class="products" aria-labelledby="products-heading">
     <header>
@@ -18,18 +22,20 @@ pub view Products() {
       <NewProduct/>
     </header>
     if @products.is_empty() { <FirstSteps/> }
-    <div class="cards">
-      for product in @products { <ProductCard product={product}/> }
+    <div class="cards" class.compact={@is_compact}>
+      for product in @products {
+        <ProductCard product={product} has_chart={not @is_compact}/>
+      }
     </div>
   </section>
 }
 
-view ProductCard(product: Item) {
+view ProductCard(product: Item, has_chart: Bool) {
   <article class="panel product" aria-label={product.name}>
     <div class="title">
       <div>
         <h3><ItemLink id={product.id} name={product.name}/></h3>
-        <small class="muted finished">"{product.stock.with_commas()} finished on the shelf"</small>
+        <small class="muted finished">"{product.stock.with_commas()} already built"</small>
       </div>
       <span class="eyebrow" aria-hidden="true">"Order"</span>
       <Stepper
@@ -38,7 +44,7 @@ view ProductCard(product: Item) {
         on.change={store.change(product.id, :ordered(value))}
       />
     </div>
-    <Capacity id={product.id}/>
+    <Capacity id={product.id} has_chart={has_chart}/>
   </article>
 }
 

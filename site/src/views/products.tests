@@ -8,7 +8,7 @@ test "each product shows how many can be built, and what runs out" {
 
   // There are 5 swing arms and springs for 8 more, and 4 lamp heads and shades for 9 more.
   expect tab.texts(css(".buildable strong")) == ["6", "10", "4"]
-  expect tab.texts(css(".finished"))[0] == "2 finished on the shelf"
+  expect tab.texts(css(".finished"))[0] == "2 already built"
   expect tab.texts(css(".first-out")) == [
     "Runs out first: Tension spring (2 short for the next)",
     "Runs out first: Wall plate (1 short for the next)",

@@ -22,9 +22,9 @@ pub view ShelvesTab() {
   live columns = [
     column("name", "Item", cell_class: "wrap"),
     column("kind", "Kind", options: @kinds, hidden: true, searchable: false),
-    column("stock", "On the shelf", has_data: false),
+    column("stock", "On the shelf", width: 180, cell_class: "card-top", has_data: false),
     column("needed", "Needed", numeric: true, has_data: false),
-    column("free", "Not promised", numeric: true, has_data: false),
+    column("free", "Not promised", numeric: true, cell_class: "wide-only", has_data: false),
     column("rest", "The rest", numeric: true, has_data: false),
   ]
   live table = data_table.table(
@@ -42,7 +42,8 @@ pub view ShelvesTab() {
     </div>
     <data_table.Table
       table={@table}
-      label="Stock"
+      label="Every item"
+      class="in-pane"
       empty="Items appear here as you add them to a product."
     >
       view cell(entry, field) {

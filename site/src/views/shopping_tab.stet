@@ -7,6 +7,7 @@ import ../figures
 import ../rules/item { Money }
 import ../rules/movements { Delivery }
 import ../rules/shopping { total_cost }
+import ../selection
 import ../shopping_text { Line, as_csv, as_message }
 import ./item_link { ItemLink }
 import ./order_notes { NothingToBuy, Total, UnlistedWarning }
@@ -20,17 +21,24 @@ pub view ShoppingTab() {
   </div>
 }
 
-view ShoppingTable() {
-  live columns = [
+// Beside the editor, there's no room for how the packs were worked out.
+fn columns_for(is_beside_editor: Bool) -> List<data_table.Column> {
+  all = [
     column("name", "Part", cell_class: "wrap"),
     column("supplier", "Supplier", hidden: true),
-    column("buy", "Buy", sortable: false),
-    column("needed", "Needed"),
-    column("stock", "On the shelf"),
+    column("buy", "Buy", sortable: false, cell_class: "wrap"),
+    column("needed", "Needed", cell_class: "wide-only"),
+    column("stock", "On the shelf", cell_class: "wide-only"),
     column("short", "Short"),
-    column("spare", "Left over"),
-    column("cost", "Cost"),
+    column("spare", "Left over", cell_class: "wide-only"),
+    column("cost", "Cost", cell_class: "card-top"),
   ]
+
+  all.filter(it => not is_beside_editor or it.field is not "needed" | "stock" | "spare")
+}
+
+view ShoppingTable() {
+  live columns = columns_for(selection.item is not none)
   live table = data_table.table(
     figures.lines,
     line => "{line.id}",
@@ -50,12 +58,11 @@ view ShoppingTable() {
 
   <div class="row">
     <Total/>
-    <button class="ghost end" on.click={copy_list()}><Icon name={icons.copy_icon}/>"Copy"</button>
-    <button
-      class="ghost"
-      on.click={Files.download(File([as_csv(figures.lines)], "shopping-list.csv"))}
-    >
-      <Icon name={icons.download}/>"Download CSV"
+    <button class="ghost end" aria-label="Copy" on.click={copy_list()}>
+      <Icon name={icons.copy_icon}/><span class="wide-only">"Copy"</span>
+    </button>
+    <button class="ghost" aria-label="Download CSV" on.click={download_list()}>
+      <Icon name={icons.download}/><span class="wide-only">"Download CSV"</span>
     </button>
     <button disabled={@table.selected.is_empty()} on.click={receive_ticked()}>
       <Icon name={icons.package_plus}/>"Put ticked parts on the shelves"
@@ -93,6 +100,10 @@ fn cost_from(supplier: Str) -> Money? {
     .map(line => line.id)
   if ids.is_empty() { return none }
   total_cost(figures.purchases.filter(purchase => ids.has(purchase.part.id)))
+}
+
+fn download_list() {
+  Files.download(File([as_csv(figures.lines)], "shopping-list.csv"))
 }
 
 action copy_list() {

@@ -1,0 +1,51 @@
+// Workshops that are far larger or deeper than the example.
+import json
+import test_tabs { BrowserTab, open_tab }
+import ./rules/item { Id }
+import ./rules/workshop { Workshop }
+
+// It has 20 products, each made of 5 of 80 assemblies, each made of 10 of 400 parts.
+pub fn catalog() -> Workshop {
+  var shop = Workshop(), parts = List<Id>(), assemblies = List<Id>()
+  for n in 0..400 {
+    parts.push(shop.add("Part {n}", :part))
+    shop.change(parts[n], :stock(n))
+  }
+
+  for n in 0..80 {
+    assemblies.push(shop.add("Assembly {n}", :assembly))
+    for line in 0..10 { shop.nest(assemblies[n], parts[(n * 5 + line) % 400], 2) }
+  }
+
+  for n in 0..20 {
+    product = shop.add("Product {n}", :product)
+    shop.change(product, :ordered(10))
+    for line in 0..5 { shop.nest(product, assemblies[(n * 4 + line) % 80], 1) }
+  }
+
+  shop
+}
+
+// Each level holds the next one twice, by two ways, so one product takes 2 to the 25th bolts.
+pub fn doubling() -> Workshop {
+  var shop = Workshop()
+  var inner = shop.add("Bolt", :part)
+  for level in 1..=25 {
+    outer = shop.add("Level {level}", if level == 25 { :product } else { :assembly })
+    wrapper = shop.add("Wrapper {level}", :assembly)
+    shop.nest(wrapper, inner, 1)
+    shop.nest(outer, inner, 1)
+    shop.nest(outer, wrapper, 1)
+    inner = outer
+  }
+
+  shop.change(inner, :ordered(1))
+  shop
+}
+
+pub fn open_with(shop: Workshop) -> BrowserTab {
+  tab = open_tab("/")
+  tab.store(:unsent, "nested-parts-list", "\{\"workshop\":{json.encode(shop)}}")
+  tab.reload()
+  tab
+}
