@@ -1,4 +1,4 @@
-import test_tabs { css, open_tab, wait }
+import test_tabs { css, open_tab, role, wait }
 import ./large
 import ./reading { enter, open_row, outline_rows, summary_lines }
 
@@ -90,9 +90,20 @@ test "an outline of millions of rows is cut off, and its shopping list is still 
   tab = large.open_with(large.doubling())
   expect tab.has_text(css(".outline"), "Only the first 5,000 rows are shown.")
   expect summary_lines(tab) == ["Bolt 33,554,432"]
+  tab.click("Shelves")
+  tab.click("Bolt")
+  expect tab.has_text(css(".editor"), "Branches past the end of the outline aren't listed.")
 }
 
 test "random clicking and typing never breaks the page" {
   set_time_limit(5m)
   open_tab("/").run_random_steps(150)
+}
+
+test "the owner is told when the browser has no room to save" {
+  tab = open_tab("/")
+  tab.set_storage_full(true)
+  enter(tab, "Desk lamp ordered", "20")
+  expect tab.has_text(role(:alert), "Your changes couldn't be saved on this device.")
+  expect outline_rows(tab)[0] == "Desk lamp | 20 | 2 | build 18"
 }

@@ -81,3 +81,10 @@ test "the shopping list doesn't call itself complete while an assembly is empty"
   expect tab.texts(css(".shopping"))
     == ["This list isn't complete, since nothing is listed inside: Lantern."]
 }
+
+test "a double click takes out one line, though the next slides under the pointer" {
+  tab = open_tab("/")
+  open_row(tab, "Swing arm × 2")
+  tab.double_click("Take out Brass tube")
+  expect tab.texts(css(".contents .item-link")) == ["Tension spring", "Pivot joint"]
+}

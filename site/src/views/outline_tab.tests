@@ -1,7 +1,9 @@
-import test_tabs { open_tab }
-import ../reading { outline_rows }
+import test_tabs { css, open_tab }
+import ../reading { enter, open_row, outline_rows }
 
-test "the example's outline multiplies downward and shares out the stock" with test_tabs {
+with test_tabs
+
+test "the example's outline multiplies downward and shares out the stock" {
   expect outline_rows(open_tab("/")) == [
     "Desk lamp | 12 | 2 | build 10",
     "Lamp head × 1 | 10 | 4 | build 6",
@@ -39,4 +41,24 @@ test "the example's outline multiplies downward and shares out the stock" with t
     "Fabric cord × 3 m | 15 | 15 | covered",
     "Ceiling rose × 1 | 5 | 5 | covered",
   ]
+}
+
+test "a row's bar is split between the shelf and the rest" {
+  tab = open_tab("/")
+  whole = tab.bounding_boxes(css(".bar"))[0].width
+  from_shelf =
+    tab.bounding_boxes(css(".bar .from-shelf")).map(box => (box.width / whole).to_fixed(2))
+  expect from_shelf[..6] == ["0.17", "0.40", "1.00", "1.00", "1.00", "0.25"]
+  expect (tab.bounding_boxes(css(".bar .to-build"))[0].width / whole).to_fixed(2) == "0.83"
+}
+
+test "a closed branch stays closed through an edit, and the rows below it keep their own figures" {
+  tab = open_tab("/")
+  open_row(tab, "Desk lamp")
+  tab.press("left")
+  tab.press("down")
+  tab.press("enter")
+  expect tab.value("Name") == "Wall light"
+  enter(tab, "Stock", "1")
+  expect outline_rows(tab)[..2] == ["Desk lamp | 12 | 2 | build 10", "Wall light | 6 | 1 | build 5"]
 }

@@ -49,4 +49,7 @@ view Shares(item: Item, shares: [Share]) {
       </li>
     }
   </ul>
+  if figures.unfolded?.is_cut_off == true {
+    <small class="muted">"Branches past the end of the outline aren't listed."</small>
+  }
 }
