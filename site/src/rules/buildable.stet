@@ -23,6 +23,17 @@ pub fn buildable(shop: Workshop, product: Item) -> Limit {
   claim if succeeds { not can_make(shop.items, product, result.number + 1) }
   claim if succeeds { result.number >= 0 and not result.runs_out.is_empty() }
 
+  // What's said to run out is just what a plan for one more is short of.
+  claim if succeeds {
+    product.stock + result.number < max_count
+      and is_plan_for(
+        shop.items,
+        only(product.id, product.stock + result.number + 1),
+        result.one_more,
+      )
+      and result.runs_out == shop.items.filter(item => holds_up(item, result.one_more))
+  }
+
   proof making_none_is_possible(shop, product, only(product.id, product.stock), only(product.id, 0))
   limit_of(shop, product, shop.items)
 }

@@ -1,6 +1,6 @@
 // Turns what a plan is short of into whole packs to buy.
 import ./item { Count, Item, Money }
-import ./plan { Plan, count }
+import ./plan { Counts, Plan, count, is_plan_for }
 import ./supply { holds_up }
 import ./workshop { Workshop }
 
@@ -27,6 +27,19 @@ pub fn shopping_list(shop: Workshop, plan: Plan) -> List<Purchase> {
 
   parts = shop.items.filter(item => item.kind == :part and count(plan.short, item.id) > 0)
   parts.map(part => purchase(part, count(plan.short, part.id)))
+}
+
+// Whoever buys the list isn't left short of any part that the order needs.
+pub proof fn the_list_is_enough(shop: Workshop, order: Counts, plan: Plan) {
+  require is_plan_for(shop.items, order, plan)
+  claim every part in shop.items {
+    part.kind != :part
+      or part.stock >= count(plan.needed, part.id)
+      or any line in shopping_list(shop, plan) {
+        line.part.id == part.id
+          and part.stock + line.packs * part.pack_size >= count(plan.needed, part.id)
+      }
+  }
 }
 
 fn purchase(part: Item, short: Count) -> Purchase {
