@@ -96,7 +96,10 @@ pub fn delete(id: Id) {
 }
 
 pub fn receive(deliveries: [Delivery]) {
-  edit_shop(it => it = after_receiving(it, deliveries)) catch refusal { return explain(refusal) }
+  edit_shop(it => it = after_receiving(copy it, deliveries)) catch refusal {
+    return explain(refusal)
+  }
+
   toasts.show("The packs are on the shelves.", kind: :success)
 }
 
