@@ -1,7 +1,7 @@
 // Finds how many of an assembly can be built from what's on the shelves, and what runs out.
 import ./item { Count, Id, Item, max_count }
-import ./plan { Counts, Plan, TooMany, count, is_plan_for, plan_for, used_up }
-import ./supply { can_supply, delivers, holds_up, plan_decides }
+import ./plan { Counts, Plan, TooMany, count, is_plan_for, plan_for }
+import ./supply { can_supply, holds_up, plan_decides }
 import ./workshop { Workshop }
 
 // Whether there's any way to end up with `number` more of `product` than there are now.
@@ -91,6 +91,7 @@ fn limit_of(shop: Workshop, product: Item, watched: [Item]) -> Limit {
   }
 
   while too_many - enough > 1 {
+    // The stock lasts for `enough` and not for `too_many`, so the answer is where they meet.
     invariant 0 <= enough < too_many and (enough == 0 or lasts(shop, product, enough, watched))
     invariant not lasts(shop, product, too_many, watched)
 
@@ -120,14 +121,6 @@ fn plan_more(shop: Workshop, product: Item, number: Int) -> Plan? {
   order = only(product.id, try Count.of(product.stock + number))
   plan = plan_for(shop, order) catch TooMany(_) { return none }
   proof plan_decides(shop, order, plan)
-  prove every wanted: Counts {
-    every built: Counts {
-      if count(wanted, product.id) >= product.stock + number
-          and delivers(shop.items, built, wanted) {
-        delivers(shop.items, built, order)
-      }
-    }
-  }
 
   plan
 }
@@ -138,6 +131,7 @@ fn only(id: Id, number: Count) -> Counts {
   counts
 }
 
+// Building nothing leaves the shelves as they are.
 proof fn making_none_is_possible(shop: Workshop, product: Item, wanted: Counts, built: Counts) {
   require is_listed(shop, product)
   require every id: Id {
@@ -145,7 +139,4 @@ proof fn making_none_is_possible(shop: Workshop, product: Item, wanted: Counts, 
   }
 
   claim can_make(shop.items, product, 0)
-
-  prove every item in shop.items { used_up(shop.items, built, item.id) == 0 }
-  prove delivers(shop.items, built, wanted)
 }

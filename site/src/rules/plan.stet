@@ -56,6 +56,8 @@ pub fn plan_for(shop: Workshop, order: Counts) -> Plan {
     missing: Count = max(count(needed, item.id) - item.stock, 0)
     spec before = short
     short[item.id] = missing
+
+    // That doesn't change what the items above it use.
     prove every id: Id {
       used_up(shop.items[..at], short, id) == used_up(shop.items[..at], before, id)
     } by {
@@ -77,12 +79,6 @@ fn break_down(assembly: Item, number: Count, edit needed: Counts) {
   }
 
   for child, quantity in assembly.contents {
-    invariant every id: Id {
-      count(needed, id)
-        == count(old needed, id)
-          + if _rest.has(id) { 0 } else { number * (assembly.contents.get(id) else 0) }
-    }
-
     needed[child] = Count.of(count(needed, child) + number * quantity) else fail TooMany {}
   }
 }

@@ -5,7 +5,7 @@ import ./workshop { Workshop }
 
 // Whether building the numbers in `built` leaves `wanted` on the shelves. This knows nothing of
 // plans, and allows any way of working, so long as nothing is made out of thin air.
-pub spec fn delivers(items: [Item], built: Counts, wanted: Counts) -> Bool {
+spec fn delivers(items: [Item], built: Counts, wanted: Counts) -> Bool {
   every item in items {
     item.stock + count(built, item.id) - used_up(items, built, item.id) >= count(wanted, item.id)
       and (not item.contents.is_empty() or count(built, item.id) == 0)
@@ -27,10 +27,12 @@ pub proof fn plan_decides(shop: Workshop, order: Counts, plan: Plan) {
   require is_plan_for(shop.items, order, plan)
   claim can_supply(shop.items, order) == not shop.items.any(item => holds_up(item, plan))
 
+  // The plan is itself a way of working.
   prove if not shop.items.any(item => holds_up(item, plan)) {
     delivers(shop.items, plan.short, order)
   }
 
+  // Any other way builds at least as many, and so can't do without a part that the plan lacks.
   prove every built: Counts {
     if delivers(shop.items, built, order) { not shop.items.any(item => holds_up(item, plan)) }
   } by {

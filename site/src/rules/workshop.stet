@@ -135,10 +135,8 @@ fn Workshop.split(self, moving: Set<Id>) -> (List<Item>, List<Item>) {
 
   var staying = List<Item>(), moved = List<Item>()
   for at, item in @items {
-    invariant is_top_down(staying) and is_top_down(moved)
     invariant every done in staying { not moving.has(done.id) and is_among(done, @items[..at]) }
     invariant every done in moved { moving.has(done.id) and is_among(done, @items[..at]) }
-    invariant every done in @items[..at] { is_among(done, staying) or is_among(done, moved) }
 
     if moving.has(item.id) { moved.push(item) } else { staying.push(item) }
   }
