@@ -71,3 +71,20 @@ test "on a phone the editor is a sheet, and a tap outside keeps what was typed" 
   expect not tab.is_visible(css(".editor"))
   expect tab.texts(css(".finished"))[0] == "7 already built"
 }
+
+test "a part's unit shows wherever it's counted" {
+  tab = open_tab("/")
+  open_row(tab, "Cast iron base × 1")
+  enter(tab, "Counted in", "kg")
+  expect outline_rows(tab).has("Cast iron base × 1 kg | 10 | 8 | buy 2 kg")
+}
+
+test "an assembly has its own buildable number, and can be sold as a spare" {
+  tab = open_tab("/")
+  open_row(tab, "Swing arm × 2")
+  expect tab.texts(css(".editor .buildable strong")) == ["8"]
+  tab.type("Kind", "Product")
+  enter(tab, "Swing arm ordered", "3")
+  expect tab.texts(css(".shares li"))
+    == ["The order gets 3 of 3", "Desk lamp gets 2 of 20", "Wall light gets 0 of 6"]
+}

@@ -1,5 +1,5 @@
 import test_tabs { css, open_tab }
-import ../reading { outline_rows }
+import ../reading { enter, outline_rows }
 
 with test_tabs
 
@@ -56,4 +56,13 @@ test "an order that's too large to count is explained, and can be corrected" {
   tab.type("Desk lamp ordered", "1")
   tab.press("enter")
   expect outline_rows(tab)[0] == "Desk lamp | 1 | 1 | covered"
+}
+
+test "when many parts run out together, the card names three and counts the rest" {
+  tab = open_tab("/")
+  tab.click("Start my own")
+  tab.click("New product")
+  enter(tab, "Product name", "Stool")
+  for part in ["Seat", "Leg", "Rung", "Wedge", "Pad"] { enter(tab, "What to add", part) }
+  expect tab.texts(css(".product .first-out")) == ["Runs out first: Seat, Leg, Rung and 2 more"]
 }
