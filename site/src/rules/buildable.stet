@@ -16,6 +16,13 @@ pub data Limit { key number: Int, runs_out: List<Item>, one_more: Plan }
 
 pub fn Limit.missing(self, item: Item) -> Count { count(@one_more.short, item.id) }
 
+// What's said to run out is just what a plan for one more is short of.
+spec fn names_what_runs_out(items: [Item], product: Item, limit: Limit) -> Bool {
+  0 <= product.stock + limit.number < max_count
+    and is_plan_for(items, only(product.id, product.stock + limit.number + 1), limit.one_more)
+    and limit.runs_out == items.filter(item => holds_up(item, limit.one_more))
+}
+
 // Returns how many new ones of `product` can be built if nothing else is, and what stops the next.
 pub fn buildable(shop: Workshop, product: Item) -> Limit {
   require is_listed(shop, product)
@@ -23,16 +30,7 @@ pub fn buildable(shop: Workshop, product: Item) -> Limit {
   claim if succeeds { not can_make(shop.items, product, result.number + 1) }
   claim if succeeds { result.number >= 0 and not result.runs_out.is_empty() }
 
-  // What's said to run out is just what a plan for one more is short of.
-  claim if succeeds {
-    product.stock + result.number < max_count
-      and is_plan_for(
-        shop.items,
-        only(product.id, product.stock + result.number + 1),
-        result.one_more,
-      )
-      and result.runs_out == shop.items.filter(item => holds_up(item, result.one_more))
-  }
+  claim if succeeds { names_what_runs_out(shop.items, product, result) }
 
   proof making_none_is_possible(shop, product, only(product.id, product.stock), only(product.id, 0))
   limit_of(shop, product, shop.items)
@@ -46,6 +44,7 @@ pub fn limits(shop: Workshop, product: Item, most: Size) -> List<Limit> {
     result.first() is some(today)
       and can_make(shop.items, product, today.number)
       and not can_make(shop.items, product, today.number + 1)
+      and names_what_runs_out(shop.items, product, today)
   }
 
   today = buildable(shop, product)
