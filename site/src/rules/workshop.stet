@@ -151,6 +151,7 @@ spec fn is_among(item: Item, items: [Item]) -> Bool {
 // Nests the item that has this name. If there's none, it first adds one of the kind given.
 pub fn Workshop.add_inside(edit self, parent: Id, name: Str, kind: Kind, quantity: Quantity) {
   assembly = copy @items[@position(parent)]
+  if assembly.kind == :part { fail Refusal.part_with_contents }
   child = @named(name)?.id else @add(name, kind)
   if assembly.contents.has(child) { fail Refusal.already_inside }
   @nest(parent, child, quantity)

@@ -81,3 +81,10 @@ test "saved text isn't read if it has a loop, a missing item, a repeated id or a
   expect saved("[]", "[]", second_id: 1) is none
   expect saved("[[2,0]]", "[]") is none
 }
+
+test "a new item that's refused a place inside a part isn't left on the shelves" {
+  var shop = Workshop()
+  bolt = shop.add("Bolt", :part)
+  expect shop.add_inside(bolt, "Thread", :part, 1) fails Refusal.part_with_contents
+  expect names(shop) == ["Bolt"]
+}
