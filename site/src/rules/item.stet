@@ -52,6 +52,23 @@ pub type Change =
 pub fn Item.changed(self, change: Change) -> Item {
   claim result.id == @id and identical(result.contents, @contents)
 
+  // The detail that's named gets its new value, and the others keep theirs.
+  claim result.name == if change is :name(name) { unicode.trim(name) } else { @name[..] }
+  claim result.kind == if change is :kind(kind) { kind } else { @kind }
+  claim result.stock == if change is :stock(stock) { stock } else { @stock }
+  claim result.unit == if change is :unit(unit) { unicode.trim(unit) } else { @unit[..] }
+  claim result.pack_size == if change is :pack_size(size) { size } else { @pack_size }
+  claim result.pack_price == if change is :pack_price(price) { price } else { @pack_price }
+  claim result.supplier
+    == if change is :supplier(name) { unicode.trim(name) } else { @supplier[..] }
+
+  // Only a product can be on the order.
+  claim result.ordered == match change {
+    :ordered(_) | :kind(_) if result.kind != :product => 0
+    :ordered(ordered) => ordered
+    else => @ordered
+  }
+
   match change {
     :name(name) => Item { ..self, name: unicode.trim(name) }
     :kind(kind) => Item { ..self, kind, ordered: if kind == :product { @ordered } else { 0 } }

@@ -1,6 +1,10 @@
 // Everything that the owner has entered, and the edits that keep it in shape.
 import json { Json }
 import unicode
+import ./edit_terms {
+  can_nest, differs_in_quantity, has_assembly, has_item, holds_its_contents, is_added, is_free,
+  is_inside, is_nested, is_new_inside, is_within, nothing_is_within,
+}
 import ./item { Change, Id, Item, Kind, Quantity }
 
 pub table Refusal    | message: Str {
@@ -63,24 +67,48 @@ fn Workshop.position(self, id: Id) -> Size {
 }
 
 fn Workshop.check_name(self, name: Str, owner: Id) {
+  claim succeeds == is_free(name, @items, owner)
+
   if unicode.trim(name).is_empty() { fail Refusal.blank_name }
-  if @named(name) is some(other) and other.id != owner { fail Refusal.name_taken }
+  wanted = unicode.name_key(name)
+  if @items.any(other => other.id != owner and unicode.name_key(other.name) == wanted) {
+    fail Refusal.name_taken
+  }
 }
 
 pub fn Workshop.add(edit self, name: Str, kind: Kind) -> Id {
   claim if fails { identical(self, old self) }
+  claim succeeds == is_free(unicode.trim(name), old @items, none)
+  claim if succeeds { is_added(old @items, @items, result, name, kind) }
 
   id: Id = (@items.map(item => item.id).max() else 0) + 1
-  @check_name(name, id)
+  @check_name(unicode.trim(name), id)
   @items.push(Item { id, name: unicode.trim(name), kind })
   id
 }
 
 pub fn Workshop.change(edit self, id: Id, change: Change) {
   claim if fails { identical(self, old self) }
+  claim if succeeds {
+    @items.size == old @items.size and every at, was in old @items {
+      identical(@items[at], if was.id == id { was.changed(change) } else { was })
+    }
+  }
+
+  // It's refused just for an item that's gone, a name that isn't free, or a part with contents.
+  claim if succeeds { has_item(old @items, id) }
+  claim every was in old @items {
+    if was.id == id {
+      fails == match change {
+        :name(name) => not is_free(unicode.trim(name), old @items, id)
+        :kind(:part) => not was.contents.is_empty()
+        else => false
+      }
+    }
+  }
 
   at = @position(id)
-  if change is :name(name) { @check_name(name, id) }
+  if change is :name(name) { @check_name(unicode.trim(name), id) }
   changed = @items[at].changed(change)
   if changed.kind == :part and not changed.contents.is_empty() { fail Refusal.part_with_contents }
   @items[at] = changed
@@ -88,16 +116,16 @@ pub fn Workshop.change(edit self, id: Id, change: Change) {
 
 // Returns the item itself, and everything that's inside it at any depth.
 pub fn Workshop.within(self, id: Id) -> Set<Id> {
-  claim result.has(id)
-  claim every item in @items {
-    if result.has(item.id) {
-      every inner, _ in item.contents { result.has(inner) }
-    }
-  }
+  claim result.has(id) and holds_its_contents(result, @items)
+  claim every inner in result { is_within(@items, id, inner) }
 
   var found = Set.of([id])
-  for item in @items {
+  for at, item in @items {
+    invariant found.has(id) and holds_its_contents(found, @items[..at])
+    invariant every seen in found { is_within(@items, id, seen) }
+
     if not found.has(item.id) { continue }
+    prove every inner, _ in item.contents { is_within(@items, id, inner) }
     for inner, _ in item.contents { found.add(inner) }
   }
 
@@ -107,6 +135,10 @@ pub fn Workshop.within(self, id: Id) -> Set<Id> {
 // Puts `quantity` of `child` in each `parent`, in place of however many it had.
 pub fn Workshop.nest(edit self, parent: Id, child: Id, quantity: Quantity) {
   claim if fails { identical(self, old self) }
+  claim succeeds == can_nest(old @items, parent, child)
+
+  // The items may be listed in another order, but only that one quantity changes.
+  claim if succeeds { is_nested(old @items, @items, parent, child, quantity) }
 
   _ = @position(child)
   if @items[@position(parent)].kind == :part { fail Refusal.part_with_contents }
@@ -117,7 +149,33 @@ pub fn Workshop.nest(edit self, parent: Id, child: Id, quantity: Quantity) {
   var (above, below) = @split(moving)
   at = above.find_where(item => item.id == parent) else panic("the parent doesn't move")
   above[at].contents[child] = quantity
+  prove is_nested(@items, above + below, parent, child, quantity)
+
+  // Nothing new is called for, and nothing is lost.
+  prove every now in above + below {
+    every id, _ in now.contents { has_item(@items, id) }
+  }
+
+  prove every id: Id {
+    if has_item(@items, id) { has_item(above + below, id) }
+  }
+
+  proof contents_are_listed(@items, above + below)
   @items = above + below
+}
+
+proof fn contents_are_listed(before: [Item], after: [Item]) {
+  require every now in after {
+    every id, _ in now.contents { has_item(before, id) }
+  }
+
+  require every id: Id {
+    if has_item(before, id) { has_item(after, id) }
+  }
+
+  claim every now in after {
+    every id, _ in now.contents { after.any(other => other.id == id) }
+  }
 }
 
 spec fn is_top_down(items: [Item]) -> Bool {
@@ -129,6 +187,7 @@ spec fn is_top_down(items: [Item]) -> Bool {
 // Returns the items that stay and those that are `moving`, each in their present order.
 fn Workshop.split(self, moving: Set<Id>) -> (List<Item>, List<Item>) {
   claim is_top_down(result.0) and is_top_down(result.1)
+  claim result.0.size + result.1.size == @items.size
   claim every item in result.0 { not moving.has(item.id) and is_among(item, @items) }
   claim every item in result.1 { moving.has(item.id) and is_among(item, @items) }
   claim every item in @items { is_among(item, result.0) or is_among(item, result.1) }
@@ -150,21 +209,70 @@ spec fn is_among(item: Item, items: [Item]) -> Bool {
 
 // Nests the item that has this name. If there's none, it first adds one of the kind given.
 pub fn Workshop.add_inside(edit self, parent: Id, name: Str, kind: Kind, quantity: Quantity) {
-  assembly = copy @items[@position(parent)]
-  if assembly.kind == :part { fail Refusal.part_with_contents }
-  child = @named(name)?.id else @add(name, kind)
-  if assembly.contents.has(child) { fail Refusal.already_inside }
+  claim if fails { identical(self, old self) }
+  claim if (old self).named(name) is some(child) {
+    succeeds
+        == (can_nest(old @items, parent, child.id) and not is_inside(old @items, parent, child.id))
+      and if succeeds { is_nested(old @items, @items, parent, child.id, quantity) }
+  } else {
+    succeeds == (has_assembly(old @items, parent) and is_free(unicode.trim(name), old @items, none))
+      and if succeeds {
+        is_new_inside(old @items, @items, parent, name, kind, quantity)
+      }
+  }
+
+  child = @named(name)?.id else return @nest_new(parent, name, kind, quantity)
+  if @items[@position(parent)].contents.has(child) { fail Refusal.already_inside }
   @nest(parent, child, quantity)
+}
+
+fn Workshop.nest_new(edit self, parent: Id, name: Str, kind: Kind, quantity: Quantity) {
+  claim if fails { identical(self, old self) }
+  claim succeeds
+    == (has_assembly(old @items, parent) and is_free(unicode.trim(name), old @items, none))
+  claim if succeeds {
+    is_new_inside(old @items, @items, parent, name, kind, quantity)
+  }
+
+  if @items[@position(parent)].kind == :part { fail Refusal.part_with_contents }
+  child = @add(name, kind)
+  spec added = @items
+
+  // Nothing is inside a new item, so it can't make a loop and be refused after it's been added.
+  prove child != parent and has_item(@items, child) and has_assembly(@items, parent)
+  prove every item in @items { item.id != child or item.contents.is_empty() }
+  proof nothing_is_within(@items, child, parent)
+  @nest(parent, child, quantity)
+  prove is_added(old @items, added, child, name, kind)
+    and is_nested(added, @items, parent, child, quantity)
 }
 
 // Takes `child` out of one assembly. It stays on the shelves, and in any others.
 pub fn Workshop.take_out(edit self, parent: Id, child: Id) {
+  claim if fails { identical(self, old self) }
+  claim succeeds == has_item(old @items, parent)
+  claim @items.size == old @items.size and every at, was in old @items {
+    if was.id == parent {
+      differs_in_quantity(was, @items[at], child, none)
+    } else {
+      identical(@items[at], was)
+    }
+  }
+
   at = @position(parent)
   @items[at].contents.retain((id, _) => id != child)
 }
 
 // Deletes an item, and takes it out of every assembly. What was inside it stays on the shelves.
 pub fn Workshop.delete(edit self, id: Id) {
+  claim if fails { identical(self, old self) }
+  claim succeeds == has_item(old @items, id)
+  claim if succeeds {
+    @items.size == old @items.size - 1 and every was in old @items {
+      was.id == id or any now in @items { differs_in_quantity(was, now, id, none) }
+    }
+  }
+
   at = @position(id)
   for edit item in @items { item.contents.retain((inner, _) => inner != id) }
   _ = @items.remove(at)

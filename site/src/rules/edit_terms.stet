@@ -1,0 +1,105 @@
+// Says when each edit is allowed and what it does, for the claims in workshop.stet. None of this
+// runs, and it shares no code with the edits.
+import unicode
+import ./item { Id, Item, Kind, Quantity }
+
+pub spec fn has_item(items: [Item], id: Id) -> Bool {
+  any item in items { item.id == id }
+}
+
+pub spec fn has_assembly(items: [Item], id: Id) -> Bool {
+  any item in items { item.id == id and item.kind != :part }
+}
+
+pub spec fn is_inside(items: [Item], parent: Id, child: Id) -> Bool {
+  any item in items { item.id == parent and item.contents.has(child) }
+}
+
+// Whether `inner` is `outer`, or is inside it at any depth. Then there's no way to gather `outer`,
+// its contents, their contents and so on, and leave `inner` out.
+pub spec fn is_within(items: [Item], outer: Id, inner: Id) -> Bool {
+  every group: Set<Id> {
+    if group.has(outer) and holds_its_contents(group, items) { group.has(inner) }
+  }
+}
+
+pub spec fn holds_its_contents(group: Set<Id>, items: [Item]) -> Bool {
+  every item in items {
+    if group.has(item.id) {
+      every inner, _ in item.contents { group.has(inner) }
+    }
+  }
+}
+
+pub spec fn can_nest(items: [Item], parent: Id, child: Id) -> Bool {
+  has_item(items, child) and has_assembly(items, parent) and not is_within(items, child, parent)
+}
+
+// Whether `name` isn't blank, and no item but its `owner` has it.
+pub spec fn is_free(name: Str, items: [Item], owner: Id?) -> Bool {
+  not unicode.trim(name).is_empty() and every item in items {
+    item.id == owner or unicode.name_key(item.name) != unicode.name_key(name)
+  }
+}
+
+pub spec fn is_added(before: [Item], after: [Item], id: Id, name: Str, kind: Kind) -> Bool {
+  after.size == before.size + 1
+    and identical(after[..before.size], before)
+    and after[before.size] == Item { id, name: unicode.trim(name), kind }
+}
+
+// Whether `now` has `quantity` of `child` in it, and is otherwise as it was.
+pub spec fn differs_in_quantity(was: Item, now: Item, child: Id, quantity: Quantity?) -> Bool {
+  identical(now, Item { ..was, contents: now.contents }) and every id: Id {
+    now.contents.get(id) == if id == child { quantity } else { was.contents.get(id) }
+  }
+}
+
+pub spec fn is_nested(
+  before: [Item],
+  after: [Item],
+  parent: Id,
+  child: Id,
+  quantity: Quantity,
+) -> Bool {
+  after.size == before.size and every was in before {
+    any now in after {
+      if was.id == parent {
+        differs_in_quantity(was, now, child, quantity)
+      } else {
+        identical(now, was)
+      }
+    }
+  }
+}
+
+pub spec fn is_new_inside(
+  before: [Item],
+  after: [Item],
+  parent: Id,
+  name: Str,
+  kind: Kind,
+  quantity: Quantity,
+) -> Bool {
+  any added: List<Item> {
+    any child: Id {
+      is_added(before, added, child, name, kind)
+        and is_nested(added, after, parent, child, quantity)
+    }
+  }
+}
+
+pub proof fn nothing_is_within(items: [Item], empty: Id, other: Id) {
+  require other != empty and every item in items { item.id != empty or item.contents.is_empty() }
+  claim not is_within(items, empty, other)
+
+  alone = only(empty)
+  prove every id: Id { alone.has(id) == (id == empty) }
+  prove holds_its_contents(alone, items)
+}
+
+fn only(id: Id) -> Set<Id> {
+  var group = Set<Id>()
+  group.add(id)
+  group
+}
