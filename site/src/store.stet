@@ -4,6 +4,7 @@ import storage
 import extra/undo
 import widgets/toasts
 import ./example
+import ./rules/edit_terms { are_well_named }
 import ./rules/item { Change, Id, Kind, Quantity }
 import ./rules/movements { Delivery, after_receiving, after_sending }
 import ./rules/workshop { Refusal, Workshop }
@@ -52,7 +53,11 @@ fn save<R: Owned, E>(make_change: pure fn(edit Saved) -> R fails E) -> R fails E
   answer
 }
 
-pub fn replace_with(workshop: Workshop) { save(saved => saved = Saved { workshop }) }
+pub fn replace_with(workshop: Workshop) {
+  proved require are_well_named(workshop.items)
+
+  save(saved => saved = Saved { workshop })
+}
 
 pub fn load_example() { save(saved => saved = the_example()) }
 

@@ -35,6 +35,15 @@ pub spec fn can_nest(items: [Item], parent: Id, child: Id) -> Bool {
   has_item(items, child) and has_assembly(items, parent) and not is_within(items, child, parent)
 }
 
+// No name is blank, and no two differ only in case or in the spaces around them.
+pub spec fn are_well_named(items: [Item]) -> Bool {
+  (every item in items { not unicode.trim(item.name).is_empty() }) and every a in items {
+    every b in items {
+      a.id == b.id or unicode.name_key(a.name) != unicode.name_key(b.name)
+    }
+  }
+}
+
 // Whether `name` isn't blank, and no item but its `owner` has it.
 pub spec fn is_free(name: Str, items: [Item], owner: Id?) -> Bool {
   not unicode.trim(name).is_empty() and every item in items {

@@ -2,8 +2,8 @@
 import json { Json }
 import unicode
 import ./edit_terms {
-  can_nest, differs_in_quantity, has_assembly, has_item, holds_its_contents, is_added, is_free,
-  is_inside, is_nested, is_new_inside, is_within, nothing_is_within,
+  are_well_named, can_nest, differs_in_quantity, has_assembly, has_item, holds_its_contents,
+  is_added, is_free, is_inside, is_nested, is_new_inside, is_within, nothing_is_within,
 }
 import ./item { Change, Id, Item, Kind, Quantity }
 
@@ -30,6 +30,10 @@ pub type Workshop { pub readonly items: List<Item> }
   // allow(slow-guard): The list is short, as above.
   claim every item in @items {
     every id, _ in item.contents { @items.any(other => other.id == id) }
+  }
+  // No edit brings in a blank or a shared name.
+  claim every method {
+    if are_well_named(old @items) { are_well_named(@items) }
   }
 
 pub Workshop is Json

@@ -6,6 +6,7 @@ import uploads
 import widgets/dialog
 import widgets/menus { Menu, MenuItem }
 import ../rules/workshop { Workshop }
+import ../rules/workshop_file { BadFile, read_workshop }
 import ../selection
 import ../store
 
@@ -60,21 +61,30 @@ action start_over(with_example: Bool) {
   if with_example { store.load_example() } else { store.replace_with(Workshop()) }
 }
 
+fn describe(problem: BadFile) -> Text {
+  match problem {
+    :not_a_workshop => "That isn't a workshop saved by this page"
+    :blank_name => "An item in that file has no name"
+    :shared_name(name) => "Two items in that file are named “{name}”"
+  }
+}
+
 view OpenDialog(on.close) {
-  var is_refused = false
+  var problem: BadFile? = none
 
   action open(files: List<File>) {
     restart if running
 
     file = files.first() else return
     text = await Files.read_text(file)
-    if json.try_decode<Workshop>(text else "") is some(workshop) {
-      selection.close()
-      store.replace_with(workshop)
-      await on.close()
-    } else {
-      @is_refused = true
+    workshop = read_workshop(text else "") catch bad {
+      @problem = bad
+      return
     }
+
+    selection.close()
+    store.replace_with(workshop)
+    await on.close()
   }
 
   <dialog.Dialog aria-label="Open a file" on.close={on.close()}>
@@ -86,10 +96,8 @@ view OpenDialog(on.close) {
           "Choose a file"
         </uploads.FileButton>
       </uploads.DropZone>
-      if @is_refused {
-        <p class="alert danger" role="alert">
-          "That isn't a workshop saved by this page, so nothing was changed."
-        </p>
+      if @problem is some(problem) {
+        <p class="alert danger" role="alert">"{describe(problem)}, so nothing was changed."</p>
       }
       <div class="row"><button class="end" on.click={on.close()}>"Cancel"</button></div>
     </div>

@@ -1,5 +1,5 @@
 import test_tabs { css, open_tab }
-import ../reading { enter, outline_rows }
+import ../reading { enter, open_row, outline_rows, summary_lines }
 
 with test_tabs
 
@@ -48,6 +48,45 @@ test "a file that isn't a workshop changes nothing" {
   expect tab.has_text(css("dialog"), "That isn't a workshop")
   tab.click("Cancel")
   expect tab.count(css(".product")) == 3
+}
+
+// A cart is ordered, and takes one each of two parts.
+fn cart_of(first: Str, second: Str) -> Text {
+  cart = `{"id":1,"name":"Cart","kind":"product","ordered":1,"contents":[[2,1],[3,1]]}`
+  a = `{"id":2,"kind":"part","name":"` + first + `"}`
+  b = `{"id":3,"kind":"part","name":"` + second + `"}`
+  `{"items":[` + "{cart},{a},{b}" + `]}`
+}
+
+test "a file with a shared or a blank name is refused, and opens once that's mended" {
+  tab = open_tab("/")
+  tab.click("Workshop")
+  tab.click("Open a file…")
+  for (name, why) in [
+    ("Bolt", "Two items in that file are named “Bolt”"),
+    ("", "An item in that file has no name"),
+  ] {
+    tab.add_file("cart{name}.json", "application/json", cart_of("Bolt", name).bytes)
+    tab.drop_files(css(".drop-zone"), ["cart{name}.json"])
+    expect tab.texts(css("dialog .alert")) == ["{why}, so nothing was changed."]
+    expect tab.count(css(".product")) == 3
+  }
+
+  tab.add_file("mended.json", "application/json", cart_of("Bolt", "Nut").bytes)
+  tab.drop_files(css(".drop-zone"), ["mended.json"])
+  expect summary_lines(tab) == ["Bolt 1", "Nut 1"]
+}
+
+test "a browser that has already saved a shared name keeps its workshop, and can rename one" {
+  tab = open_tab("/")
+  tab.store(:unsent, "nested-parts-list", `{"workshop":` + cart_of("Bolt", "BOLT") + `}`)
+  tab.reload()
+  open_row(tab, "Bolt × 1")
+  enter(tab, "Name", "bolt")
+  expect tab.value("Name") == "Bolt"
+  enter(tab, "Name", "Nut")
+  tab.click("Close the editor")
+  expect summary_lines(tab) == ["BOLT 1", "Nut 1"]
 }
 
 test "the menu asks before it replaces a workshop" {

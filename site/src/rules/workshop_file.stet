@@ -1,0 +1,39 @@
+// Opens a workshop's file, which may have been edited by hand.
+import json
+import unicode
+import ./edit_terms { are_well_named }
+import ./workshop { Workshop }
+
+pub type BadFile = not_a_workshop | blank_name | shared_name(Text)
+
+// Workshop's own claims are tested as it's decoded. Its names are tested here instead, so that a
+// browser which has already saved bad ones can still read its workshop.
+pub fn read_workshop(text: Str) -> Workshop {
+  claim if json.try_decode<Workshop>(text) returns decoded {
+    succeeds == (decoded is some(shop) and are_well_named(shop.items))
+      and if succeeds { identical(some(result), decoded) }
+  }
+
+  claim if succeeds { are_well_named(result.items) }
+
+  shop = json.try_decode<Workshop>(text) else fail BadFile.not_a_workshop
+  check_names(shop)
+  shop
+}
+
+fn check_names(shop: Workshop) {
+  claim succeeds == are_well_named(shop.items)
+
+  items = shop.items
+  var keys = List<Text>()
+  for at, item in items {
+    invariant keys.size == at
+      and every done in 0..at { keys[done] == unicode.name_key(items[done].name) }
+    invariant are_well_named(items[..at])
+
+    if unicode.trim(item.name).is_empty() { fail BadFile.blank_name }
+    key = unicode.name_key(item.name)
+    if keys.has(key) { fail BadFile.shared_name(unicode.trim(item.name)) }
+    keys.push(key)
+  }
+}
