@@ -80,12 +80,21 @@ fn Workshop.check_name(self, name: Str, owner: Id) {
   }
 }
 
+// Ids count up, and start again from 0 if a file has used the largest.
+fn Workshop.unused_id(self) -> Id {
+  claim not has_item(@items, result)
+
+  var id: Id = Id.of((@items.map(item => item.id).max() else 0) + 1) else 0
+  while @find(id) is not none { id += 1 }
+  id
+}
+
 pub fn Workshop.add(edit self, name: Str, kind: Kind) -> Id {
   claim if fails { identical(self, old self) }
   claim succeeds == is_free(unicode.trim(name), old @items, none)
   claim if succeeds { is_added(old @items, @items, result, name, kind) }
 
-  id: Id = (@items.map(item => item.id).max() else 0) + 1
+  id = @unused_id()
   @check_name(unicode.trim(name), id)
   @items.push(Item { id, name: unicode.trim(name), kind })
   id

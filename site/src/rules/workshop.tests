@@ -88,3 +88,10 @@ test "a new item that's refused a place inside a part isn't left on the shelves"
   expect shop.add_inside(bolt, "Thread", :part, 1) fails Refusal.part_with_contents
   expect names(shop) == ["Bolt"]
 }
+
+test "items can be added after a file has used the largest id" {
+  var shop = saved("[]", "[]", second_id: 1 << 56) else panic("that's a valid id")
+  nut = shop.add("Nut", :part)
+  bolt = shop.add("Bolt", :part)
+  expect (nut, bolt) == (0, 2) and names(shop) == ["A", "B", "Nut", "Bolt"]
+}
