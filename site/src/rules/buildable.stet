@@ -1,6 +1,6 @@
 // Finds how many of an assembly can be built from what's on the shelves, and what runs out.
 import ./item { Count, Id, Item, max_count }
-import ./plan { Counts, Plan, TooMany, count, is_plan_for, plan_for }
+import ./plan { Counts, Plan, TooMany, count, is_countable, is_plan_for, plan_for }
 import ./supply { can_supply, holds_up, plan_decides }
 import ./workshop { Workshop }
 
@@ -8,6 +8,19 @@ import ./workshop { Workshop }
 spec fn can_make(items: [Item], product: Item, number: Int) -> Bool {
   any wanted: Counts {
     count(wanted, product.id) >= product.stock + number and can_supply(items, wanted)
+  }
+}
+
+// Whether the order for `number` more of `product` needs at most `max_count` of everything.
+spec fn can_count(items: [Item], product: Item, number: Int) -> Bool {
+  0 <= product.stock + number <= max_count
+    and is_countable(items, only(product.id, product.stock + number))
+}
+
+// Whether the stock lasts until one more would be too many to count.
+spec fn outlasts_counting(items: [Item], product: Item) -> Bool {
+  any number: Int {
+    number >= 0 and can_make(items, product, number) and not can_count(items, product, number + 1)
   }
 }
 
@@ -26,6 +39,7 @@ spec fn names_what_runs_out(items: [Item], product: Item, limit: Limit) -> Bool 
 // Returns how many new ones of `product` can be built if nothing else is, and what stops the next.
 pub fn buildable(shop: Workshop, product: Item) -> Limit {
   require is_listed(shop, product)
+  claim if fails { outlasts_counting(shop.items, product) }
   claim if succeeds { can_make(shop.items, product, result.number) }
   claim if succeeds { not can_make(shop.items, product, result.number + 1) }
   claim if succeeds { result.number >= 0 and not result.runs_out.is_empty() }
@@ -40,6 +54,7 @@ pub fn buildable(shop: Workshop, product: Item) -> Limit {
 // restocked, and so on.
 pub fn limits(shop: Workshop, product: Item, most: Size) -> List<Limit> {
   require is_listed(shop, product)
+  claim if fails { outlasts_counting(shop.items, product) }
   claim if succeeds {
     result.first() is some(today)
       and can_make(shop.items, product, today.number)
@@ -66,6 +81,14 @@ fn is_listed(shop: Workshop, product: Item) -> Bool {
 
 // Finds how far the `watched` items go, supposing that there's plenty of every other part.
 fn limit_of(shop: Workshop, product: Item, watched: [Item]) -> Limit {
+  claim if fails {
+    any number: Int {
+      number >= 0
+        and (number == 0 or lasts(shop, product, number, watched))
+        and not can_count(shop.items, product, number + 1)
+    }
+  }
+
   claim if succeeds {
     result.number == 0 or lasts(shop, product, result.number, watched)
   }
@@ -111,6 +134,7 @@ fn lasts(shop: Workshop, product: Item, number: Int, watched: [Item]) -> Bool {
 // Plans `number` new ones, on top of those that are finished. It's none if that's too many to
 // count.
 fn plan_more(shop: Workshop, product: Item, number: Int) -> Plan? {
+  claim (result is none) == not can_count(shop.items, product, number)
   claim if result is some(plan) {
     0 <= product.stock + number <= max_count
       and is_plan_for(shop.items, only(product.id, product.stock + number), plan)

@@ -85,3 +85,21 @@ test "the number matches building them one at a time" (sketches: Sketches) {
     expect buildable(shop, product).number == built
   }
 }
+
+test "each later bar is what could be built after restocking those before it" (sketches: Sketches) {
+  shop = from_sketches(sketches)
+  for product in shop.products() {
+    var restocked = copy shop, named = List<Id>()
+    for bar in limits(shop, product, 9) {
+      expect described(bar) == described(buildable(restocked, product))
+      for item in bar.runs_out {
+        restocked.change(item.id, :stock(1_000_000))
+        named.push(item.id)
+      }
+    }
+
+    inside = shop.within(product.id)
+    unbuildable = shop.items.filter(item => inside.has(item.id) and item.contents.is_empty())
+    expect named.sorted() == unbuildable.map(item => item.id).sorted()
+  }
+}

@@ -34,7 +34,13 @@ pub spec fn is_plan_for(items: [Item], order: Counts, plan: Plan) -> Bool {
   }
 }
 
+// Whether no item is needed more than `max_count` times, which is all that a Plan can hold.
+pub spec fn is_countable(items: [Item], order: Counts) -> Bool {
+  any plan: Plan { is_plan_for(items, order, plan) }
+}
+
 pub fn plan_for(shop: Workshop, order: Counts) -> Plan {
+  claim succeeds == is_countable(shop.items, order)
   claim if succeeds { is_plan_for(shop.items, order, result) }
 
   // Nobody is sent to a shelf for more than it holds.
@@ -48,6 +54,7 @@ pub fn plan_for(shop: Workshop, order: Counts) -> Plan {
       count(needed, id) == count(order, id) + used_up(shop.items[..at], short, id)
     }
 
+    invariant starts_a_plan(shop.items[..at], order, short)
     invariant every done in shop.items[..at] {
       count(short, done.id) == max(count(needed, done.id) - done.stock, 0)
     }
@@ -64,6 +71,19 @@ pub fn plan_for(shop: Workshop, order: Counts) -> Plan {
       sum_same(shop.items[..at], p => used_by(p, short, id), p => used_by(p, before, id))
     }
 
+    prove starts_a_plan(shop.items[..at + 1], order, short)
+
+    // If there's a plan at all, it has room for all that has been counted so far.
+    prove every plan: Plan {
+      if is_plan_for(shop.items, order, plan) {
+        every inner in shop.items {
+          count(order, inner.id) + used_up(shop.items[..at + 1], short, inner.id) <= max_count
+        }
+      }
+    } by {
+      a_start_fits(shop, order, plan, short, at + 1)
+    }
+
     break_down(item, missing, edit needed)
   }
 
@@ -72,6 +92,10 @@ pub fn plan_for(shop: Workshop, order: Counts) -> Plan {
 
 // Adds the contents of `number` of an assembly to what's needed.
 fn break_down(assembly: Item, number: Count, edit needed: Counts) {
+  claim if fails {
+    any id, quantity in assembly.contents { count(old needed, id) + number * quantity > max_count }
+  }
+
   claim if succeeds {
     every id: Id {
       count(needed, id) == count(old needed, id) + number * (assembly.contents.get(id) else 0)
@@ -81,6 +105,55 @@ fn break_down(assembly: Item, number: Count, edit needed: Counts) {
   for child, quantity in assembly.contents {
     needed[child] = Count.of(count(needed, child) + number * quantity) else fail TooMany {}
   }
+}
+
+// Whether `short` is right for the items at the `top` of a workshop's list.
+spec fn starts_a_plan(top: [Item], order: Counts, short: Counts) -> Bool {
+  every item in top {
+    count(short, item.id)
+      == max(count(order, item.id) + used_up(top, short, item.id) - item.stock, 0)
+  }
+}
+
+// The first `size` items call for no more of anything than the whole plan does.
+proof fn a_start_fits(shop: Workshop, order: Counts, plan: Plan, short: Counts, size: Int) {
+  require 0 <= size <= shop.items.size
+  require is_plan_for(shop.items, order, plan) and starts_a_plan(shop.items[..size], order, short)
+  claim every inner in shop.items {
+    count(order, inner.id) + used_up(shop.items[..size], short, inner.id) <= max_count
+  }
+
+  a_start_agrees(shop, order, plan, short, size, size)
+  top = shop.items[..size]
+  prove every inner in shop.items {
+    used_up(top, short, inner.id) <= used_up(shop.items, plan.short, inner.id)
+  } by {
+    sum_same(top, p => used_by(p, short, inner.id), p => used_by(p, plan.short, inner.id))
+    prove used_up(shop.items[size..], plan.short, inner.id) >= 0
+  }
+}
+
+// There's only one way to start a plan. This shows it for the first `done` items.
+proof fn a_start_agrees(
+  shop: Workshop,
+  order: Counts,
+  plan: Plan,
+  short: Counts,
+  size: Int,
+  done: Int,
+) {
+  require 0 <= done <= size <= shop.items.size
+  require is_plan_for(shop.items, order, plan) and starts_a_plan(shop.items[..size], order, short)
+  claim every at in 0..done {
+    count(short, shop.items[at].id) == count(plan.short, shop.items[at].id)
+  }
+
+  if done == 0 { return }
+  a_start_agrees(shop, order, plan, short, size, done - 1)
+  id = shop.items[done - 1].id
+  sum_same(shop.items[..size], p => used_by(p, short, id), p => used_by(p, plan.short, id))
+  prove used_up(shop.items[size..], plan.short, id) == 0
+  prove used_up(shop.items, plan.short, id) == used_up(shop.items[..size], plan.short, id)
 }
 
 // The products that the owner has put on the next order.

@@ -1,4 +1,6 @@
-import ./shops { carts, id_of, set_order, set_stock }
+import ./shops {
+  Sketches, carts, enlarged, id_of, need_of, needs_a_billion, on_order, set_order, set_stock,
+}
 
 // What's needed of an item, what comes off the shelf, and what's short.
 fn figures(shop: Workshop, name: Str) -> (Int, Int, Int) {
@@ -45,3 +47,15 @@ test "counting goes right up to the limit, and is refused past it" {
 }
 
 expect plan_for(Workshop(), Counts()).needed.is_empty()
+
+test "a large order is refused just when it needs a billion of something" (sketches: Sketches) {
+  shop = enlarged(sketches)
+  if needs_a_billion(shop, on_order(shop)) {
+    expect plan_for(shop, next_order(shop)) fails TooMany {}
+  } else {
+    plan = plan_for(shop, next_order(shop))
+    expect shop.items.all(
+      item => count(plan.needed, item.id) == need_of(shop, item, on_order(shop))
+    )
+  }
+}

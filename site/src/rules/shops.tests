@@ -1,5 +1,5 @@
 // Workshops for the rules' tests.
-import ./item { Count, Id }
+import ./item { Count, Id, Item }
 import ./workshop { Workshop }
 
 pub fn id_of(shop: Workshop, name: Str) -> Id {
@@ -55,4 +55,35 @@ pub fn from_sketches(sketches: Sketches) -> Workshop {
   }
 
   shop
+}
+
+// The same tangle with every number raised, so that some of its orders need a billion pieces.
+pub fn enlarged(sketches: Sketches) -> Workshop {
+  small = from_sketches(sketches)
+  var shop = copy small
+  for item in small.items {
+    shop.change(item.id, :stock(item.stock * 8_000_000))
+    shop.change(item.id, :ordered(item.ordered * 30_000_000))
+  }
+
+  shop
+}
+
+// A slow model of what an order needs, which asks each assembly in turn and has no limit.
+pub fn need_of(shop: Workshop, item: Item, order: Map<Id, Int>) -> Int {
+  var need = order.get(item.id) else 0
+  for parent in shop.items {
+    quantity = parent.contents.get(item.id) else continue
+    need += quantity * max(need_of(shop, parent, order) - parent.stock, 0)
+  }
+
+  need
+}
+
+pub fn needs_a_billion(shop: Workshop, order: Map<Id, Int>) -> Bool {
+  shop.items.any(item => need_of(shop, item, order) >= 1_000_000_000)
+}
+
+pub fn on_order(shop: Workshop) -> Map<Id, Int> {
+  Map.of(shop.items, item => (item.id, Int(item.ordered)))
 }
