@@ -55,6 +55,8 @@ pub fn buildable(shop: Workshop, product: Item) -> Limit {
 pub fn limits(shop: Workshop, product: Item, most: Size) -> List<Limit> {
   require is_listed(shop, product)
   claim if fails { outlasts_counting(shop.items, product) }
+  claim terminates
+  claim never panics
   claim if succeeds {
     result.first() is some(today)
       and can_make(shop.items, product, today.number)
@@ -82,9 +84,8 @@ fn is_listed(shop: Workshop, product: Item) -> Bool {
 // Finds how far the `watched` items go, supposing that there's plenty of every other part.
 fn limit_of(shop: Workshop, product: Item, watched: [Item]) -> Limit {
   claim if fails {
-    any number: Int {
-      number >= 0
-        and (number == 0 or lasts(shop, product, number, watched))
+    any number: Size {
+      (number == 0 or lasts(shop, product, number, watched))
         and not can_count(shop.items, product, number + 1)
     }
   }
@@ -126,14 +127,17 @@ fn limit_of(shop: Workshop, product: Item, watched: [Item]) -> Limit {
 }
 
 // A guess that's too large to count is treated as too high, since the answer may be well below it.
-fn lasts(shop: Workshop, product: Item, number: Int, watched: [Item]) -> Bool {
+fn lasts(shop: Workshop, product: Item, number: Size, watched: [Item]) -> Bool {
+  claim never panics
+
   plan = plan_more(shop, product, number) else return false
   not watched.any(item => holds_up(item, plan))
 }
 
 // Plans `number` new ones, on top of those that are finished. It's none if that's too many to
 // count.
-fn plan_more(shop: Workshop, product: Item, number: Int) -> Plan? {
+fn plan_more(shop: Workshop, product: Item, number: Size) -> Plan? {
+  claim never panics
   claim (result is none) == not can_count(shop.items, product, number)
   claim if result is some(plan) {
     0 <= product.stock + number <= max_count

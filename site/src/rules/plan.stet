@@ -40,6 +40,7 @@ pub spec fn is_countable(items: [Item], order: Counts) -> Bool {
 }
 
 pub fn plan_for(shop: Workshop, order: Counts) -> Plan {
+  claim never panics
   claim succeeds == is_countable(shop.items, order)
   claim if succeeds { is_plan_for(shop.items, order, result) }
 
