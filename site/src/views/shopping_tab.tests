@@ -74,3 +74,34 @@ test "an order that's marked as sent comes off the shelves" {
   names = ["Desk lamp", "Lamp head", "Enamel shade", "Swing arm", "Brass tube", "Pivot joint"]
   expect names.map(name => tab.value("{name} on the shelf")) == ["0", "1", "9", "0", "565", "5"]
 }
+
+test "an order that two tabs both mark as sent comes off the shelves once" {
+  (first, second) = (order_desk_lamps(1), open_tab("/"))
+  for tab in [first, second] { tab.click("Mark the order as sent…") }
+  for tab in [first, second] { tab.click("Yes, it's sent") }
+  for tab in [first, second] { expect tab.texts(css(".finished"))[0] == "1 already built" }
+}
+
+test "an order isn't sent if another tab has made it too large meanwhile" {
+  (first, second) = (order_desk_lamps(8), open_tab("/"))
+  first.click("Mark the order as sent…")
+  enter(second, "Desk lamp ordered", "9")
+  first.click("Yes, it's sent")
+  expect first.has_text(css(".toast"), "The shelves don't have enough for this order.")
+  expect first.value("Desk lamp ordered") == "9"
+  expect first.texts(css(".finished"))[0] == "2 already built"
+}
+
+test "a part that two tabs have ticked is delivered once" {
+  (first, second) = (order_desk_lamps(12), open_tab("/"))
+  for tab in [first, second] {
+    tab.click("Shopping list")
+    tab.click("Select Tension spring")
+  }
+
+  second.click("Select Cast iron base")
+  for tab in [first, second] { tab.click("Put ticked parts on the shelves") }
+  first.click("Shelves")
+  expect first.value("Tension spring on the shelf") == "36"
+  expect first.value("Cast iron base on the shelf") == "10"
+}
