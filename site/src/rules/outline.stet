@@ -1,6 +1,7 @@
 // Unfolds the products into one row for each place where an item is used, and shares the stock out
 // among those rows from the top down.
-import ./item { Count, Id, Quantity }
+import ./edit_terms { is_inside }
+import ./item { Count, Id, Item, Quantity }
 import ./plan { Counts, TooMany, count }
 import ./workshop { Workshop }
 
@@ -29,6 +30,45 @@ spec fn follows_its_parent(row: Row, rows: [Row]) -> Bool {
   }
 }
 
+// A top row is a product with its order. Any other is a line of its assembly's contents.
+spec fn is_called_for(row: Row, above: [Row], items: [Item]) -> Bool {
+  if row.link is some(link) {
+    link.parent < above.size and any assembly in items {
+      assembly.id == above[link.parent].item and assembly.contents.get(row.item) == link.quantity
+    }
+  } else {
+    any item in items {
+      item.id == row.item and item.kind == :product and row.needed == item.ordered
+    }
+  }
+}
+
+// A row takes all that it needs, or else all that the rows above it have left.
+spec fn takes_its_share(row: Row, above: [Row], items: [Item]) -> Bool {
+  any item in items {
+    item.id == row.item and row.from_shelf == min(row.needed, item.stock - promised(above, item.id))
+  }
+}
+
+// How many rows for `id` hang from the row at `parent`, or from nothing if that's none.
+spec fn times_listed(rows: [Row], id: Id, parent: Int?) -> Int {
+  rows.count(
+    row => row.item == id
+      and if row.link is some(link) { parent == Int(link.parent) } else { parent is none }
+  )
+}
+
+// Each of a row's contents has just one row beneath it, though that may still be `waiting`.
+spec fn lists_contents_once(items: [Item], rows: [Row], waiting: [Row]) -> Bool {
+  every at, row in rows {
+    every id: Id {
+      if is_inside(items, row.item, id) {
+        times_listed(rows, id, at) + times_listed(waiting, id, at) == 1
+      }
+    }
+  }
+}
+
 // Assemblies that are reused at many levels can double the rows at each, so it stops at `max_rows`.
 pub fn outline_of(shop: Workshop, max_rows: Size) -> Outline {
   // One piece of stock is never promised to two branches.
@@ -40,24 +80,82 @@ pub fn outline_of(shop: Workshop, max_rows: Size) -> Outline {
     every row in result.rows { follows_its_parent(row, result.rows) }
   }
 
+  claim if succeeds {
+    every at, row in result.rows {
+      is_called_for(row, result.rows[..at], shop.items)
+        and takes_its_share(row, result.rows[..at], shop.items)
+    }
+  }
+
+  // Unless it's cut off, it has each product once, and each of a row's contents once beneath it.
+  claim if succeeds and not result.is_cut_off {
+    every item in shop.items {
+      if item.kind == :product { times_listed(result.rows, item.id, none) == 1 }
+    }
+  }
+
+  claim if succeeds and not result.is_cut_off { lists_contents_once(shop.items, result.rows, []) }
+
+  claim if succeeds {
+    if result.is_cut_off { result.rows.size == max_rows } else { result.rows.size <= max_rows }
+  }
+
   var rows = List<Row>(), taken = Counts()
-  var waiting =
-    shop.products().reversed().map(it => Row { item: it.id, link: none, needed: it.ordered })
+  var waiting = product_rows(shop).reversed()
   while rows.size < max_rows {
     invariant every item in shop.items { promised(rows, item.id) == count(taken, item.id) }
     invariant every item in shop.items { count(taken, item.id) <= item.stock }
     invariant every row in rows { follows_its_parent(row, rows) }
     invariant every row in waiting { follows_its_parent(row, rows) }
+    invariant rows.size <= max_rows
+    invariant every row in waiting { is_called_for(row, rows, shop.items) }
+    invariant every at, row in rows { is_called_for(row, rows[..at], shop.items) }
+    invariant every at, row in rows { takes_its_share(row, rows[..at], shop.items) }
+    invariant every item in shop.items {
+      if item.kind == :product {
+        times_listed(rows, item.id, none) + times_listed(waiting, item.id, none) == 1
+      }
+    }
 
+    invariant lists_contents_once(shop.items, rows, waiting)
+
+    spec (rows_before, waiting_before) = (rows, waiting)
     next = waiting.pop() else break
     item = shop.item(next.item)
     row = Row { ..next, from_shelf: min(next.needed, item.stock - count(taken, item.id)) }
     taken[item.id] = count(taken, item.id) + row.from_shelf
     rows.push(row)
-    waiting.extend(rows_under(row, rows.size - 1, item.contents).reversed())
+    under = rows_under(row, rows.size - 1, item.contents)
+    waiting.extend(under.reversed())
+
+    // The rows that are new hang from the new row, and no others do.
+    prove every at in 0..rows.size {
+      every id: Id {
+        times_listed(rows, id, at) + times_listed(waiting, id, at)
+          == times_listed(rows_before, id, at)
+            + times_listed(waiting_before, id, at)
+            + times_listed(under, id, at)
+      }
+    }
+
+    prove every at in 0..rows.size - 1 {
+      every id: Id { times_listed(under, id, at) == 0 }
+    }
+
+    prove every id: Id { times_listed(rows_before, id, rows.size - 1) == 0 }
+    prove every id: Id { times_listed(waiting_before, id, rows.size - 1) == 0 }
   }
 
   Outline { rows, is_cut_off: not waiting.is_empty() }
+}
+
+fn product_rows(shop: Workshop) -> List<Row> {
+  claim every row in result { row.link is none and is_called_for(row, [], shop.items) }
+  claim every item in shop.items {
+    if item.kind == :product { times_listed(result, item.id, none) == 1 }
+  }
+
+  shop.products().map(it => Row { item: it.id, link: none, needed: it.ordered })
 }
 
 fn rows_under(row: Row, parent: Size, contents: Map<Id, Quantity>) -> List<Row> {
@@ -70,8 +168,16 @@ fn rows_under(row: Row, parent: Size, contents: Map<Id, Quantity>) -> List<Row> 
     }
   }
 
+  claim if succeeds {
+    every id, _ in contents { times_listed(result, id, parent) == 1 }
+  }
+
   var rows = List<Row>()
   for item, quantity in contents {
+    invariant every id: Id {
+      times_listed(rows, id, parent) == if contents.has(id) and not _rest.has(id) { 1 } else { 0 }
+    }
+
     needed = Count.of(row.short() * quantity) else fail TooMany {}
     rows.push(Row { item, link: Link { parent, quantity }, needed })
   }

@@ -1,5 +1,5 @@
 import ./plan { next_order, plan_for }
-import ./shops { Sketches, carts, from_sketches, set_order, set_stock }
+import ./shops { Shelf, Sketches, carts, from_sketches, set_order, set_stock }
 
 fn described(shop: Workshop) -> List<Text> {
   outline = outline_of(shop, 100)
@@ -46,3 +46,33 @@ test "each item's rows add up to the plan" (sketches: Sketches) {
     expect rows.sum(row => row.from_shelf) == plan.from_shelf(item.id)
   }
 }
+
+// The slow model finishes each branch before it starts the next.
+fn unfold(shop: Workshop, id: Id, link: Link?, needed: Count, edit rows: List<Row>) {
+  (item, position) = (shop.item(id), rows.size)
+  left = item.stock - rows.filter(row => row.item == id).sum(row => row.from_shelf)
+  rows.push(Row { item: id, link, needed, from_shelf: min(needed, left) })
+  for inner, quantity in item.contents {
+    unfold(
+      shop,
+      inner,
+      Link { parent: position, quantity },
+      max(needed - left, 0) * quantity,
+      edit rows,
+    )
+  }
+}
+
+test "the rows are in order, wherever they're cut off" (sketches: Sketches, max_rows: Shelf) {
+  shop = from_sketches(sketches)
+  var rows = List<Row>()
+  for item in shop.items.sorted_by(item => item.id) {
+    if item.kind == :product { unfold(shop, item.id, none, item.ordered, edit rows) }
+  }
+
+  expect outline_of(shop, rows.size) == Outline { rows: copy rows, is_cut_off: false }
+  expect outline_of(shop, max_rows)
+    == Outline { rows: rows[..min(max_rows, rows.size)], is_cut_off: max_rows < rows.size }
+}
+
+expect outline_of(Workshop(), 0) == Outline { rows: [], is_cut_off: false }
