@@ -1,9 +1,11 @@
 // Unfolds the products into one row for each place where an item is used, and shares the stock out
 // among those rows from the top down.
 import ./edit_terms { is_inside }
-import ./item { Count, Id, Item, Quantity }
-import ./plan { Counts, TooMany, count }
+import ./item { Count, Id, Item, Quantity, max_count }
+import ./plan { Counts, Plan, TooMany, count, plans_the_order, used_by, used_up }
 import ./workshop { Workshop }
+
+part outline_totals
 
 // Where a row hangs: the position of its assembly's row, and how many go into one of those.
 pub data Link { parent: Size, quantity: Quantity }
@@ -15,6 +17,10 @@ pub data Row { item: Id, link: Link?, needed: Count, from_shelf: Count = 0 }
 pub fn Row.short(self) -> Count { @needed - @from_shelf }
 
 pub data Outline { rows: List<Row>, is_cut_off: Bool }
+
+spec fn demanded(rows: [Row], id: Id) -> Int {
+  rows.sum(row => if row.item == id { row.needed } else { 0 })
+}
 
 pub spec fn promised(rows: [Row], id: Id) -> Int {
   rows.sum(row => if row.item == id { row.from_shelf } else { 0 })
@@ -69,8 +75,18 @@ spec fn lists_contents_once(items: [Item], rows: [Row], waiting: [Row]) -> Bool 
   }
 }
 
+spec fn adds_up_to(plan: Plan, rows: [Row], items: [Item]) -> Bool {
+  every item in items {
+    demanded(rows, item.id) == count(plan.needed, item.id)
+      and promised(rows, item.id) == plan.from_shelf(item.id)
+  }
+}
+
 // Assemblies that are reused at many levels can double the rows at each, so it stops at `max_rows`.
 pub fn outline_of(shop: Workshop, max_rows: Size) -> Outline {
+  claim terminates
+  claim never panics
+
   // One piece of stock is never promised to two branches.
   claim if succeeds {
     every item in shop.items { promised(result.rows, item.id) <= item.stock }
@@ -100,6 +116,17 @@ pub fn outline_of(shop: Workshop, max_rows: Size) -> Outline {
     if result.is_cut_off { result.rows.size == max_rows } else { result.rows.size <= max_rows }
   }
 
+  // There's an outline whenever the order can be counted, and a whole one agrees with the plan.
+  claim if fails {
+    not any plan: Plan { plans_the_order(shop.items, plan) }
+  }
+
+  claim if succeeds and not result.is_cut_off {
+    every plan: Plan {
+      if plans_the_order(shop.items, plan) { adds_up_to(plan, result.rows, shop.items) }
+    }
+  }
+
   var rows = List<Row>(), taken = Counts()
   var waiting = product_rows(shop).reversed()
   while rows.size < max_rows {
@@ -118,6 +145,8 @@ pub fn outline_of(shop: Workshop, max_rows: Size) -> Outline {
     }
 
     invariant lists_contents_once(shop.items, rows, waiting)
+    invariant uses_stock_first(shop.items, rows)
+    invariant is_balanced(shop.items, rows, waiting)
 
     spec (rows_before, waiting_before) = (rows, waiting)
     next = waiting.pop() else break
@@ -125,6 +154,8 @@ pub fn outline_of(shop: Workshop, max_rows: Size) -> Outline {
     row = Row { ..next, from_shelf: min(next.needed, item.stock - count(taken, item.id)) }
     taken[item.id] = count(taken, item.id) + row.from_shelf
     rows.push(row)
+    prove uses_stock_first(shop.items, rows)
+    proof a_row_keeps_the_balance(shop, rows_before, waiting_before, rows, waiting, row, item)
     under = rows_under(row, rows.size - 1, item.contents)
     waiting.extend(under.reversed())
 
@@ -146,6 +177,14 @@ pub fn outline_of(shop: Workshop, max_rows: Size) -> Outline {
     prove every id: Id { times_listed(waiting_before, id, rows.size - 1) == 0 }
   }
 
+  prove every plan: Plan {
+    if waiting.is_empty() and plans_the_order(shop.items, plan) {
+      adds_up_to(plan, rows, shop.items)
+    }
+  } by {
+    rows_add_up(shop, plan, rows, shop.items.size)
+  }
+
   Outline { rows, is_cut_off: not waiting.is_empty() }
 }
 
@@ -155,7 +194,17 @@ fn product_rows(shop: Workshop) -> List<Row> {
     if item.kind == :product { times_listed(result, item.id, none) == 1 }
   }
 
-  shop.products().map(it => Row { item: it.id, link: none, needed: it.ordered })
+  claim every item in shop.items { demanded(result, item.id) == item.ordered }
+
+  products = shop.products()
+  rows = products.map(it => Row { item: it.id, link: none, needed: it.ordered })
+  prove every at, row in rows {
+    times_listed(rows, row.item, none) == 1 and demanded(rows, row.item) == row.needed
+  } by {
+    the_only_row(rows, at)
+  }
+
+  rows
 }
 
 fn rows_under(row: Row, parent: Size, contents: Map<Id, Quantity>) -> List<Row> {
@@ -172,8 +221,23 @@ fn rows_under(row: Row, parent: Size, contents: Map<Id, Quantity>) -> List<Row> 
     every id, _ in contents { times_listed(result, id, parent) == 1 }
   }
 
+  claim if succeeds {
+    every id: Id {
+      demanded(result, id) == (row.needed - row.from_shelf) * (contents.get(id) else 0)
+    }
+  }
+
+  claim if fails {
+    any _, quantity in contents { (row.needed - row.from_shelf) * quantity > max_count }
+  }
+
   var rows = List<Row>()
   for item, quantity in contents {
+    invariant every id: Id {
+      demanded(rows, id)
+        == if _rest.has(id) { 0 } else { (row.needed - row.from_shelf) * (contents.get(id) else 0) }
+    }
+
     invariant every id: Id {
       times_listed(rows, id, parent) == if contents.has(id) and not _rest.has(id) { 1 } else { 0 }
     }

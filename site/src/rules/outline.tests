@@ -76,3 +76,13 @@ test "the rows are in order, wherever they're cut off" (sketches: Sketches, max_
 }
 
 expect outline_of(Workshop(), 0) == Outline { rows: [], is_cut_off: false }
+
+test "an outline counts right up to the limit, and is refused past it" {
+  var shop = carts()
+  set_order(edit shop, "Barrow", 999_999_999)
+  set_stock(edit shop, "Wheel", 875_000_000)
+  expect described(shop)[6..8]
+    == ["Barrow/Wheel: 875000000 of 999999999", "Barrow/Wheel/Spoke: 0 of 999999992"]
+  set_stock(edit shop, "Wheel", 874_999_999)
+  expect described(shop) fails TooMany {}
+}

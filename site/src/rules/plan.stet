@@ -163,3 +163,11 @@ pub fn next_order(shop: Workshop) -> Counts {
 
   Map.of(shop.items, item => (item.id, item.ordered))
 }
+
+// Whether this is the plan for what the owner has ordered.
+pub spec fn plans_the_order(items: [Item], plan: Plan) -> Bool {
+  any order: Counts {
+    is_plan_for(items, order, plan)
+      and every item in items { count(order, item.id) == item.ordered }
+  }
+}

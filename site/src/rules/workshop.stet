@@ -63,6 +63,12 @@ pub fn Workshop.named(self, name: Str) -> read Item? {
 
 // The products, in the order that they were entered.
 pub fn Workshop.products(self) -> List<Item> {
+  claim every item in result { item.kind == :product and is_among(item, @items) }
+  claim every item in @items { item.kind != :product or is_among(item, result) }
+  claim every later in 0..result.size {
+    every earlier in 0..later { result[earlier].id < result[later].id }
+  }
+
   @items.filter(item => item.kind == :product).sorted_by(item => item.id)
 }
 
