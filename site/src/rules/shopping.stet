@@ -1,7 +1,7 @@
 // Turns what a plan is short of into whole packs to buy.
 import ./item { Count, Item, Money }
 import ./plan { Counts, Plan, count, is_plan_for }
-import ./supply { holds_up }
+import ./supply { can_supply, holds_up, plan_decides }
 import ./workshop { Workshop }
 
 pub data Purchase { part: Item, short: Count, packs: Count }
@@ -11,8 +11,15 @@ pub fn Purchase.bought(self) -> Int { @packs * @part.pack_size }
 pub fn Purchase.spare(self) -> Int { @bought() - @short }
 
 pub fn Purchase.cost(self) -> Money? {
+  claim (result is none) == (@part.pack_price is none)
+  claim if result is some(cost) { cost.units == cents_for(self) }
+
   price: Money = try @part.pack_price
   price * @packs
+}
+
+spec fn cents_for(line: Purchase) -> Int {
+  if line.part.pack_price is some(price) { price.units * line.packs } else { 0 }
 }
 
 pub fn shopping_list(shop: Workshop, plan: Plan) -> List<Purchase> {
@@ -48,6 +55,12 @@ fn purchase(part: Item, short: Count) -> Purchase {
 
 // Adds up the lines that have a price. It's none if that's more than a Money can hold.
 pub fn total_cost(list: [Purchase]) -> Money? {
+  claim if result is some(total) {
+    total.units == list.sum(cents_for)
+  } else {
+    list.sum(cents_for) > Int.max_value()
+  }
+
   var cents = 0
   for line in list {
     if line.cost() is some(cost) { cents = try cents.checked_add(cost.units) }
@@ -60,4 +73,13 @@ pub fn total_cost(list: [Purchase]) -> Money? {
 // make up for those.
 pub fn unlisted(shop: Workshop, plan: Plan) -> List<Item> {
   shop.items.filter(item => item.kind != :part and holds_up(item, plan))
+}
+
+// The page says that the whole order can be made from stock if both of those lists are empty.
+pub proof fn nothing_to_buy_means_ready(shop: Workshop, order: Counts, plan: Plan) {
+  require is_plan_for(shop.items, order, plan)
+  claim can_supply(shop.items, order)
+    == (shopping_list(shop, plan).is_empty() and unlisted(shop, plan).is_empty())
+
+  plan_decides(shop, order, plan)
 }
