@@ -5,7 +5,7 @@ import ./item { Count, Id, Item, Quantity, max_count }
 import ./plan { Counts, Plan, TooMany, count, plans_the_order, used_by, used_up }
 import ./workshop { Workshop }
 
-part outline_totals
+part outline_lemmas
 
 // Where a row hangs: the position of its assembly's row, and how many go into one of those.
 pub data Link { parent: Size, quantity: Quantity }
@@ -158,23 +158,9 @@ pub fn outline_of(shop: Workshop, max_rows: Size) -> Outline {
     proof a_row_keeps_the_balance(shop, rows_before, waiting_before, rows, waiting, row, item)
     under = rows_under(row, rows.size - 1, item.contents)
     waiting.extend(under.reversed())
-
-    // The rows that are new hang from the new row, and no others do.
-    prove every at in 0..rows.size {
-      every id: Id {
-        times_listed(rows, id, at) + times_listed(waiting, id, at)
-          == times_listed(rows_before, id, at)
-            + times_listed(waiting_before, id, at)
-            + times_listed(under, id, at)
-      }
-    }
-
-    prove every at in 0..rows.size - 1 {
-      every id: Id { times_listed(under, id, at) == 0 }
-    }
-
-    prove every id: Id { times_listed(rows_before, id, rows.size - 1) == 0 }
-    prove every id: Id { times_listed(waiting_before, id, rows.size - 1) == 0 }
+    proof a_row_lists_its_contents(
+      shop.items, rows_before, waiting_before, rows, waiting, row, under,
+    )
   }
 
   prove every plan: Plan {

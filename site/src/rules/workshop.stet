@@ -145,7 +145,17 @@ pub fn Workshop.within(self, id: Id) -> Set<Id> {
 
     if not found.has(item.id) { continue }
     prove every inner, _ in item.contents { is_within(@items, id, inner) }
-    for inner, _ in item.contents { found.add(inner) }
+    spec before = found
+    for inner, _ in item.contents {
+      invariant every seen: Id {
+        found.has(seen) == (before.has(seen) or (item.contents.has(seen) and not _rest.has(seen)))
+      }
+
+      found.add(inner)
+    }
+
+    // Only its contents were added, and none of those is above it.
+    prove every above in @items[..at] { not item.contents.has(above.id) }
   }
 
   found

@@ -1,5 +1,5 @@
-// Proves that an outline's rows add up to the plan, though the two are worked out in different
-// ways.
+// The lemmas behind outline_of's claims. Most go to show that its rows add up to the plan, though
+// the two are worked out in different ways.
 part of outline
 
 spec fn unmet(rows: [Row], id: Id) -> Int { demanded(rows, id) - promised(rows, id) }
@@ -41,6 +41,44 @@ proof fn the_only_row(rows: [Row], at: Int) {
   claim demanded(rows, rows[at].item) == rows[at].needed
 
   sum_differs_at(rows, at, row => if row.item == rows[at].item { row.needed } else { 0 }, _ => 0)
+}
+
+// The rows that are new hang from the new row, and no others do.
+proof fn a_row_lists_its_contents(
+  items: [Item],
+  rows_before: [Row],
+  waiting_before: [Row],
+  rows: [Row],
+  waiting: [Row],
+  row: Row,
+  under: [Row],
+) {
+  require lists_contents_once(items, rows_before, waiting_before)
+  require identical(rows, rows_before + [row])
+  require every earlier in rows_before { follows_its_parent(earlier, rows_before) }
+  require every earlier in waiting_before { follows_its_parent(earlier, rows_before) }
+  require every added in under { added.link is some(link) and link.parent == rows_before.size }
+  require every id: Id {
+    if is_inside(items, row.item, id) { times_listed(under, id, rows_before.size) == 1 }
+  }
+
+  require every at in 0..rows.size {
+    every id: Id {
+      times_listed(rows, id, at) + times_listed(waiting, id, at)
+        == times_listed(rows_before, id, at)
+          + times_listed(waiting_before, id, at)
+          + times_listed(under, id, at)
+    }
+  }
+
+  claim lists_contents_once(items, rows, waiting)
+
+  prove every at in 0..rows_before.size {
+    every id: Id { times_listed(under, id, at) == 0 }
+  }
+
+  prove every id: Id { times_listed(rows_before, id, rows_before.size) == 0 }
+  prove every id: Id { times_listed(waiting_before, id, rows_before.size) == 0 }
 }
 
 // A new row asks for its own contents, and leaves the other rows' as they were.
