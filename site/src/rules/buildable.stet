@@ -108,6 +108,7 @@ fn limit_of(shop: Workshop, product: Item, watched: [Item]) -> Limit {
 
   var enough = 0, too_many = 1
   while lasts(shop, product, too_many, watched) {
+    // The guess doubles until the stock no longer lasts for it.
     invariant 0 <= enough < too_many and (enough == 0 or lasts(shop, product, enough, watched))
 
     (enough, too_many) = (too_many, too_many * 2)

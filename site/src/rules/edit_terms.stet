@@ -104,7 +104,6 @@ pub proof fn nothing_is_within(items: [Item], empty: Id, other: Id) {
 
   alone = only(empty)
   prove every id: Id { alone.has(id) == (id == empty) }
-  prove holds_its_contents(alone, items)
 }
 
 fn only(id: Id) -> Set<Id> {

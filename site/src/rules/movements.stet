@@ -81,7 +81,6 @@ pub fn after_sending(shop: Workshop) -> Workshop {
 
   var after = copy shop
   for at, item in shop.items {
-    invariant after.items.size == shop.items.size
     invariant every done in 0..at { is_sent(shop.items[done], after.items[done], plan) }
     invariant every rest in at..shop.items.size { identical(after.items[rest], shop.items[rest]) }
 

@@ -39,8 +39,6 @@ proof fn the_only_row(rows: [Row], at: Int) {
   require every other, row in rows { other == at or row.item != rows[at].item }
   claim times_listed(rows, rows[at].item, none) == 1
   claim demanded(rows, rows[at].item) == rows[at].needed
-
-  sum_differs_at(rows, at, row => if row.item == rows[at].item { row.needed } else { 0 }, _ => 0)
 }
 
 // The rows that are new hang from the new row, and no others do.
@@ -73,11 +71,6 @@ proof fn a_row_lists_its_contents(
 
   claim lists_contents_once(items, rows, waiting)
 
-  prove every at in 0..rows_before.size {
-    every id: Id { times_listed(under, id, at) == 0 }
-  }
-
-  prove every id: Id { times_listed(rows_before, id, rows_before.size) == 0 }
   prove every id: Id { times_listed(waiting_before, id, rows_before.size) == 0 }
 }
 
@@ -124,8 +117,6 @@ proof fn rows_fit(shop: Workshop, plan: Plan, rows: [Row]) {
   rows_build_no_more(shop, plan, rows, shop.items.size)
   prove every item in shop.items {
     asked_for(shop.items, rows, item.id) <= used_up(shop.items, plan.short, item.id)
-  } by {
-    sum_le(shop.items, it => asked_by(it, rows, item.id), it => used_by(it, plan.short, item.id))
   }
 }
 

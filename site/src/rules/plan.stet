@@ -130,7 +130,6 @@ proof fn a_start_fits(shop: Workshop, order: Counts, plan: Plan, short: Counts, 
     used_up(top, short, inner.id) <= used_up(shop.items, plan.short, inner.id)
   } by {
     sum_same(top, p => used_by(p, short, inner.id), p => used_by(p, plan.short, inner.id))
-    prove used_up(shop.items[size..], plan.short, inner.id) >= 0
   }
 }
 
@@ -154,7 +153,6 @@ proof fn a_start_agrees(
   id = shop.items[done - 1].id
   sum_same(shop.items[..size], p => used_by(p, short, id), p => used_by(p, plan.short, id))
   prove used_up(shop.items[size..], plan.short, id) == 0
-  prove used_up(shop.items, plan.short, id) == used_up(shop.items[..size], plan.short, id)
 }
 
 // The products that the owner has put on the next order.

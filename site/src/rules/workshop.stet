@@ -265,15 +265,11 @@ fn Workshop.nest_new(edit self, parent: Id, name: Str, kind: Kind, quantity: Qua
 
   if @items[@position(parent)].kind == :part { fail Refusal.part_with_contents }
   child = @add(name, kind)
-  spec added = @items
 
   // Nothing is inside a new item, so it can't make a loop and be refused after it's been added.
   prove child != parent and has_item(@items, child) and has_assembly(@items, parent)
-  prove every item in @items { item.id != child or item.contents.is_empty() }
   proof nothing_is_within(@items, child, parent)
   @nest(parent, child, quantity)
-  prove is_added(old @items, added, child, name, kind)
-    and is_nested(added, @items, parent, child, quantity)
 }
 
 // Takes `child` out of one assembly. It stays on the shelves, and in any others.

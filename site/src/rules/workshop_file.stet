@@ -27,6 +27,7 @@ fn check_names(shop: Workshop) {
   items = shop.items
   var keys = List<Text>()
   for at, item in items {
+    // The names so far are good, and `keys` has each of them.
     invariant keys.size == at
       and every done in 0..at { keys[done] == unicode.name_key(items[done].name) }
     invariant are_well_named(items[..at])
