@@ -154,6 +154,10 @@ fn plan_more(shop: Workshop, product: Item, number: Size) -> Plan? {
 }
 
 fn only(id: Id, number: Count) -> Counts {
+  claim every other: Id {
+    count(result, other) == if other == id { number } else { 0 }
+  }
+
   var counts = Counts()
   counts[id] = number
   counts

@@ -35,6 +35,10 @@ pub spec fn can_nest(items: [Item], parent: Id, child: Id) -> Bool {
   has_item(items, child) and has_assembly(items, parent) and not is_within(items, child, parent)
 }
 
+pub spec fn is_called(item: Item, name: Str) -> Bool {
+  unicode.name_key(item.name) == unicode.name_key(name)
+}
+
 // No name is blank, and no two differ only in case or in the spaces around them.
 pub spec fn are_well_named(items: [Item]) -> Bool {
   (every item in items { not unicode.trim(item.name).is_empty() }) and every a in items {
@@ -46,9 +50,8 @@ pub spec fn are_well_named(items: [Item]) -> Bool {
 
 // Whether `name` isn't blank, and no item but its `owner` has it.
 pub spec fn is_free(name: Str, items: [Item], owner: Id?) -> Bool {
-  not unicode.trim(name).is_empty() and every item in items {
-    item.id == owner or unicode.name_key(item.name) != unicode.name_key(name)
-  }
+  not unicode.trim(name).is_empty()
+    and every item in items { item.id == owner or not is_called(item, name) }
 }
 
 pub spec fn is_added(before: [Item], after: [Item], id: Id, name: Str, kind: Kind) -> Bool {

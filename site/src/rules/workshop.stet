@@ -3,7 +3,7 @@ import json { Json }
 import unicode
 import ./edit_terms {
   are_well_named, can_nest, differs_in_quantity, has_assembly, has_item, holds_its_contents,
-  is_added, is_free, is_inside, is_nested, is_new_inside, is_within, nothing_is_within,
+  is_added, is_called, is_free, is_inside, is_nested, is_new_inside, is_within, nothing_is_within,
 }
 import ./item { Change, Id, Item, Kind, Quantity }
 
@@ -57,6 +57,12 @@ pub fn Workshop.item(self, id: Id) -> read Item { @find(id) else panic("item {id
 
 // Finds an item by its name, whatever the case and the spaces around it.
 pub fn Workshop.named(self, name: Str) -> read Item? {
+  claim if result is some(item) {
+    is_among(item, @items) and is_called(item, name)
+  } else {
+    every item in @items { not is_called(item, name) }
+  }
+
   wanted = unicode.name_key(name)
   @items.first_where(item => unicode.name_key(item.name) == wanted)
 }
