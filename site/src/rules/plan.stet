@@ -40,6 +40,7 @@ pub spec fn is_countable(items: [Item], order: Counts) -> Bool {
 }
 
 pub fn plan_for(shop: Workshop, order: Counts) -> Plan {
+  claim terminates
   claim never panics
   claim succeeds == is_countable(shop.items, order)
   claim if succeeds { is_plan_for(shop.items, order, result) }
@@ -157,6 +158,7 @@ proof fn a_start_agrees(
 
 // The products that the owner has put on the next order.
 pub fn next_order(shop: Workshop) -> Counts {
+  claim never panics
   claim every item in shop.items { count(result, item.id) == item.ordered }
 
   Map.of(shop.items, item => (item.id, item.ordered))
