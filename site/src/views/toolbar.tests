@@ -111,3 +111,18 @@ test "damaged storage is reported, and its text is kept" {
   tab.click("Start my own")
   expect tab.stored(:unsent, "nested-parts-list.unread") == "damaged"
 }
+
+test "Start my own asks first, once the example holds the owner's work" {
+  tab = open_tab("/")
+  tab.click("New product")
+  enter(tab, "Product name", "Stool")
+  tab.reload()
+  tab.click("Start my own")
+  expect tab.count(css(".product")) == 4
+  tab.click("Cancel")
+  tab.reload()
+  expect tab.count(css(".product")) == 4
+  tab.click("Start my own")
+  tab.click("Replace")
+  expect tab.count(css(".product")) == 0
+}
