@@ -1,8 +1,10 @@
 import icons { Icon }
+import widgets/dialog
 import widgets/shortcuts { Command }
 import widgets/tabs
 import widgets/toasts
 import widgets/tooltips
+import ./rules/workshop_file { read_workshop }
 import ./store
 import ./views/notices { Notices }
 import ./views/outline_tab { OutlineTab }
@@ -11,6 +13,13 @@ import ./views/shelves_tab { ShelvesTab }
 import ./views/shopping_tab { ShoppingTab }
 import ./views/side { Side }
 import ./views/toolbar { Toolbar }
+
+// The owner's workshop is only replaced if they've said yes, or have chosen a file in its place.
+claim before store.load_example() { dialog.confirm returned true }
+
+claim before store.replace_with(_) {
+  dialog.confirm returned true or read_workshop returned _ or store.is_untouched returned true
+}
 
 table Tab  | label: Str {
   outline  | "Outline"

@@ -32,6 +32,9 @@ pub live is_unreadable = @slot.is_unreadable
 pub live can_undo = @history.can_undo()
 pub live can_redo = @history.can_redo()
 
+// Whether the workshop is the example as it comes, and so holds none of the owner's work.
+pub fn is_untouched() -> Bool { @shop == example.lamp_workshop() }
+
 pub fn undo_edit() {
   var saved = copy @slot.value
   if @history.undo(edit saved) { @slot.set(saved) }
