@@ -1,5 +1,10 @@
 import ../rules/workshop { Workshop }
 import ../store
+import ./start_over
+
+fn start_my_own() {
+  if store.is_untouched() { store.replace_with(Workshop()) } else { start_over.ask(with_example: false) }
+}
 
 pub view Notices() {
   if store.is_unreadable {
@@ -15,7 +20,7 @@ pub view Notices() {
         <b>"This is an example workshop. "</b>
         "Change an order, or pick a row of the outline to edit it, and everything is recounted."
       </p>
-      <button class="small" on.click={store.replace_with(Workshop())}>"Start my own"</button>
+      <button class="small" on.click={start_my_own()}>"Start my own"</button>
       <button class="ghost small" on.click={store.keep_example()}>"Keep this one"</button>
     </div>
   }

@@ -5,10 +5,10 @@ import json
 import uploads
 import widgets/dialog
 import widgets/menus { Menu, MenuItem }
-import ../rules/workshop { Workshop }
 import ../rules/workshop_file { BadFile, read_workshop }
 import ../selection
 import ../store
+import ./start_over
 
 pub view Toolbar() {
   <button
@@ -41,8 +41,8 @@ view WorkshopMenu() {
     }
     <MenuItem on.click={save_to_file()}>"Save to a file"</MenuItem>
     <MenuItem on.click={@is_opening = true}>"Open a file…"</MenuItem>
-    <MenuItem on.click={start_over(with_example: false)}>"Start an empty one…"</MenuItem>
-    <MenuItem on.click={start_over(with_example: true)}>"Load the example…"</MenuItem>
+    <MenuItem on.click={start_over.ask(with_example: false)}>"Start an empty one…"</MenuItem>
+    <MenuItem on.click={start_over.ask(with_example: true)}>"Load the example…"</MenuItem>
   </Menu>
   if @is_opening { <OpenDialog on.close={@is_opening = false}/> }
   <dialog.ConfirmDialog/>
@@ -50,15 +50,6 @@ view WorkshopMenu() {
 
 fn save_to_file() {
   Files.download(File([json.encode(store.shop)], "workshop.json"))
-}
-
-action start_over(with_example: Bool) {
-  skip if running
-
-  detail = "Undo brings it back only until you leave the page. To keep it, save it to a file first."
-  if not await dialog.confirm("Replace this workshop?", detail, accept: "Replace") { return }
-  selection.close()
-  if with_example { store.load_example() } else { store.replace_with(Workshop()) }
 }
 
 fn describe(problem: BadFile) -> Text {
