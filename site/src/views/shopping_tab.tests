@@ -105,3 +105,13 @@ test "a part that two tabs have ticked is delivered once" {
   expect first.value("Tension spring on the shelf") == "36"
   expect first.value("Cast iron base on the shelf") == "10"
 }
+
+test "a yes to one order doesn't send the next, which another tab has entered meanwhile" {
+  (first, second) = (order_desk_lamps(1), open_tab("/"))
+  for tab in [first, second] { tab.click("Mark the order as sent…") }
+  second.click("Yes, it's sent")
+  enter(second, "Wall light ordered", "3")
+  first.click("Yes, it's sent")
+  expect first.value("Wall light ordered") == "3"
+  expect first.has_text(css(".toast"), "Another tab has changed the workshop")
+}
