@@ -17,3 +17,14 @@ pub fn enter(tab: BrowserTab, field: Str, text: Str) {
 }
 
 pub fn open_row(tab: BrowserTab, words: Str) { tab.click(css(".branch .name", text: words)) }
+
+pub fn saved_text(tab: BrowserTab) -> Text {
+  tab.stored(:unsent, "nested-parts-list") else panic("nothing has been saved")
+}
+
+// Replaces some of the saved text, as another tab's edit would. A frozen tab doesn't hear of that.
+pub fn save_elsewhere(tab: BrowserTab, was: Str, now: Str, is_heard: Bool) {
+  text = saved_text(tab)
+  if not text.contains(was) { panic("{was} isn't in the saved text") }
+  tab.store(:unsent, "nested-parts-list", text.replace(was, now), is_heard: is_heard)
+}

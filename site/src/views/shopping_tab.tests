@@ -1,5 +1,5 @@
 import test_tabs { BrowserTab, css, open_tab }
-import ../reading { enter, summary_lines }
+import ../reading { enter, save_elsewhere, saved_text, summary_lines }
 
 with test_tabs
 
@@ -114,4 +114,26 @@ test "a yes to one order doesn't send the next, which another tab has entered me
   first.click("Yes, it's sent")
   expect first.value("Wall light ordered") == "3"
   expect first.has_text(css(".toast"), "Another tab has changed the workshop")
+}
+
+test "stock only moves in the workshop that the owner was looking at" {
+  set_time_limit(2m)
+  (was, now) = each((`"ordered":5`, `"ordered":4`), (`"stock":16`, `"stock":56`), (`,35]`, `,30]`))
+
+  tab = order_desk_lamps(5)
+  is_sending = each(true, false)
+  if is_sending {
+    tab.click("Mark the order as sent…")
+  } else {
+    enter(tab, "Wall light ordered", "6")
+    tab.click("Shopping list")
+    tab.click("Select Tension spring")
+  }
+
+  // The question hides even a change that's heard.
+  save_elsewhere(tab, was, now, is_heard: is_sending and each(true, false))
+  before = saved_text(tab)
+  tab.click(if is_sending { "Yes, it's sent" } else { "Put ticked parts on the shelves" })
+  expect saved_text(tab) == before
+  expect tab.has_text(css(".toast"), "Another tab has changed the workshop")
 }
