@@ -103,15 +103,20 @@ pub fn delete(id: Id) {
   toasts.show("{name} is deleted. Undo brings it back.")
 }
 
-pub fn receive(deliveries: [Delivery]) {
-  edit_shop(it => it = after_receiving(copy it, deliveries)) catch refusal {
-    return explain(refusal)
-  }
+// Stock is moved on the strength of what the owner has `seen`, so that has to be what's saved.
+fn move_stock(seen: Workshop, done: Str, move: pure fn(Workshop) -> Workshop fails Refusal) {
+  edit_shop(it => {
+    if it != seen { fail Refusal.changed_elsewhere }
+    it = move(it)
+  }) catch refusal { return explain(refusal) }
 
-  toasts.show("The packs are on the shelves.", kind: :success)
+  toasts.show(done, kind: :success)
 }
 
-pub fn send_order() {
-  edit_shop(it => it = after_sending(it)) catch refusal { return explain(refusal) }
-  toasts.show("What the order used is off the shelves.", kind: :success)
+pub fn receive(deliveries: [Delivery]) {
+  move_stock(copy @shop, "The packs are on the shelves.", it => after_receiving(it, deliveries))
+}
+
+pub fn send_order(seen: Workshop) {
+  move_stock(seen, "What the order used is off the shelves.", after_sending)
 }

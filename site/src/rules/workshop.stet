@@ -16,6 +16,7 @@ pub table Refusal    | message: Str {
   part_with_contents | "A part is bought whole, so it can't have anything inside it."
   too_much_stock     | "That would put a billion or more on one shelf."
   order_is_short     | "The shelves don't have enough for this order."
+  changed_elsewhere  | "Another tab has changed the workshop. Check it, and try again."
 }
 
 // Each item is listed once, and above everything that goes into it. So nothing is inside itself at

@@ -47,8 +47,9 @@ pub view NothingToBuy() {
 action send_order() {
   skip if running
 
+  seen = copy store.shop
   detail = "This takes everything that it uses off the shelves, and sets the order back to 0."
   if await dialog.confirm("Has this order been built and sent?", detail, accept: "Yes, it's sent") {
-    store.send_order()
+    store.send_order(seen)
   }
 }

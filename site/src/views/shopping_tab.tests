@@ -87,7 +87,7 @@ test "an order isn't sent if another tab has made it too large meanwhile" {
   first.click("Mark the order as sent…")
   enter(second, "Desk lamp ordered", "9")
   first.click("Yes, it's sent")
-  expect first.has_text(css(".toast"), "The shelves don't have enough for this order.")
+  expect first.has_text(css(".toast"), "Another tab has changed the workshop")
   expect first.value("Desk lamp ordered") == "9"
   expect first.texts(css(".finished"))[0] == "2 already built"
 }
@@ -125,7 +125,7 @@ test "stock only moves in the workshop that the owner was looking at" {
   if is_sending {
     tab.click("Mark the order as sent…")
   } else {
-    enter(tab, "Wall light ordered", "6")
+    enter(tab, "Wall light ordered", "8")
     tab.click("Shopping list")
     tab.click("Select Tension spring")
   }
