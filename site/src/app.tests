@@ -1,6 +1,6 @@
 import test_tabs { css, open_tab, role, wait }
 import ./large
-import ./reading { enter, open_row, outline_rows, summary_lines }
+import ./reading { enter, open_row, outline_rows, save_elsewhere, summary_lines }
 
 with test_tabs
 
@@ -106,4 +106,13 @@ test "the owner is told when the browser has no room to save" {
   enter(tab, "Desk lamp ordered", "20")
   expect tab.has_text(role(:alert), "Your changes couldn't be saved on this device.")
   expect outline_rows(tab)[0] == "Desk lamp | 20 | 2 | build 18"
+}
+
+test "Undo keeps another tab's work that this one hasn't heard of" {
+  tab = open_tab("/")
+  enter(tab, "Desk lamp ordered", "20")
+  save_elsewhere(tab, "Wall light", "Sconce", is_heard: false)
+  tab.click("Undo")
+  expect tab.texts(css(".product h3")) == ["Desk lamp", "Sconce", "Triple pendant"]
+  expect tab.is_disabled("Undo") and tab.is_disabled("Redo")
 }
