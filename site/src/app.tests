@@ -1,6 +1,6 @@
 import test_tabs { css, open_tab, role, wait }
 import ./large
-import ./reading { enter, open_row, outline_rows, save_elsewhere, summary_lines }
+import ./reading { enter, open_row, outline_rows, save_elsewhere, saved_text, summary_lines }
 
 with test_tabs
 
@@ -115,4 +115,25 @@ test "Undo keeps another tab's work that this one hasn't heard of" {
   tab.click("Undo")
   expect tab.texts(css(".product h3")) == ["Desk lamp", "Sconce", "Triple pendant"]
   expect tab.is_disabled("Undo") and tab.is_disabled("Redo")
+}
+
+test "no button saves over work that this tab hasn't heard of" {
+  set_time_limit(2m)
+  tab = open_tab("/")
+  for number in ["20", "21"] { enter(tab, "Desk lamp ordered", number) }
+  tab.click("Undo")
+  open_row(tab, "Swing arm × 2")
+  save_elsewhere(tab, "Wall light", "Sconce", is_heard: false)
+  tab.click(
+    each(
+      "Undo",
+      "Redo",
+      "Keep this one",
+      "Start my own",
+      "Stock, one more",
+      "Take out Brass tube",
+      "Delete everywhere",
+    )
+  )
+  expect saved_text(tab).contains("Sconce")
 }
