@@ -33,14 +33,20 @@ pub live can_undo = @history.can_undo()
 pub live can_redo = @history.can_redo()
 
 // Whether the workshop is the example as it comes, and so holds none of the owner's work.
-pub fn is_untouched() -> Bool { @shop == example.lamp_workshop() }
+pub fn is_untouched() -> Bool {
+  @slot.read_again()
+  @shop == example.lamp_workshop()
+}
 
+// These two replace all that's saved, so they first look for a save that this tab has missed.
 pub fn undo_edit() {
+  @slot.read_again()
   var saved = copy @slot.value
   if @history.undo(edit saved) { @slot.set(saved) }
 }
 
 pub fn redo_edit() {
+  @slot.read_again()
   var saved = copy @slot.value
   if @history.redo(edit saved) { @slot.set(saved) }
 }

@@ -1,5 +1,5 @@
 import test_tabs { css, open_tab }
-import ../reading { enter, open_row, outline_rows, summary_lines }
+import ../reading { enter, open_row, outline_rows, save_elsewhere, summary_lines }
 
 with test_tabs
 
@@ -125,4 +125,12 @@ test "Start my own asks first, once the example holds the owner's work" {
   tab.click("Start my own")
   tab.click("Replace")
   expect tab.count(css(".product")) == 0
+}
+
+test "Start my own asks too if the work is another tab's, and hasn't been heard of" {
+  tab = open_tab("/")
+  for number in ["7", "12"] { enter(tab, "Desk lamp ordered", number) }
+  save_elsewhere(tab, "Wall light", "Sconce", is_heard: false)
+  tab.click("Start my own")
+  expect tab.is_visible("Replace this workshop?")
 }
