@@ -88,3 +88,12 @@ test "an assembly has its own buildable number, and can be sold as a spare" {
   expect tab.texts(css(".shares li"))
     == ["The order gets 3 of 3", "Desk lamp gets 2 of 20", "Wall light gets 0 of 6"]
 }
+
+test "turning a tablet keeps what's being typed" {
+  tab = open_tab("/")
+  tab.resize(1024, 768)
+  open_row(tab, "Cast iron base × 1")
+  tab.type("Stock", "77")
+  tab.resize(768, 1024)
+  expect tab.is_visible(css("dialog .editor")) and tab.value("Stock") == "77"
+}
