@@ -97,3 +97,22 @@ test "turning a tablet keeps what's being typed" {
   tab.resize(768, 1024)
   expect tab.is_visible(css("dialog .editor")) and tab.value("Stock") == "77"
 }
+
+type Interruption = turn | reload | hide | close
+
+test "what's typed is saved, however the typing is cut short" {
+  set_time_limit(2m)
+  (width, height) = each((1024, 768), (768, 1024))
+  tab = open_tab("/")
+  tab.resize(width, height)
+  tab.click(css(".product .item-link", text: "Desk lamp"))
+  tab.type("Stock", "77")
+  match each(Interruption.all) {
+    :turn => tab.resize(height, width)
+    :reload => tab.reload()
+    :hide => tab.hide()
+    :close => tab.close()
+  }
+
+  expect open_tab("/").texts(css(".finished"))[0] == "77 already built"
+}
