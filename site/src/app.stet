@@ -6,6 +6,7 @@ import widgets/toasts
 import widgets/tooltips
 import ./rules/workshop_file { read_workshop }
 import ./store
+import ./typing
 import ./views/notices { Notices }
 import ./views/outline_tab { OutlineTab }
 import ./views/products { Products }
@@ -46,7 +47,7 @@ fn hear(key: KeyEvent) {
 }
 
 view Page() {
-  <div class="page" on.keydown={hear(event)}>
+  <div class="page" on.mount={typing.finish_on_leaving()} on.keydown={hear(event)}>
     <header class="top">
       <h1><Icon name={icons.list_tree}/>"Nested Parts List"</h1>
       <Toolbar/>

@@ -1,6 +1,7 @@
 // The editor stands beside the lists if there's room, and otherwise slides over them.
 import widgets/dialog
 import ../selection
+import ../typing
 import ./editor { Editor }
 import ./summary { Summary }
 
@@ -12,6 +13,9 @@ pub view Side(shows_summary: Bool) {
   task follow_the_window {
     loop {
       await Window.wait_for(["resize"])
+      if @is_wide == Window.matches_media(wide_screen) { continue }
+      typing.finish()
+      await next_draw()
       @is_wide = Window.matches_media(wide_screen)
     }
   }
