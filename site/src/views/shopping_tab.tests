@@ -137,3 +137,21 @@ test "stock only moves in the workshop that the owner was looking at" {
   expect saved_text(tab) == before
   expect tab.has_text(css(".toast"), "Another tab has changed the workshop")
 }
+
+test "ticks are still there after a look at the shelves" {
+  tab = open_tab("/")
+  tab.click("Shopping list")
+  tab.click("Select Tension spring")
+  tab.click("Shelves")
+  tab.click("Shopping list")
+  expect tab.is_checked("Select Tension spring")
+}
+
+test "a tick for two packs doesn't put seven on the shelf once the order has grown" {
+  tab = open_tab("/")
+  tab.click("Shopping list")
+  tab.click("Select Tension spring")
+  enter(tab, "Desk lamp ordered", "40")
+  expect tab.texts(css(".buy")).has("7 packs of 20")
+  expect tab.is_disabled("Put ticked parts on the shelves")
+}
