@@ -155,3 +155,34 @@ test "a tick for two packs doesn't put seven on the shelf once the order has gro
   expect tab.texts(css(".buy")).has("7 packs of 20")
   expect tab.is_disabled("Put ticked parts on the shelves")
 }
+
+test "a tick lasts just as long as its line asks for the same thing" {
+  set_time_limit(2m)
+  (field, text, is_same) = each(
+    ("Triple pendant ordered", "9", true),
+    ("Pack price", "5", true),
+    ("Desk lamp ordered", "40", false),
+    ("Pack size", "15", false),
+    ("Name", "Washer", false),
+  )
+
+  tab = open_tab("/")
+  tab.click("Shopping list")
+  tab.click("Select Tension spring")
+  tab.click(css(".part .item-link", text: "Tension spring"))
+  tab.click("Outline")
+  enter(tab, field, text)
+  tab.click("Shopping list")
+  expect tab.is_enabled("Put ticked parts on the shelves") == is_same
+  if is_same { tab.click("Put ticked parts on the shelves") }
+  expect tab.value("Stock") == if is_same { "56" } else { "16" }
+}
+
+test "a refused delivery keeps its ticks for another try" {
+  tab = order_desk_lamps(12)
+  tab.click("Shopping list")
+  tab.click("Select Tension spring")
+  save_elsewhere(tab, "Wall light", "Sconce", is_heard: false)
+  tab.click("Put ticked parts on the shelves")
+  expect tab.is_checked("Select Tension spring")
+}
