@@ -37,25 +37,20 @@ fn columns_for(is_beside_editor: Bool) -> List<data_table.Column> {
   all.filter(it => not is_beside_editor or it.field is not "needed" | "stock" | "spare")
 }
 
+// A tick says that these packs have arrived, so it goes if its line comes to ask for others.
+fn tick_for(line: Line) -> Text { "{line.id} {line.name}: {line.buy}" }
+
+// The table is outside the view, so that its ticks outlast a look at another list.
+live columns = columns_for(selection.item is not none)
+live table = data_table.table(figures.lines, tick_for, @columns, is_paged: false, selectable: true)
+
+// The lines that are delivered leave the list, and their ticks go with them.
+fn receive_ticked() {
+  store.receive(@table.selected_rows()
+    .map(line => Delivery { part: line.id, number: line.packs * line.pack_size }))
+}
+
 view ShoppingTable() {
-  live columns = columns_for(selection.item is not none)
-  live table = data_table.table(
-    figures.lines,
-    line => "{line.id}",
-    @columns,
-    is_paged: false,
-    selectable: true,
-  )
-
-  fn receive_ticked() {
-    ticked = @table.selected_rows()
-    @table.clear_selection()
-    store.receive(ticked.map(line => Delivery {
-      part: line.id,
-      number: line.packs * line.pack_size,
-    }))
-  }
-
   <div class="row">
     <Total/>
     <button class="ghost end" aria-label="Copy" on.click={copy_list()}>

@@ -60,6 +60,15 @@ test "ticked parts go on the shelves in whole packs, once" {
   expect tab.value("Tension spring on the shelf") == "36"
 }
 
+test "a line that's been delivered isn't ticked when it comes back" {
+  tab = order_desk_lamps(9)
+  tab.click("Shopping list")
+  tab.click("Select Tension spring")
+  tab.click("Put ticked parts on the shelves")
+  enter(tab, "Desk lamp ordered", "14")
+  expect tab.texts(css(".buy"))[0] == "1 pack of 20" and not tab.is_checked("Select Tension spring")
+}
+
 test "an order that's marked as sent comes off the shelves" {
   tab = order_desk_lamps(5)
   tab.click("Mark the order as sent…")
@@ -185,4 +194,14 @@ test "a refused delivery keeps its ticks for another try" {
   save_elsewhere(tab, "Wall light", "Sconce", is_heard: false)
   tab.click("Put ticked parts on the shelves")
   expect tab.is_checked("Select Tension spring")
+}
+
+test "a tick goes with its line, even while another list is showing" {
+  tab = order_desk_lamps(9)
+  tab.click("Shopping list")
+  tab.click("Select Tension spring")
+  tab.click("Outline")
+  for number in ["0", "9"] { enter(tab, "Desk lamp ordered", number) }
+  tab.click("Shopping list")
+  expect not tab.is_checked("Select Tension spring")
 }
