@@ -134,3 +134,13 @@ test "Start my own asks too if the work is another tab's, and hasn't been heard 
   tab.click("Start my own")
   expect tab.is_visible("Replace this workshop?")
 }
+
+test "another program's file doesn't empty the workshop" {
+  tab = open_tab("/")
+  tab.click("Workshop")
+  tab.click("Open a file…")
+  tab.add_file("basket.json", "application/json", `{"customer":"Ada","items":[]}`.bytes)
+  tab.type("Choose a file", "basket.json")
+  expect tab.count(css(".product")) == 3
+  expect tab.has_text(css("dialog"), "That isn't a workshop")
+}
