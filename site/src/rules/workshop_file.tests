@@ -1,3 +1,4 @@
+import ../example { lamp_workshop }
 import ./shops { Sketches, from_sketches }
 import ./item
 
@@ -22,4 +23,24 @@ test "a saved file opens as the same workshop, in the same order" (sketches: Ske
   opened = read_workshop(json.encode(shop))
   expect opened == shop
   expect opened.items.map(it => it.contents.keys()) == shop.items.map(it => it.contents.keys())
+}
+
+test "a file is refused if any field is misspelled, so nothing in it is dropped" {
+  text = json.encode(lamp_workshop())
+  field = each(
+    "items",
+    "id",
+    "name",
+    "kind",
+    "contents",
+    "stock",
+    "ordered",
+    "unit",
+    "pack_size",
+    "pack_price",
+    "supplier",
+  )
+
+  expect read_workshop(text) succeeds
+  expect read_workshop(text.replace("\"{field}\":", "\"{field}s\":")) fails BadFile.not_a_workshop
 }
