@@ -9,14 +9,15 @@ pub type BadFile = not_a_workshop | blank_name | shared_name(Text)
 // Workshop's own claims are tested as it's decoded. Its names are tested here instead, so that a
 // browser which has already saved bad ones can still read its workshop.
 pub fn read_workshop(text: Str) -> Workshop {
-  claim if json.try_decode<Workshop>(text) returns decoded {
-    succeeds == (decoded is some(shop) and are_well_named(shop.items))
-      and if succeeds { identical(some(result), decoded) }
+  claim if json.decode_strict<Workshop>(text) returns decoded {
+    succeeds == are_well_named(decoded.items) and if succeeds { identical(result, decoded) }
+  } else {
+    fails
   }
 
   claim if succeeds { are_well_named(result.items) }
 
-  shop = json.try_decode<Workshop>(text) else fail BadFile.not_a_workshop
+  shop = json.decode_strict<Workshop>(text) catch _ { fail BadFile.not_a_workshop }
   check_names(shop)
   shop
 }
