@@ -1,4 +1,4 @@
-import test_tabs { css, open_tab }
+import test_tabs { BrowserTab, css, open_tab }
 import ../reading { enter, open_row, outline_rows, save_elsewhere, summary_lines }
 
 with test_tabs
@@ -143,4 +143,19 @@ test "another program's file doesn't empty the workshop" {
   tab.type("Choose a file", "basket.json")
   expect tab.count(css(".product")) == 3
   expect tab.has_text(css("dialog"), "That isn't a workshop")
+}
+
+fn save_cart_of(first: Str, second: Str) -> BrowserTab {
+  tab = open_tab("/")
+  tab.store(:unsent, "nested-parts-list", `{"workshop":` + cart_of(first, second) + `}`)
+  tab.click("Workshop")
+  tab.click("Save to a file")
+  tab
+}
+
+test "saving a workshop that has a shared name warns that the file won't open" {
+  tab = save_cart_of("Bolt", "BOLT")
+  expect tab.texts(css(".toast")) == [
+    "Two items in that file are named “BOLT”, so it won't open. Mend the name, and save again. ×",
+  ]
 }
