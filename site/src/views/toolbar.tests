@@ -159,3 +159,13 @@ test "saving a workshop that has a shared name warns that the file won't open" {
     "Two items in that file are named “BOLT”, so it won't open. Mend the name, and save again. ×",
   ]
 }
+
+test "a saved file opens in another browser, unless there was a warning" {
+  tab = save_cart_of("Bolt", each("Nut", "Écrou", " bolt", "", " "))
+  other = open_tab("/", browser: "laptop")
+  other.click("Workshop")
+  other.click("Open a file…")
+  other.add_file("cart.json", "application/json", tab.downloads()[0].body)
+  other.type("Choose a file", "cart.json")
+  expect (other.texts(css(".product h3")) == ["Cart"]) == (tab.count(css(".toast")) == 0)
+}
