@@ -5,6 +5,7 @@ import json
 import uploads
 import widgets/dialog
 import widgets/menus { Menu, MenuItem }
+import widgets/toasts
 import ../rules/workshop_file { BadFile, read_workshop }
 import ../selection
 import ../store
@@ -49,7 +50,14 @@ view WorkshopMenu() {
 }
 
 fn save_to_file() {
-  Files.download(File([json.encode(store.shop)], "workshop.json"))
+  text = json.encode(store.shop)
+  Files.download(File([text], "workshop.json"))
+
+  // A browser may hold names that a file can't.
+  _ = read_workshop(text) catch problem {
+    warning = "{describe(problem)}, so it won't open. Mend the name, and save again."
+    toasts.show(warning, kind: :warning, duration: 0s)
+  }
 }
 
 fn describe(problem: BadFile) -> Text {
