@@ -205,3 +205,14 @@ test "a tick goes with its line, even while another list is showing" {
   tab.click("Shopping list")
   expect not tab.is_checked("Select Tension spring")
 }
+
+test "a copied list says so if an empty assembly leaves it incomplete" {
+  tab = order_desk_lamps(9)
+  tab.click("New product")
+  enter(tab, "Product name", "Lantern")
+  tab.click("Shopping list")
+  tab.click("Copy")
+  expect tab.copied()
+    == "Fastenry\n- Tension spring: 1 pack of 20\n\n"
+      + "This list isn't complete, since nothing is listed inside: Lantern."
+}
