@@ -1,5 +1,5 @@
 import test_tabs { BrowserTab, css, open_tab }
-import ../reading { enter, save_elsewhere, saved_text, summary_lines }
+import ../reading { enter, open_row, save_elsewhere, saved_text, summary_lines }
 
 with test_tabs
 
@@ -215,4 +215,17 @@ test "a copied list says so if an empty assembly leaves it incomplete" {
   expect tab.copied()
     == "Fastenry\n- Tension spring: 1 pack of 20\n\n"
       + "This list isn't complete, since nothing is listed inside: Lantern."
+}
+
+test "the message and the spreadsheet name everything that holds the order up" {
+  tab = order_desk_lamps(12)
+  open_row(tab, "Cast iron base × 1")
+  tab.type("Kind", each("Part", "Assembly", "Product"))
+  tab.click("Shopping list")
+  tab.click("Copy")
+  tab.click("Download CSV")
+  for text in [tab.copied() else "", tab.downloads()[0].text()] {
+    expect text.contains("Tension spring") and text.contains("Cast iron base")
+    expect text.contains("isn't complete") == tab.is_visible(css(".shopping .warning"))
+  }
 }
