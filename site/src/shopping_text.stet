@@ -2,7 +2,7 @@
 import csv
 import fields
 import locale
-import ./rules/item { Id, Money }
+import ./rules/item { Id, Item, Money }
 import ./rules/shopping { Purchase }
 import ./wording { amount }
 
@@ -55,16 +55,24 @@ fn what_to_ask_for(purchase: Purchase) -> Text {
   "{purchase.packs.with_noun("pack", "packs")} of {amount(part.pack_size, part)}"
 }
 
-pub fn as_message(lines: [Line]) -> Text {
+pub fn unlisted_warning(unlisted: [Item]) -> Text? {
+  if unlisted.is_empty() { return none }
+  names = unlisted.map(item => item.name).join(", ")
+  "This list isn't complete, since nothing is listed inside: {names}."
+}
+
+pub fn as_message(lines: [Line], unlisted: [Item]) -> Text {
   var sections = Map<Text, Text>()
   for line in lines {
     sections.get_or_insert(line.supplier, line.supplier).add("\n- {line.name}: {line.buy}")
   }
 
-  sections.values().join("\n\n")
+  var paragraphs = sections.values()
+  if unlisted_warning(unlisted) is some(warning) { paragraphs.push(warning) }
+  paragraphs.join("\n\n")
 }
 
-pub fn as_csv(lines: [Line]) -> Text {
+pub fn as_csv(lines: [Line], unlisted: [Item]) -> Text {
   var sheet = csv.Writer.for_people(',', [:words, :words, :words])
   sheet.write_row(["Supplier", "Part", "Unit", "Short", "Pack size", "Packs", "Cost"])
   for line in lines {
@@ -79,6 +87,8 @@ pub fn as_csv(lines: [Line]) -> Text {
       cost,
     ])
   }
+
+  if unlisted_warning(unlisted) is some(warning) { sheet.write_row([warning, "", "", "", "", "", ""]) }
 
   // Excel needs this mark to read the file as UTF-8.
   "\u{feff}{sheet.take_text()}"

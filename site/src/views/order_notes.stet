@@ -3,6 +3,7 @@ import icons { Icon }
 import widgets/dialog
 import ../figures
 import ../rules/shopping { total_cost }
+import ../shopping_text { unlisted_warning }
 import ../store
 import ../wording
 
@@ -23,12 +24,7 @@ pub view Total() {
 }
 
 pub view UnlistedWarning() {
-  if not figures.unlisted.is_empty() {
-    names = figures.unlisted.map(item => item.name).join(", ")
-    <p class="alert warning">
-      "This list isn't complete, since nothing is listed inside: {names}."
-    </p>
-  }
+  if unlisted_warning(figures.unlisted) is some(warning) { <p class="alert warning">{warning}</p> }
 }
 
 pub view NothingToBuy() {

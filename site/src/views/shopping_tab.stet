@@ -98,13 +98,13 @@ fn cost_from(supplier: Str) -> Money? {
 }
 
 fn download_list() {
-  Files.download(File([as_csv(figures.lines)], "shopping-list.csv"))
+  Files.download(File([as_csv(figures.lines, figures.unlisted)], "shopping-list.csv"))
 }
 
 action copy_list() {
   skip if running
 
-  if await Clipboard.write(as_message(figures.lines)) {
+  if await Clipboard.write(as_message(figures.lines, figures.unlisted)) {
     toasts.show("The list is copied.", kind: :success)
   } else {
     toasts.show("This browser wouldn't copy the list.", kind: :warning)
