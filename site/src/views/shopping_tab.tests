@@ -229,3 +229,11 @@ test "the message and the spreadsheet name everything that holds the order up" {
     expect text.contains("isn't complete") == tab.is_visible(css(".shopping .warning"))
   }
 }
+
+test "a supplier's subtotal says when one of its parts has no price" {
+  tab = open_tab("/")
+  open_row(tab, "Cast iron base × 1")
+  enter(tab, "Pack price", "")
+  tab.click("Shopping list")
+  expect tab.texts(css(".subtotal")) == ["17.50", "24.10", "244.80 plus 1 with no price"]
+}
