@@ -1,5 +1,7 @@
 import test_tabs { BrowserTab, css, open_tab }
+import ../large
 import ../reading { enter, open_row, save_elsewhere, saved_text, summary_lines }
+import ../rules/workshop { Workshop }
 
 with test_tabs
 
@@ -236,4 +238,26 @@ test "a supplier's subtotal says when one of its parts has no price" {
   enter(tab, "Pack price", "")
   tab.click("Shopping list")
   expect tab.texts(css(".subtotal")) == ["17.50", "24.10", "244.80 plus 1 with no price"]
+}
+
+test "the total and a subtotal each give the whole cost, or say why not" {
+  (priced, ordered, cost) = each(
+    (10, 1, "99,999,990.00"),
+    (9, 1, "89,999,991.00 plus 1 with no price"),
+    (1, 1, "9,999,999.00 plus 9 with no price"),
+    (10, 999_999_999, "too large to add up"),
+  )
+
+  var shop = Workshop()
+  crown = shop.add("Crown", :product)
+  shop.change(crown, :ordered(ordered))
+  for n in 0..10 {
+    jewel = shop.add("Jewel {n}", :part)
+    shop.nest(crown, jewel, 1)
+    if n < priced { shop.change(jewel, :pack_price(9_999_999.00)) }
+  }
+
+  tab = large.open_with(shop)
+  tab.click("Shopping list")
+  expect tab.texts(css(".total, .subtotal")) == ["Total {cost}", cost]
 }
