@@ -2,25 +2,32 @@
 import icons { Icon }
 import widgets/dialog
 import ../figures
-import ../rules/shopping { total_cost }
+import ../rules/shopping { Purchase, total_cost }
 import ../shopping_text { unlisted_warning }
 import ../store
 import ../wording
 
 pub view Total() {
-  live unpriced = figures.lines.count(line => line.cost is none)
-
   <p class="total">
-    if @unpriced == figures.lines.size {
+    if figures.lines.all(line => line.cost is none) {
       <small class="muted">"Give these parts prices to see a total."</small>
-    } else if total_cost(figures.purchases) is some(cost) {
+    } else {
       "Total "
-      <strong>{wording.money(cost)}</strong>
-      if @unpriced > 0 {
-        <small class="muted">" plus {@unpriced} with no price"</small>
-      }
+      <Sum purchases={figures.purchases}/>
     }
   </p>
+}
+
+pub view Sum(purchases: [Purchase]) {
+  unpriced = purchases.count(purchase => purchase.cost() is none)
+  if unpriced == purchases.size {
+    <span class="muted">"no price"</span>
+  } else if total_cost(purchases) is some(cost) {
+    <strong>{wording.money(cost)}</strong>
+    if unpriced > 0 { <small class="muted">" plus {unpriced} with no price"</small> }
+  } else {
+    <span class="muted">"too large to add up"</span>
+  }
 }
 
 pub view UnlistedWarning() {

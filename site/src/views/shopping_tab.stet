@@ -6,11 +6,11 @@ import widgets/toasts
 import ../figures
 import ../rules/item { Money }
 import ../rules/movements { Delivery }
-import ../rules/shopping { total_cost }
+import ../rules/shopping { Purchase }
 import ../selection
 import ../shopping_text { Line, as_csv, as_message }
 import ./item_link { ItemLink }
-import ./order_notes { NothingToBuy, Total, UnlistedWarning }
+import ./order_notes { NothingToBuy, Sum, Total, UnlistedWarning }
 import ../store
 import ../wording
 
@@ -67,7 +67,7 @@ view ShoppingTable() {
     view cell(line, field) { <Cell line={line} field={field}/> }
     view subtotal(group, field) {
       if field == "cost" {
-        <span class="subtotal"><Cost cost={cost_from(group.name)}/></span>
+        <span class="subtotal"><Sum purchases={purchases_from(group.name)}/></span>
       }
     }
   </data_table.GroupedTable>
@@ -89,12 +89,9 @@ view Cost(cost: Money?) {
   if cost is some(known) { {wording.money(known)} } else { <span class="muted">"no price"</span> }
 }
 
-fn cost_from(supplier: Str) -> Money? {
-  ids = figures.lines
-    .filter(line => line.supplier == supplier and line.cost is not none)
-    .map(line => line.id)
-  if ids.is_empty() { return none }
-  total_cost(figures.purchases.filter(purchase => ids.has(purchase.part.id)))
+fn purchases_from(supplier: Str) -> List<Purchase> {
+  ids = figures.lines.filter(line => line.supplier == supplier).map(line => line.id)
+  figures.purchases.filter(purchase => ids.has(purchase.part.id))
 }
 
 fn download_list() {
