@@ -116,3 +116,13 @@ test "what's typed is saved, however the typing is cut short" {
 
   expect open_tab("/").texts(css(".finished"))[0] == "77 already built"
 }
+
+test "arrowing through the kinds doesn't erase a product's order in silence" {
+  tab = open_tab("/")
+  open_row(tab, "Desk lamp")
+  for key in ["down", "up"] { tab.press_in("Kind", key) }
+  expect tab.texts(css(".toast"))
+    == ["Only products can be ordered, so the order for 12 is cleared. Undo brings it back. ×"]
+  for _ in 0..2 { tab.click("Undo") }
+  expect tab.value("Desk lamp ordered") == "12"
+}
