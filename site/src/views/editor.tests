@@ -1,5 +1,5 @@
 import test_tabs { css, open_tab }
-import ../reading { enter, open_row, outline_rows, summary_lines }
+import ../reading { enter, open_row, outline_rows, saved_text, summary_lines }
 
 with test_tabs
 
@@ -125,4 +125,17 @@ test "arrowing through the kinds doesn't erase a product's order in silence" {
     == ["Only products can be ordered, so the order for 12 is cleared. Undo brings it back. ×"]
   for _ in 0..2 { tab.click("Undo") }
   expect tab.value("Desk lamp ordered") == "12"
+}
+
+test "the editor's fields warn just when they change the order" {
+  set_time_limit(2m)
+  (field, text) = each(("Kind", "Assembly"), ("Kind", "Part"), ("Name", "Lamp"), ("Stock", "3"))
+  ordered = each("0", "7")
+  tab = open_tab("/")
+  enter(tab, "Desk lamp ordered", ordered)
+  open_row(tab, "Desk lamp")
+  tab.type(field, text)
+  tab.press("tab")
+  is_cleared = not saved_text(tab).contains("\"ordered\":{ordered}")
+  expect tab.texts(css(".toast")).any(toast => toast.contains("is cleared")) == is_cleared
 }
