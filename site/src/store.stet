@@ -79,7 +79,12 @@ fn edit_shop<R: Owned>(make_change: pure fn(edit Workshop) -> R fails Refusal) -
 fn explain(refusal: Refusal) { toasts.show(refusal.message, kind: :warning) }
 
 pub fn change(id: Id, detail: Change) {
-  edit_shop(it => it.change(id, detail)) catch refusal { explain(refusal) }
+  ordered = copy @shop.find(id)?.ordered
+  edit_shop(it => it.change(id, detail)) catch refusal { return explain(refusal) }
+  if detail is :kind(_) and ordered is some(was) and was != @shop.item(id).ordered {
+    news = "Only products can be ordered, so the order for {was.with_commas()} is cleared."
+    toasts.show("{news} Undo brings it back.", kind: :warning)
+  }
 }
 
 // One is ordered to begin with, so that the outline has something to multiply.
