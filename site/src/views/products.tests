@@ -1,5 +1,7 @@
-import test_tabs { css, open_tab }
+import test_tabs { BrowserTab, css, open_tab }
+import ../large
 import ../reading { enter, outline_rows }
+import ../rules/workshop { Workshop }
 
 with test_tabs
 
@@ -65,4 +67,17 @@ test "when many parts run out together, the card names three and counts the rest
   enter(tab, "Product name", "Stool")
   for part in ["Seat", "Leg", "Rung", "Wedge", "Pad"] { enter(tab, "What to add", part) }
   expect tab.texts(css(".product .first-out")) == ["Runs out first: Seat, Leg, Rung and 2 more"]
+}
+
+fn stool_of(parts: [Str]) -> BrowserTab {
+  var shop = Workshop()
+  stool = shop.add("Stool", :product)
+  for part in parts { shop.add_inside(stool, part, :part, 1) }
+  large.open_with(shop)
+}
+
+test "the parts that a card only counts can be read without a mouse" {
+  tab = stool_of(["Seat", "Leg", "Rung", "Wedge", "Pad"])
+  tab.press_in(css(".product .item-link"), "enter")
+  expect tab.texts(css(".editor .names")) == ["Seat, Leg, Rung, Wedge, Pad"]
 }
