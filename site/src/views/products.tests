@@ -81,3 +81,19 @@ test "the parts that a card only counts can be read without a mouse" {
   tab.press_in(css(".product .item-link"), "enter")
   expect tab.texts(css(".editor .names")) == ["Seat, Leg, Rung, Wedge, Pad"]
 }
+
+test "the editor's chart shows all that a hover on the card's does" {
+  parts: List<Str> = [
+    "Steam-bent ash seat",
+    "Turned leg",
+    "Rung",
+    "Wedge",
+    "Self-adhesive felt pad",
+  ]
+  tab = stool_of(parts[..each(1, 3, 5)])
+  tab.resize(each(390, 1280), 800)
+  hover = tab.attribute(css(".product .names"), "title")
+  tab.click(css(".product .item-link"))
+  expect tab.texts(css(".editor .names")).first() == hover
+  expect not tab.overflows_horizontally(css(".editor .names"))
+}
