@@ -19,6 +19,7 @@ ol {
 
 .limit { display: grid; grid-column: 1 / -1; grid-template-columns: subgrid; align-items: center; margin: 0 }
 .names { overflow: hidden; text-overflow: ellipsis; white-space: nowrap }
+.in-full { white-space: normal; overflow-wrap: anywhere }
 .lasts { color: var(--muted-foreground); font-variant-numeric: tabular-nums }
 
 .fill { display: block; min-width: 3px; height: 8px; border-radius: 2px; background: light-dark(#b9c9da, #46586b) }

@@ -13,7 +13,8 @@ fn limits_for(shop: Workshop, id: Id, most: Size) -> List<Limit> {
   limits(shop, item, most) catch _ { [] }
 }
 
-pub view Capacity(id: Id, has_chart: Bool = true) {
+// A card has room for only a few names on each bar, so the editor gives them in full.
+pub view Capacity(id: Id, has_chart: Bool = true, is_in_full: Bool = false) {
   live found = limits_for(store.shop, id, if has_chart { bars_shown } else { 1 })
 
   <div class="capacity">
@@ -32,7 +33,7 @@ pub view Capacity(id: Id, has_chart: Bool = true) {
       if has_chart {
         <ol aria-label="How far the scarcest parts go">
           for limit in @found {
-            <LimitBar limit={limit} scale={max(farthest.number, 1)}/>
+            <LimitBar limit={limit} scale={max(farthest.number, 1)} is_in_full={is_in_full}/>
           }
         </ol>
       }
@@ -48,10 +49,12 @@ fn names(limit: Limit) -> Text {
   "{all[..names_shown].join(", ")} and {all.size - names_shown} more"
 }
 
-view LimitBar(limit: Limit, scale: Int) {
+view LimitBar(limit: Limit, scale: Int, is_in_full: Bool) {
+  all_names = limit.runs_out.map(item => item.name).join(", ")
+
   <li class="limit">
-    <span class="names" title={limit.runs_out.map(item => item.name).join(", ")}>
-      {names(limit)}
+    <span class="names" class.in-full={is_in_full} title={all_names}>
+      if is_in_full { {all_names} } else { {names(limit)} }
     </span>
     <span class="track">
       <span class="fill" style.width="{limit.number * 100 / scale}%"></span>

@@ -21,7 +21,7 @@ pub view Editor(item: Item) {
     </header>
     <Basics item={item}/>
     if item.kind == :part { <Buying part={item}/> } else { <Contents assembly={item}/> }
-    if not item.contents.is_empty() { <section><Capacity id={item.id}/></section> }
+    if not item.contents.is_empty() { <section><Capacity id={item.id} is_in_full/></section> }
     <Uses item={item}/>
     <section>
       <button class="ghost small delete" on.click={store.delete(item.id)}>
