@@ -1,4 +1,5 @@
 import test_tabs { BrowserTab, css, open_tab }
+import ../large
 import ../reading { enter, open_row, outline_rows }
 
 with test_tabs
@@ -87,4 +88,21 @@ test "a double click takes out one line, though the next slides under the pointe
   open_row(tab, "Swing arm × 2")
   tab.double_click("Take out Brass tube")
   expect tab.texts(css(".contents .item-link")) == ["Tension spring", "Pivot joint"]
+}
+
+// A bench with nothing in it, and "M40 screw" down to "M1 screw" and then "Screw" on the shelves.
+fn edit_a_bench() -> BrowserTab {
+  var shop = Workshop()
+  _ = shop.add("Bench", :product)
+  for n in reverse 1..=40 { _ = shop.add("M{n} screw", :part) }
+  _ = shop.add("Screw", :part)
+  tab = large.open_with(shop)
+  tab.click(css(".product .item-link"))
+  tab
+}
+
+test "an item is offered for its whole name, though forty others match too" {
+  tab = edit_a_bench()
+  tab.type("What to add", "screw")
+  expect tab.texts(css(".choice")).has("Screw")
 }
