@@ -106,3 +106,12 @@ test "an item is offered for its whole name, though forty others match too" {
   tab.type("What to add", "screw")
   expect tab.texts(css(".choice")).has("Screw")
 }
+
+test "the choices are the whole name's item, and then the first of the others by name" {
+  typed = each(" SCREW ", "scr", "m")
+  first: List<Text> = if typed == " SCREW " { ["Screw"] } else { [] }
+  tab = edit_a_bench()
+  tab.type("What to add", typed)
+  others = List.filled_by(40, at => "M{at + 1} screw")
+  expect tab.texts(css(".choice"))[..30] == (first + others)[..30]
+}
