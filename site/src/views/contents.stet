@@ -51,19 +51,23 @@ view ContentLine(parent: Id, item: Item, quantity: Quantity) {
 
 data Choice { name: Text, kind: Kind, is_new: Bool }
 
-// Offers the items that match and could go inside, and then a new one by that name.
+// Offers the items that match and could go inside, with any that has just that name first. If
+// none has it, it also offers a new one.
 fn choices_for(typed: Str, assembly: Item, shop: Workshop) -> List<Choice> {
   name = unicode.trim(typed)
+  named = shop.named(name)?.id
+  var matches = shop.items.filter(item => text_search.contains(item.name, name))
+  locale.sort_by(edit matches, item => item.name)
+  matches.sort_by(item => item.id != named)
+
   var choices = List<Choice>()
-  for item in shop.items {
+  for item in matches {
     if choices.size == max_matches { break }
-    if assembly.contents.has(item.id) or not text_search.contains(item.name, name) { continue }
-    if shop.within(item.id).has(assembly.id) { continue }
+    if assembly.contents.has(item.id) or shop.within(item.id).has(assembly.id) { continue }
     choices.push(Choice { name: item.name, kind: item.kind, is_new: false })
   }
 
-  locale.sort_by(edit choices, choice => choice.name)
-  if not name.is_empty() and shop.named(name) is none {
+  if not name.is_empty() and named is none {
     choices.push(Choice { name, kind: :part, is_new: true })
     choices.push(Choice { name, kind: :assembly, is_new: true })
   }
