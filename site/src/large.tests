@@ -49,3 +49,17 @@ pub fn open_with(shop: Workshop) -> BrowserTab {
   tab.reload()
   tab
 }
+
+// One product is ordered, and each level holds two of the next.
+pub fn chain(levels: Int) -> Workshop {
+  var shop = Workshop()
+  var outer = shop.add("Clock", :product)
+  shop.change(outer, :ordered(1))
+  for level in 1..=levels {
+    inner = shop.add("Gear train {level}", if level == levels { :part } else { :assembly })
+    shop.nest(outer, inner, 2)
+    outer = inner
+  }
+
+  shop
+}

@@ -1,4 +1,5 @@
 import test_tabs { css, open_tab }
+import ../large
 import ../reading { enter, open_row, outline_rows }
 
 with test_tabs
@@ -61,4 +62,11 @@ test "a closed branch stays closed through an edit, and the rows below it keep t
   expect tab.value("Name") == "Wall light"
   enter(tab, "Stock", "1")
   expect outline_rows(tab)[..2] == ["Desk lamp | 12 | 2 | build 10", "Wall light | 6 | 1 | build 5"]
+}
+
+test "on a phone, a row that's twelve deep shows all of the number to buy" {
+  tab = large.open_with(large.chain(12))
+  tab.resize(360, 900)
+  (tree, tag) = (tab.bounding_box(css("[role=tree]")), tab.bounding_box(css(".tag.to-buy")))
+  expect tag.x + tag.width <= tree.x + tree.width
 }
