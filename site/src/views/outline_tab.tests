@@ -70,3 +70,15 @@ test "on a phone, a row that's twelve deep shows all of the number to buy" {
   (tree, tag) = (tab.bounding_box(css("[role=tree]")), tab.bounding_box(css(".tag.to-buy")))
   expect tag.x + tag.width <= tree.x + tree.width
 }
+
+test "however deep a row is, its name and its figures each have room" {
+  tab = large.open_with(large.chain(19))
+  tab.resize(each(360, 600, 1000), 1400)
+  tree = tab.bounding_box(css("[role=tree]"))
+  boxes = tab.bounding_boxes(css(".branch:has(.times) :is(.words, .times, .needed, .tag)"))
+  expect boxes.size == 19 * 4
+  for row in boxes.chunks(4) {
+    expect row[0].width >= 20.0 and row[3].x + row[3].width <= tree.x + tree.width
+    for at in 1..4 { expect not row[at - 1].overlaps(row[at]) }
+  }
+}
