@@ -5,6 +5,10 @@
 .outline :global([role=treeitem]) { scroll-margin-top: 2rem }
 .branch { flex: 1; min-width: 0; font-variant-numeric: tabular-nums; white-space: nowrap }
 
+/* The indent stops growing before it crowds out a deep row's name and figures. */
+.outline :global([role=treeitem]) { --indents: min(var(--depth), 8) }
+.outline :global([role=treeitem] > *) { --depth: var(--indents) }
+
 .name { display: flex; flex: 1; align-items: center; gap: 0.4rem; min-width: 0 }
 .name :global(svg) { flex: none; color: var(--muted-foreground) }
 .words { overflow: hidden; text-overflow: ellipsis }
@@ -23,11 +27,16 @@
 .bar { display: flex; height: 6px; overflow: hidden; border-radius: 3px }
 .bar span { background: var(--mark) }
 
+@container (min-width: 48rem) {
+  .outline :global([role=treeitem]) { --indents: min(var(--depth), 12) }
+}
+
 @container (max-width: 44rem) {
   .bar-room { display: none }
 }
 
 @container (max-width: 34rem) {
+  .outline :global([role=treeitem]) { --indents: min(var(--depth) / 2, 4) }
   .headings, .branch { gap: 0.25rem }
   .figure { min-width: 2rem }
   .rest { min-width: 5.75rem }

@@ -73,7 +73,7 @@ test "on a phone, a row that's twelve deep shows all of the number to buy" {
 
 test "however deep a row is, its name and its figures each have room" {
   tab = large.open_with(large.chain(19))
-  tab.resize(each(360, 600, 1000), 1400)
+  tab.resize(each(360, 600, 1000, 1300), 1400)
   tree = tab.bounding_box(css("[role=tree]"))
   boxes = tab.bounding_boxes(css(".branch:has(.times) :is(.words, .times, .needed, .tag)"))
   expect boxes.size == 19 * 4
