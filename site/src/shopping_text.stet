@@ -88,7 +88,9 @@ pub fn as_csv(lines: [Line], unlisted: [Item]) -> Text {
     ])
   }
 
-  if unlisted_warning(unlisted) is some(warning) { sheet.write_row([warning, "", "", "", "", "", ""]) }
+  if unlisted_warning(unlisted) is some(warning) {
+    sheet.write_row([warning, "", "", "", "", "", ""])
+  }
 
   // Excel needs this mark to read the file as UTF-8.
   "\u{feff}{sheet.take_text()}"

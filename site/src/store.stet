@@ -119,7 +119,9 @@ fn move_stock(seen: Workshop, done: Str, move: pure fn(Workshop) -> Workshop fai
   edit_shop(it => {
     if it != seen { fail Refusal.changed_elsewhere }
     it = move(it)
-  }) catch refusal { return explain(refusal) }
+  }) catch refusal {
+    return explain(refusal)
+  }
 
   toasts.show(done, kind: :success)
 }

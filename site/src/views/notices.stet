@@ -3,7 +3,11 @@ import ../store
 import ./start_over
 
 fn start_my_own() {
-  if store.is_untouched() { store.replace_with(Workshop()) } else { start_over.ask(with_example: false) }
+  if store.is_untouched() {
+    store.replace_with(Workshop())
+  } else {
+    start_over.ask(with_example: false)
+  }
 }
 
 pub view Notices() {

@@ -20,11 +20,14 @@ pub view Total() {
 
 pub view Sum(purchases: [Purchase]) {
   unpriced = purchases.count(purchase => purchase.cost() is none)
+
   if unpriced == purchases.size {
     <span class="muted">"no price"</span>
   } else if total_cost(purchases) is some(cost) {
     <strong>{wording.money(cost)}</strong>
-    if unpriced > 0 { <small class="muted">" plus {unpriced} with no price"</small> }
+    if unpriced > 0 {
+      <small class="muted">" plus {unpriced} with no price"</small>
+    }
   } else {
     <span class="muted">"too large to add up"</span>
   }
