@@ -103,6 +103,7 @@ fn Workshop.unused_id(self) -> Id {
 }
 
 pub fn Workshop.add(edit self, name: Str, kind: Kind) -> Id {
+  claim never panics except [Workshop.unused_id]
   claim if fails { identical(self, old self) }
   claim succeeds == is_free(unicode.trim(name), old @items, none)
   claim if succeeds { is_added(old @items, @items, result, name, kind) }
@@ -114,6 +115,7 @@ pub fn Workshop.add(edit self, name: Str, kind: Kind) -> Id {
 }
 
 pub fn Workshop.change(edit self, id: Id, change: Change) {
+  claim never panics
   claim if fails { identical(self, old self) }
   claim if succeeds {
     @items.size == old @items.size and every at, was in old @items {
@@ -170,6 +172,7 @@ pub fn Workshop.within(self, id: Id) -> Set<Id> {
 
 // Puts `quantity` of `child` in each `parent`, in place of however many it had.
 pub fn Workshop.nest(edit self, parent: Id, child: Id, quantity: Quantity) {
+  claim never panics
   claim if fails { identical(self, old self) }
   claim succeeds == can_nest(old @items, parent, child)
 
@@ -245,6 +248,7 @@ spec fn is_among(item: Item, items: [Item]) -> Bool {
 
 // Nests the item that has this name. If there's none, it first adds one of the kind given.
 pub fn Workshop.add_inside(edit self, parent: Id, name: Str, kind: Kind, quantity: Quantity) {
+  claim never panics except [Workshop.unused_id]
   claim if fails { identical(self, old self) }
   claim if (old self).named(name) is some(child) {
     succeeds
@@ -281,6 +285,7 @@ fn Workshop.nest_new(edit self, parent: Id, name: Str, kind: Kind, quantity: Qua
 
 // Takes `child` out of one assembly. It stays on the shelves, and in any others.
 pub fn Workshop.take_out(edit self, parent: Id, child: Id) {
+  claim never panics
   claim if fails { identical(self, old self) }
   claim succeeds == has_item(old @items, parent)
   claim @items.size == old @items.size and every at, was in old @items {
@@ -297,6 +302,7 @@ pub fn Workshop.take_out(edit self, parent: Id, child: Id) {
 
 // Deletes an item, and takes it out of every assembly. What was inside it stays on the shelves.
 pub fn Workshop.delete(edit self, id: Id) {
+  claim never panics
   claim if fails { identical(self, old self) }
   claim succeeds == has_item(old @items, id)
   claim if succeeds {
