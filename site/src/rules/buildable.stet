@@ -36,6 +36,15 @@ spec fn names_what_runs_out(items: [Item], product: Item, limit: Limit) -> Bool 
     and limit.runs_out == items.filter(item => holds_up(item, limit.one_more))
 }
 
+// What a card calls short is just what the shelf lacks for one more, and is never 0.
+pub proof fn the_shortage_is_exact(shop: Workshop, product: Item, limit: Limit) {
+  require names_what_runs_out(shop.items, product, limit)
+  claim every item in limit.runs_out {
+    limit.missing(item) > 0
+      and item.stock + limit.missing(item) == count(limit.one_more.needed, item.id)
+  }
+}
+
 // Returns how many new ones of `product` can be built if nothing else is, and what stops the next.
 pub fn buildable(shop: Workshop, product: Item) -> Limit {
   require is_listed(shop, product)

@@ -8,7 +8,12 @@ pub data Purchase { part: Item, short: Count, packs: Count }
 
 pub fn Purchase.bought(self) -> Int { @packs * @part.pack_size }
 
-pub fn Purchase.spare(self) -> Int { @bought() - @short }
+pub fn Purchase.spare(self) -> Int {
+  // Each piece in the packs is either needed or left over.
+  claim @short + result == @packs * @part.pack_size
+
+  @bought() - @short
+}
 
 pub fn Purchase.cost(self) -> Money? {
   claim (result is none) == (@part.pack_price is none)
@@ -73,6 +78,17 @@ pub fn total_cost(list: [Purchase]) -> Money? {
 // make up for those.
 pub fn unlisted(shop: Workshop, plan: Plan) -> List<Item> {
   shop.items.filter(item => item.kind != :part and holds_up(item, plan))
+}
+
+// Whatever the shelves lack and nobody can build is on the list or in the warning, and nothing else
+// is.
+pub proof fn nothing_lacking_goes_unsaid(shop: Workshop, order: Counts, plan: Plan) {
+  require is_plan_for(shop.items, order, plan)
+  claim every item in shop.items {
+    (item.contents.is_empty() and item.stock < count(plan.needed, item.id))
+      == (shopping_list(shop, plan).any(line => line.part.id == item.id)
+        or unlisted(shop, plan).any(empty => empty.id == item.id))
+  }
 }
 
 // The page says that the whole order can be made from stock if both of those lists are empty.
