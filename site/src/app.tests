@@ -137,3 +137,19 @@ test "no button saves over work that this tab hasn't heard of" {
   )
   expect saved_text(tab).contains("Sconce")
 }
+
+test "edits that there's no room to save can still be undone one at a time, and added to" {
+  tab = open_tab("/")
+  if each(true, false) { enter(tab, "Desk lamp ordered", "19") }
+  tab.set_storage_full(true)
+  for number in ["20", "21"] { enter(tab, "Desk lamp ordered", number) }
+  tab.click("Undo")
+  expect tab.value("Desk lamp ordered") == "20"
+  tab.click("Start my own")
+  tab.click("Cancel")
+  tab.click("Shopping list")
+  tab.click("Select Tension spring")
+  tab.click("Put ticked parts on the shelves")
+  expect tab.value("Desk lamp ordered") == "20"
+    and not tab.texts(css(".part")).has("Tension spring")
+}

@@ -195,7 +195,9 @@ test "a refused delivery keeps its ticks for another try" {
   tab.click("Select Tension spring")
   save_elsewhere(tab, "Wall light", "Sconce", is_heard: false)
   tab.click("Put ticked parts on the shelves")
-  expect tab.is_checked("Select Tension spring")
+  expect tab.is_checked("Select Tension spring") and tab.is_visible("Sconce")
+  tab.click("Put ticked parts on the shelves")
+  expect tab.texts(css(".part")) == ["Cast iron base"]
 }
 
 test "a tick goes with its line, even while another list is showing" {
