@@ -2,6 +2,7 @@
 // runs, and it shares no code with the edits.
 import unicode
 import ./item { Id, Item, Kind, Quantity }
+import ./order { Order }
 
 pub spec fn has_item(items: [Item], id: Id) -> Bool {
   any item in items { item.id == id }
@@ -9,6 +10,27 @@ pub spec fn has_item(items: [Item], id: Id) -> Bool {
 
 pub spec fn has_assembly(items: [Item], id: Id) -> Bool {
   any item in items { item.id == id and item.kind != :part }
+}
+
+pub spec fn has_product(items: [Item], id: Id) -> Bool {
+  any item in items { item.id == id and item.kind == :product }
+}
+
+pub spec fn has_order(orders: [Order], id: Id) -> Bool {
+  any order in orders { order.id == id }
+}
+
+pub spec fn have_names(orders: [Order]) -> Bool {
+  every order in orders { not unicode.trim(order.name).is_empty() }
+}
+
+// Whether no order wants `product` any more, and they're otherwise as they were.
+pub spec fn is_taken_off(before: [Order], after: [Order], product: Id) -> Bool {
+  after.size == before.size and every at, was in before {
+    identical(after[at], Order { ..was, wants: after[at].wants }) and every id: Id {
+      after[at].wants.get(id) == if id == product { none } else { was.wants.get(id) }
+    }
+  }
 }
 
 pub spec fn is_inside(items: [Item], parent: Id, child: Id) -> Bool {

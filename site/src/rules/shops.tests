@@ -1,4 +1,5 @@
 // Workshops for the rules' tests.
+import time { Date }
 import ./item { Count, Id, Item }
 import ./workshop { Workshop }
 
@@ -27,6 +28,39 @@ pub fn carts() -> Workshop {
   shop.nest(barrow, wheel, 1)
   shop.nest(wheel, spoke, 8)
   shop.nest(wheel, bolt, 1)
+  shop
+}
+
+pub fn day(text: Str) -> Date { Date.parse(text) else panic("{text} isn't a date") }
+
+pub fn order_id(shop: Workshop, name: Str) -> Id {
+  shop.orders.first_where(order => order.name == name)?.id else panic("there's no {name}")
+}
+
+// Four orders compete for stock that makes five lamps.
+pub fn four_orders() -> Workshop {
+  var shop = Workshop()
+  lamp = shop.add("Lamp", :product)
+  shop.add_inside(lamp, "Arm", :assembly, 2)
+  shop.add_inside(lamp, "Shade", :part, 1)
+  shop.add_inside(id_of(shop, "Arm"), "Screw", :part, 4)
+  set_stock(edit shop, "Lamp", 1)
+  set_stock(edit shop, "Arm", 3)
+  set_stock(edit shop, "Shade", 4)
+  set_stock(edit shop, "Screw", 20)
+  shop.change(id_of(shop, "Shade"), :pack_size(4))
+  shop.change(id_of(shop, "Screw"), :pack_size(50))
+  for (name, due, lamps) in [
+    ("Fair", "", 1),
+    ("Hotel", "2099-03-10", 2),
+    ("Cafe", "2099-03-01", 3),
+    ("School", "2099-03-10", 1),
+  ] {
+    id = shop.add_order(name)
+    shop.change_order(id, :due(Date.parse(due)))
+    shop.change_order(id, :quantity(lamp, lamps))
+  }
+
   shop
 }
 

@@ -2,13 +2,17 @@
 import json { Json }
 import unicode
 import ./edit_terms {
-  are_well_named, can_nest, differs_in_quantity, has_assembly, has_item, holds_its_contents,
-  is_added, is_called, is_free, is_inside, is_nested, is_new_inside, is_within, nothing_is_within,
+  are_well_named, can_nest, differs_in_quantity, has_assembly, has_item, has_order, has_product,
+  have_names, holds_its_contents, is_taken_off, is_added, is_called, is_free, is_inside, is_nested,
+  is_new_inside, is_within, nothing_is_within,
 }
 import ./item { Change, Id, Item, Kind, Quantity }
+import ./order { Order, OrderChange }
 
 pub table Refusal    | message: Str {
   gone               | "That item has been deleted."
+  order_gone         | "That order has been sent or deleted."
+  not_a_product      | "Only products can be ordered."
   blank_name         | "Give it a name."
   name_taken         | "Something else already has that name."
   already_inside     | "That's in it already. Change its quantity instead."
@@ -20,8 +24,9 @@ pub table Refusal    | message: Str {
 }
 
 // Each item is listed once, and above everything that goes into it. So nothing is inside itself at
-// any depth, and one pass down the list meets every assembly before its contents.
-pub type Workshop { pub readonly items: List<Item> }
+// any depth, and one pass down the list meets every assembly before its contents. The orders are
+// listed as they were added.
+pub type Workshop { pub readonly items: List<Item>, pub readonly orders: List<Order> = [] }
   // allow(slow-guard): A small workshop has hundreds of items, and they come from its owner.
   claim every later in 0..@items.size {
     every earlier in 0..later { can_precede(@items[earlier], @items[later]) }
@@ -32,9 +37,21 @@ pub type Workshop { pub readonly items: List<Item> }
   claim every item in @items {
     every id, _ in item.contents { @items.any(other => other.id == id) }
   }
+  // Each order has an id of its own, and wants only products that are listed.
+  // allow(slow-guard): The book is short too.
+  claim every later in 0..@orders.size {
+    every earlier in 0..later { @orders[earlier].id != @orders[later].id }
+  }
+  // allow(slow-guard): Both lists are short, as above.
+  claim every order in @orders {
+    every id, _ in order.wants { @items.any(item => item.id == id and item.kind == :product) }
+  }
   // No edit brings in a blank or a shared name.
   claim every method {
     if are_well_named(old @items) { are_well_named(@items) }
+  }
+  claim every method {
+    if have_names(old @orders) { have_names(@orders) }
   }
 
 pub Workshop is Json
@@ -94,21 +111,22 @@ fn Workshop.check_name(self, name: Str, owner: Id) {
 }
 
 // Ids count up, and start again from 0 if a file has used the largest.
-fn Workshop.unused_id(self) -> Id {
-  claim not has_item(@items, result)
+fn unused_id(used: [Id]) -> Id {
+  claim not used.has(result)
 
-  var id: Id = Id.of((@items.map(item => item.id).max() else 0) + 1) else 0
-  while @find(id) is not none { id += 1 }
+  var id: Id = Id.of((used.max() else 0) + 1) else 0
+  while used.has(id) { id += 1 }
   id
 }
 
 pub fn Workshop.add(edit self, name: Str, kind: Kind) -> Id {
-  claim never panics except [Workshop.unused_id]
+  claim never panics except [unused_id]
+  claim identical(@orders, old @orders)
   claim if fails { identical(self, old self) }
   claim succeeds == is_free(unicode.trim(name), old @items, none)
   claim if succeeds { is_added(old @items, @items, result, name, kind) }
 
-  id = @unused_id()
+  id = unused_id(@items.map(item => item.id))
   @check_name(unicode.trim(name), id)
   @items.push(Item { id, name: unicode.trim(name), kind })
   id
@@ -121,6 +139,13 @@ pub fn Workshop.change(edit self, id: Id, change: Change) {
     @items.size == old @items.size and every at, was in old @items {
       identical(@items[at], if was.id == id { was.changed(change) } else { was })
     }
+  }
+
+  // What stops being a product leaves every order.
+  claim if succeeds and change is :kind(kind) and kind != :product {
+    is_taken_off(old @orders, @orders, id)
+  } else {
+    identical(@orders, old @orders)
   }
 
   // It's refused just for an item that's gone, a name that isn't free, or a part with contents.
@@ -139,6 +164,7 @@ pub fn Workshop.change(edit self, id: Id, change: Change) {
   if change is :name(name) { @check_name(unicode.trim(name), id) }
   changed = @items[at].changed(change)
   if changed.kind == :part and not changed.contents.is_empty() { fail Refusal.part_with_contents }
+  if change is :kind(kind) and kind != :product { @orders = without_product(@orders, id) }
   @items[at] = changed
 }
 
@@ -173,6 +199,7 @@ pub fn Workshop.within(self, id: Id) -> Set<Id> {
 // Puts `quantity` of `child` in each `parent`, in place of however many it had.
 pub fn Workshop.nest(edit self, parent: Id, child: Id, quantity: Quantity) {
   claim never panics
+  claim identical(@orders, old @orders)
   claim if fails { identical(self, old self) }
   claim succeeds == can_nest(old @items, parent, child)
 
@@ -248,7 +275,8 @@ spec fn is_among(item: Item, items: [Item]) -> Bool {
 
 // Nests the item that has this name. If there's none, it first adds one of the kind given.
 pub fn Workshop.add_inside(edit self, parent: Id, name: Str, kind: Kind, quantity: Quantity) {
-  claim never panics except [Workshop.unused_id]
+  claim never panics except [unused_id]
+  claim identical(@orders, old @orders)
   claim if fails { identical(self, old self) }
   claim if (old self).named(name) is some(child) {
     succeeds
@@ -267,6 +295,7 @@ pub fn Workshop.add_inside(edit self, parent: Id, name: Str, kind: Kind, quantit
 }
 
 fn Workshop.nest_new(edit self, parent: Id, name: Str, kind: Kind, quantity: Quantity) {
+  claim identical(@orders, old @orders)
   claim if fails { identical(self, old self) }
   claim succeeds
     == (has_assembly(old @items, parent) and is_free(unicode.trim(name), old @items, none))
@@ -286,6 +315,7 @@ fn Workshop.nest_new(edit self, parent: Id, name: Str, kind: Kind, quantity: Qua
 // Takes `child` out of one assembly. It stays on the shelves, and in any others.
 pub fn Workshop.take_out(edit self, parent: Id, child: Id) {
   claim never panics
+  claim identical(@orders, old @orders)
   claim if fails { identical(self, old self) }
   claim succeeds == has_item(old @items, parent)
   claim @items.size == old @items.size and every at, was in old @items {
@@ -300,7 +330,8 @@ pub fn Workshop.take_out(edit self, parent: Id, child: Id) {
   @items[at].contents.retain((id, _) => id != child)
 }
 
-// Deletes an item, and takes it out of every assembly. What was inside it stays on the shelves.
+// Deletes an item, and takes it out of every assembly and order. What was inside it stays on the
+// shelves.
 pub fn Workshop.delete(edit self, id: Id) {
   claim never panics
   claim if fails { identical(self, old self) }
@@ -311,7 +342,82 @@ pub fn Workshop.delete(edit self, id: Id) {
     }
   }
 
+  claim if succeeds { is_taken_off(old @orders, @orders, id) }
+
   at = @position(id)
+  @orders = without_product(@orders, id)
   for edit item in @items { item.contents.retain((inner, _) => inner != id) }
   _ = @items.remove(at)
+}
+
+fn without_product(orders: [Order], product: Id) -> List<Order> {
+  claim is_taken_off(orders, result, product)
+
+  orders.map(order => order.changed(:quantity(product, 0)))
+}
+
+pub fn Workshop.find_order(self, id: Id) -> read Order? {
+  @orders.first_where(order => order.id == id)
+}
+
+fn Workshop.order_position(self, id: Id) -> Size {
+  @orders.find_where(order => order.id == id) else fail Refusal.order_gone
+}
+
+// A new order is undated, and wants nothing.
+pub fn Workshop.add_order(edit self, name: Str) -> Id {
+  claim never panics except [unused_id]
+  claim identical(@items, old @items)
+  claim if fails { identical(self, old self) }
+  claim fails == unicode.trim(name).is_empty()
+  claim if succeeds {
+    @orders.size == old @orders.size + 1
+      and identical(@orders[..old @orders.size], old @orders)
+      and @orders[old @orders.size] == Order { id: result, name: unicode.trim(name) }
+  }
+
+  if unicode.trim(name).is_empty() { fail Refusal.blank_name }
+  id = unused_id(@orders.map(order => order.id))
+  @orders.push(Order { id, name: unicode.trim(name) })
+  id
+}
+
+pub fn Workshop.change_order(edit self, id: Id, change: OrderChange) {
+  claim never panics
+  claim identical(@items, old @items)
+  claim if fails { identical(self, old self) }
+  claim if succeeds {
+    @orders.size == old @orders.size and every at, was in old @orders {
+      identical(@orders[at], if was.id == id { was.changed(change) } else { was })
+    }
+  }
+
+  // However much is on order, it's refused just for these.
+  claim succeeds
+    == (has_order(old @orders, id) and match change {
+      :name(name) => not unicode.trim(name).is_empty()
+      :due(_) => true
+      :quantity(product, _) => has_product(@items, product)
+    })
+
+  at = @order_position(id)
+  if change is :name(name) and unicode.trim(name).is_empty() { fail Refusal.blank_name }
+  if change is :quantity(product, _) and @items[@position(product)].kind != :product {
+    fail Refusal.not_a_product
+  }
+
+  @orders[at] = @orders[at].changed(change)
+}
+
+// No stock moves.
+pub fn Workshop.delete_order(edit self, id: Id) {
+  claim never panics
+  claim identical(@items, old @items)
+  claim if fails { identical(self, old self) }
+  claim succeeds == has_order(old @orders, id)
+  claim every at, was in old @orders {
+    if was.id == id { identical(@orders, (old @orders).without(at)) }
+  }
+
+  _ = @orders.remove(@order_position(id))
 }
