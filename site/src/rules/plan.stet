@@ -25,12 +25,26 @@ pub spec fn used_by(parent: Item, built: Counts, id: Id) -> Int {
   count(built, parent.id) * (parent.contents.get(id) else 0)
 }
 
+// What's left of an item's stock, once `earlier` needs have been met as far as they can be.
+pub fn left_after(earlier: Counts, item: Item) -> Count {
+  max(item.stock - count(earlier, item.id), 0)
+}
+
 // An item is needed for the order itself, and for the assemblies that have to be built. Those that
 // come off the shelf add nothing. Its stock is set against that whole need, once.
 pub spec fn is_plan_for(items: [Item], order: Counts, plan: Plan) -> Bool {
   every item in items {
     count(plan.needed, item.id) == count(order, item.id) + used_up(items, plan.short, item.id)
       and count(plan.short, item.id) == max(count(plan.needed, item.id) - item.stock, 0)
+  }
+}
+
+// The same, for an order that has only the stock that's left after `earlier` needs.
+pub spec fn is_plan_after(items: [Item], earlier: Counts, order: Counts, plan: Plan) -> Bool {
+  every item in items {
+    count(plan.needed, item.id) == count(order, item.id) + used_up(items, plan.short, item.id)
+      and count(plan.short, item.id)
+        == max(count(plan.needed, item.id) - left_after(earlier, item), 0)
   }
 }
 

@@ -121,3 +121,19 @@ pub fn needs_a_billion(shop: Workshop, order: Map<Id, Int>) -> Bool {
 pub fn on_order(shop: Workshop) -> Map<Id, Int> {
   Map.of(shop.items, item => (item.id, Int(item.ordered)))
 }
+
+pub data OrderSketch { due: Few?, wants: [Few; 4] }
+pub type OrderSketches = [OrderSketch; 4]
+
+// Adds four orders to a tangle. They have few dates to choose from, so many of them tie.
+pub fn with_orders(take shop: Workshop, sketches: OrderSketches, scale: Int = 1) -> Workshop {
+  for sketch in sketches {
+    id = shop.add_order("Customer")
+    shop.change_order(id, :due(sketch.due.map(it => day("2099-03-1{it}"))))
+    for at, product in shop.products() {
+      shop.change_order(id, :quantity(product.id, sketch.wants[at] * scale))
+    }
+  }
+
+  shop
+}
