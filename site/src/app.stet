@@ -8,6 +8,7 @@ import ./rules/workshop_file { read_workshop }
 import ./store
 import ./typing
 import ./views/notices { Notices }
+import ./views/orders_tab { OrdersTab }
 import ./views/outline_tab { OutlineTab }
 import ./views/products { Products }
 import ./views/shelves_tab { ShelvesTab }
@@ -24,6 +25,7 @@ claim before store.replace_with(_) {
 
 table Tab  | label: Str {
   outline  | "Outline"
+  orders   | "Orders"
   shelves  | "Shelves"
   shopping | "Shopping list"
 }
@@ -79,6 +81,7 @@ view Lists() {
     <tabs.Panel id="lists">
       match @shown_tab {
         :outline => <OutlineTab/>
+        :orders => <OrdersTab/>
         :shelves => <ShelvesTab/>
         :shopping => <ShoppingTab/>
       }

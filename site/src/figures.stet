@@ -1,4 +1,5 @@
 // What the rules make of the saved workshop.
+import ./rules/book { Book, serve }
 import ./rules/item { Item }
 import ./rules/outline { Outline, outline_of }
 import ./rules/plan { Plan, next_order, plan_for }
@@ -7,6 +8,8 @@ import ./shopping_text { Line, lines_of }
 import ./store
 
 pub const max_rows = 5000
+
+pub live served: Book = serve(store.shop)
 
 // These two are none if there are too many pieces to count.
 pub live unfolded: Outline? = some(outline_of(store.shop, max_rows)) catch _ { none }

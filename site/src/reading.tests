@@ -8,6 +8,13 @@ pub fn outline_rows(tab: BrowserTab) -> List<Text> {
   List.filled_by(names.size, at => "{names[at]} | {needed[at]} | {taken[at]} | {rest[at]}")
 }
 
+// Each order on the Orders tab: its name, how it stands, and what it lacks.
+pub fn order_lines(tab: BrowserTab) -> List<Text> {
+  List.filled_by(tab.count(css(".order")), at => {
+    tab.texts(css(".order:nth-child({at + 1}) :is(h3, .badges, .lacks)")).join(" | ")
+  })
+}
+
 pub fn summary_lines(tab: BrowserTab) -> List<Text> { tab.texts(css(".summary li")) }
 
 // Types a value into a field, and confirms it.

@@ -1,0 +1,4 @@
+.badges { flex: none; white-space: nowrap }
+
+.lacks { margin: 0; font-size: 0.9rem; overflow-wrap: anywhere }
+.lacks b { color: var(--warning); font-weight: 600 }
