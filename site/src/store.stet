@@ -7,6 +7,7 @@ import ./example
 import ./rules/edit_terms { are_well_named }
 import ./rules/item { Change, Id, Kind, Quantity }
 import ./rules/movements { Delivery, after_receiving, after_sending }
+import ./rules/order { OrderChange }
 import ./rules/workshop { Refusal, Workshop }
 
 data Saved { workshop: Workshop, is_example: Bool = false }
@@ -112,6 +113,18 @@ pub fn delete(id: Id) {
   name = copy (@shop.find(id)?.name else return)
   edit_shop(it => it.delete(id)) catch refusal { return explain(refusal) }
   toasts.show("{name} is deleted. Undo brings it back.")
+}
+
+pub fn add_order(name: Str) -> Id { edit_shop(it => it.add_order(name)) }
+
+pub fn change_order(id: Id, detail: OrderChange) {
+  edit_shop(it => it.change_order(id, detail)) catch refusal { explain(refusal) }
+}
+
+pub fn delete_order(id: Id) {
+  name = copy (@shop.find_order(id)?.name else return)
+  edit_shop(it => it.delete_order(id)) catch refusal { return explain(refusal) }
+  toasts.show("The order “{name}” is deleted. Undo brings it back.")
 }
 
 // Stock is moved on the strength of what the owner has `seen`, so that has to be what's saved.

@@ -1,8 +1,11 @@
 // The book of orders, in turn.
+import icons { Icon }
 import ../rules/item { Item }
 import ../rules/order { Order, in_turn }
+import ../selection
 import ../store
 import ../wording { so_many }
+import ./new_buttons { NewButton }
 import ./order_status { Badges, Lacks }
 
 pub view OrdersTab() {
@@ -11,6 +14,7 @@ pub view OrdersTab() {
   <div class="orders">
     <header>
       <p class="muted">"The earliest due date comes first. Each gets what those above it leave."</p>
+      <NewButton adds={:order}/>
     </header>
     if store.shop.orders.is_empty() {
       <p class="empty">"There are no orders. Add one to see what it needs."</p>
@@ -39,6 +43,15 @@ view Entry(order: Order, products: [Item]) {
       }
 
       <Lacks order={order.id}/>
+    </div>
+    <div class="row">
+      <button
+        class="small"
+        aria-label="Edit {order.name}"
+        on.click={selection.open(:order(order.id))}
+      >
+        <Icon name={icons.pencil}/>"Edit"
+      </button>
     </div>
   </li>
 }

@@ -31,7 +31,7 @@ view OutlineTree(unfolded: Outline) {
 
   fn select(id: Str) {
     position = trees.find(@branches, id) else return
-    selection.open(unfolded.rows[position].item, from_row: id)
+    selection.open(:item(unfolded.rows[position].item), from_row: id)
   }
 
   <div class="outline">

@@ -3,7 +3,7 @@ import ../rules/item { Item }
 import ../store
 import ./capacity { Capacity }
 import ./item_link { ItemLink }
-import ./new_product { NewProduct }
+import ./new_buttons { NewButton }
 import ./stepper { Stepper }
 
 // With more products than this, the charts are left to the editor, to keep the lists in sight.
@@ -19,7 +19,7 @@ pub view Products() {
       <p class="muted">
         if @products.size > 1 { "Each is counted as if it had the shelves to itself." }
       </p>
-      <NewProduct/>
+      <NewButton adds={:product}/>
     </header>
     if @products.is_empty() { <FirstSteps/> }
     <div class="cards" class.compact={@is_compact}>

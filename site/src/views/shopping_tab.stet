@@ -41,7 +41,7 @@ fn columns_for(is_beside_editor: Bool) -> List<data_table.Column> {
 fn tick_for(line: Line) -> Text { "{line.id} {line.name}: {line.buy}" }
 
 // The table is outside the view, so that its ticks outlast a look at another list.
-live columns = columns_for(selection.item is not none)
+live columns = columns_for(selection.is_open)
 live table = data_table.table(figures.lines, tick_for, @columns, is_paged: false, selectable: true)
 
 // The lines that are delivered leave the list, and their ticks go with them.

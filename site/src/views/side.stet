@@ -3,6 +3,7 @@ import widgets/dialog
 import ../selection
 import ../typing
 import ./editor { Editor }
+import ./order_editor { OrderEditor }
 import ./summary { Summary }
 
 const wide_screen = "(min-width: 60rem)"
@@ -20,15 +21,20 @@ pub view Side(shows_summary: Bool) {
     }
   }
 
-  if selection.item is some(item) {
+  if selection.is_open {
     if @is_wide {
-      <aside class="panel" aria-label="Editor"><Editor key={item.id} item={item}/></aside>
+      <aside class="panel" aria-label="Editor"><OpenEditor/></aside>
     } else {
       <dialog.Sheet side={:bottom} aria-label="Editor" on.close={selection.close()}>
-        <Editor key={item.id} item={item}/>
+        <OpenEditor/>
       </dialog.Sheet>
     }
   } else if @is_wide and shows_summary {
     <aside class="panel" aria-label="Summary"><Summary/></aside>
   }
+}
+
+view OpenEditor() {
+  if selection.item is some(item) { <Editor key={item.id} item={item}/> }
+  if selection.order is some(order) { <OrderEditor key={order.id} order={order}/> }
 }

@@ -1,8 +1,25 @@
 import icons { Icon }
+import widgets/toasts
 import ../rules/item { Count, max_count }
 
 // A count to type, or to move by one.
 pub view Stepper(label: Str, number: Count, on.change: Count) {
+  // It's none for text that isn't a count, of which the field's own notice says only "This isn't
+  // valid."
+  var entered: Count? = number
+
+  task follow_the_number {
+    restart on number
+
+    @entered = number
+  }
+
+  fn finish() {
+    if @entered is some(next) { return on.change(next) }
+    toasts.show("Enter a whole number from 0 to {max_count.with_commas()}.", kind: :warning)
+    @entered = number
+  }
+
   fn step(distance: Int) {
     if Count.of(number + distance) is some(next) { on.change(next) }
   }
@@ -18,7 +35,7 @@ pub view Stepper(label: Str, number: Count, on.change: Count) {
     >
       <Icon name={icons.minus}/>
     </button>
-    <input inputmode="numeric" aria-label={label} value={number} on.change={on.change(value)}/>
+    <input inputmode="numeric" aria-label={label} value={edit @entered} on.change={finish()}/>
     <button
       type="button"
       class="ghost icon small"

@@ -1,0 +1,122 @@
+import test_tabs { css, open_tab, role, wait }
+import ../reading { enter, order_lines, save_elsewhere, saved_text }
+import ../rules/shops { four_orders }
+import ./orders_tab { four_lines, open_orders }
+
+with test_tabs
+
+const lamps = css(".editor [aria-label='Lamp ordered']")
+
+test "an order is added, edited and deleted, on a phone too" {
+  tab = open_orders(four_orders())
+  tab.resize(each(360, 1280), 800)
+  tab.click("New order")
+  enter(tab, "Order name", "  ")
+  expect tab.is_visible("Give it a name.")
+  enter(tab, "Order name", "Cafe")
+  expect tab.texts(css(".editor .badges")) == ["Wants nothing"]
+  enter(tab, "Name", "Inn")
+  enter(tab, "Due date", "2099-03-05")
+  tab.type(lamps, "3")
+  expect not tab.overflows_horizontally(css("[aria-label=Editor]"))
+  tab.click("Close the editor")
+  expect order_lines(tab)[..2] == ["Cafe | Ready", "Inn | Short | Lacks: Screw × 8, Shade × 1"]
+  tab.click("Edit Inn")
+  tab.click("Delete this order")
+  expect order_lines(tab) == four_lines and not tab.is_visible(css(".editor"))
+}
+
+test "an earlier date moves an order up, and is there after a reload" {
+  tab = open_orders(four_orders())
+  tab.click("Edit School")
+  enter(tab, "Due date", "2020-01-01")
+  for _ in 0..2 {
+    expect order_lines(tab) == [
+      "School | Late Ready",
+      "Cafe | Ready",
+      "Hotel | Short | Lacks: Screw × 8, Shade × 1",
+      "Fair | Short | Lacks: Screw × 8, Shade × 1",
+    ]
+    tab.reload()
+    tab.click("Orders")
+  }
+}
+
+test "a date that's typed key by key is one edit, and a date can be cleared" {
+  tab = open_orders(four_orders())
+  tab.click("Edit Cafe")
+  tab.focus("Due date")
+  for digit in "02022098".chars { tab.press("{digit}") }
+  tab.press("enter")
+  expect tab.texts(css(".due"))[0] == "Due 2 February 2098"
+  tab.click("Undo")
+  expect tab.value("Due date") == "2099-03-01" and tab.is_disabled("Undo")
+  enter(tab, "Due date", "")
+  expect tab.texts(css(".order h3")) == ["Hotel", "School", "Fair", "Cafe"]
+}
+
+test "a date that's being typed outlasts a reload" {
+  tab = open_orders(four_orders())
+  tab.click("Edit Fair")
+  tab.focus("Due date")
+  for digit in "02022098".chars { tab.press("{digit}") }
+  tab.reload()
+  expect saved_text(tab).contains("2098-02-02")
+}
+
+test "half a date doesn't cost an order its turn" {
+  tab = open_orders(four_orders())
+  tab.click("Edit Cafe")
+  tab.press_in("Due date", "backspace")
+  tab.click("Name")
+  expect order_lines(tab) == four_lines and tab.has_text(role(:alert), "Due date: ")
+}
+
+test "a bad quantity is refused with what's allowed" {
+  set_time_limit(2m)
+  tab = open_orders(four_orders())
+  tab.click("Edit Cafe")
+  tab.type(lamps, each("-3", "2.5", "lots", "", "1000000000"))
+  tab.press(each("enter", "tab"))
+  expect tab.is_visible("Enter a whole number from 0 to 999,999,999.")
+  expect tab.texts(css(".wants"))[0] == "Lamp × 3" and tab.value(lamps) == "3"
+}
+
+test "a name of only spaces is refused" {
+  tab = open_orders(four_orders())
+  tab.click("Edit Cafe")
+  enter(tab, "Name", "   ")
+  expect tab.is_visible("Give it a name.") and tab.value("Name") == "Cafe"
+}
+
+test "deleting an order frees its share, and Undo puts it back in its turn" {
+  tab = open_orders(four_orders())
+  tab.click("Edit Cafe")
+  tab.click("Delete this order")
+  expect order_lines(tab) == ["Hotel | Ready", "School | Ready", "Fair | Ready"]
+  tab.click("Undo")
+  expect order_lines(tab) == four_lines
+}
+
+test "two tabs that edit one order keep each other's changes" {
+  (first, second) = (open_orders(four_orders()), open_tab("/"))
+  second.click("Orders")
+  for tab in [first, second] { tab.click("Edit Cafe") }
+  first.type(lamps, "4")
+  enter(second, "Due date", "2098-01-01")
+  first.press("enter")
+  wait(1s)
+  for tab in [first, second] {
+    expect tab.value(lamps) == "4" and tab.value("Due date") == "2098-01-01"
+  }
+
+  expect second.is_disabled("Undo")
+}
+
+test "an order's edits don't save over work that this tab hasn't heard of" {
+  tab = open_orders(four_orders())
+  tab.click("Edit Cafe")
+  save_elsewhere(tab, "Hotel", "Motel", is_heard: false)
+  if each(true, false) { enter(tab, lamps, "4") } else { tab.click("Delete this order") }
+  expect saved_text(tab).contains("Motel")
+}
