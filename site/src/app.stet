@@ -23,6 +23,9 @@ claim before store.replace_with(_) {
   dialog.confirm returned true or read_workshop returned _ or store.is_untouched returned true
 }
 
+// Nor is an order sent without a yes.
+claim before store.send_order(_, _) { dialog.confirm returned true }
+
 table Tab  | label: Str {
   outline  | "Outline"
   orders   | "Orders"

@@ -1,6 +1,6 @@
 // What the rules make of the saved workshop.
-import ./rules/book { Book, serve }
-import ./rules/item { Item }
+import ./rules/book { Book, Standing, serve }
+import ./rules/item { Id, Item }
 import ./rules/outline { Outline, outline_of }
 import ./rules/plan { Plan, next_order, plan_for }
 import ./rules/shopping { Purchase, shopping_list }
@@ -18,3 +18,8 @@ pub live order_plan: Plan? = some(plan_for(store.shop, next_order(store.shop))) 
 pub live purchases: List<Purchase> = @order_plan.map(it => shopping_list(store.shop, it)) else []
 pub live unlisted: List<Item> = @order_plan.map(it => shopping.unlisted(store.shop, it)) else []
 pub live lines: List<Line> = lines_of(@purchases)
+
+// It's none for an order that there are too many pieces to count.
+pub fn standing_of(order: Id) -> Standing? {
+  @served.share_of(order).map(share => share.standing(store.shop))
+}

@@ -143,6 +143,6 @@ pub fn receive(deliveries: [Delivery]) {
   move_stock(copy @shop, "The packs are on the shelves.", it => after_receiving(it, deliveries))
 }
 
-pub fn send_order(seen: Workshop) {
-  move_stock(seen, "What the order used is off the shelves.", after_sending)
+pub fn send_order(seen: Workshop, id: Id) {
+  move_stock(seen, "What the order used is off the shelves.", it => after_sending(it, id))
 }

@@ -1,8 +1,8 @@
 // Stock that comes in with a delivery, or goes out with an order.
+import ./book { serve }
 import ./edit_terms { has_item }
 import ./item { Count, Id, Item, max_count }
-import ./plan { Counts, Plan, count, is_countable, is_plan_for, next_order, plan_for, used_up }
-import ./supply { can_supply, holds_up, plan_decides }
+import ./plan { Counts, Plan, count, used_up }
 import ./workshop { Refusal, Workshop }
 
 pub data Delivery { part: Id, number: Size }
@@ -22,6 +22,7 @@ spec fn is_restocked(before: [Item], after: [Item], deliveries: [Delivery]) -> B
 pub fn after_receiving(take shop: Workshop, deliveries: [Delivery]) -> Workshop {
   claim never panics
   claim if succeeds { is_restocked(old shop.items, result.items, deliveries) }
+  claim if succeeds { identical(result.orders, old shop.orders) }
 
   // It's refused just if a part is gone, or a shelf would hold too many.
   claim succeeds
@@ -29,6 +30,7 @@ pub fn after_receiving(take shop: Workshop, deliveries: [Delivery]) -> Workshop 
       and every item in old shop.items { item.stock + delivered(deliveries, item.id) <= max_count })
 
   for at, delivery in deliveries {
+    invariant identical(shop.orders, old shop.orders)
     invariant is_restocked(old shop.items, shop.items, deliveries[..at])
     invariant every done in deliveries[..at] { has_item(old shop.items, done.part) }
 
@@ -42,52 +44,54 @@ pub fn after_receiving(take shop: Workshop, deliveries: [Delivery]) -> Workshop 
   shop
 }
 
-// Whether an item has given the plan what it could and left the order, and is otherwise as it was.
+// Whether an item has given the plan its share, and is otherwise as it was.
 spec fn is_sent(was: Item, now: Item, plan: Plan) -> Bool {
-  now.stock == max(was.stock - count(plan.needed, was.id), 0)
-    and identical(now, Item { ..was, stock: now.stock, ordered: 0 })
+  now.stock == was.stock - plan.from_shelf(was.id)
+    and identical(now, Item { ..was, stock: now.stock })
 }
 
-// Whether every piece that has gone was either sent, or went into one of those that were `built`.
-spec fn accounts_for(before: [Item], after: [Item], built: Counts) -> Bool {
+// Whether every piece that has gone was either `sent`, or went into one of those that were `built`.
+spec fn accounts_for(before: [Item], after: [Item], built: Counts, sent: Counts) -> Bool {
   after.size == before.size and every at, was in before {
     after[at].stock
-        == was.stock + count(built, was.id) - used_up(before, built, was.id) - was.ordered
+        == was.stock + count(built, was.id) - used_up(before, built, was.id) - count(sent, was.id)
       and (not was.contents.is_empty() or count(built, was.id) == 0)
   }
 }
 
-// Takes what the order uses off the shelves, and clears the order.
-pub fn after_sending(shop: Workshop) -> Workshop {
+// Takes an order's own share off the shelves, and the order out of the book.
+pub fn after_sending(shop: Workshop, id: Id) -> Workshop {
   claim never panics
-  claim succeeds
-    == (is_countable(shop.items, next_order(shop)) and can_supply(shop.items, next_order(shop)))
+  claim succeeds == (serve(shop).share_of(id) is some(share) and share.standing(shop) == :ready)
+  claim if succeeds and serve(shop).share_of(id) is some(share) {
+    result.items.size == shop.items.size
+      and every at, was in shop.items { is_sent(was, result.items[at], share.plan) }
+  }
+
   claim if succeeds {
-    result.items.size == shop.items.size and any plan: Plan {
-      is_plan_for(shop.items, next_order(shop), plan)
-        and every at, was in shop.items { is_sent(was, result.items[at], plan) }
+    every at, was in shop.orders {
+      if was.id == id { identical(result.orders, shop.orders.without(at)) }
     }
   }
 
   // No stock vanishes, and nothing is sent that was made out of thin air.
-  claim if succeeds {
-    any built: Counts { accounts_for(shop.items, result.items, built) }
+  claim if succeeds and serve(shop).share_of(id) is some(share) {
+    accounts_for(shop.items, result.items, share.plan.short, share.order.wants)
   }
 
-  order = next_order(shop)
-  plan = plan_for(shop, order) catch _ { fail Refusal.order_is_short }
-  proof plan_decides(shop, order, plan)
-  if shop.items.any(item => holds_up(item, plan)) { fail Refusal.order_is_short }
+  served = serve(shop)
+  share = served.share_of(id) else fail Refusal.not_ready
+  if share.standing(shop) != :ready { fail Refusal.not_ready }
 
   var after = copy shop
   for at, item in shop.items {
-    invariant every done in 0..at { is_sent(shop.items[done], after.items[done], plan) }
+    invariant identical(after.orders, shop.orders)
+    invariant every done in 0..at { is_sent(shop.items[done], after.items[done], share.plan) }
     invariant every rest in at..shop.items.size { identical(after.items[rest], shop.items[rest]) }
 
-    after.change(item.id, :stock(item.stock - plan.from_shelf(item.id)))
-    after.change(item.id, :ordered(0))
+    after.change(item.id, :stock(item.stock - share.plan.from_shelf(item.id)))
   }
 
-  prove accounts_for(shop.items, after.items, plan.short)
+  after.delete_order(id)
   after
 }

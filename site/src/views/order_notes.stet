@@ -1,6 +1,4 @@
 // What both the shopping list and its summary say about the order.
-import icons { Icon }
-import widgets/dialog
 import ../figures
 import ../rules/shopping { Purchase, total_cost }
 import ../shopping_text { unlisted_warning }
@@ -44,18 +42,5 @@ pub view NothingToBuy() {
     <p class="empty">"Nothing is ordered. Put a number on a product to see what it needs."</p>
   } else if figures.unlisted.is_empty() {
     <p class="alert success">"There's nothing to buy. The whole order can be made from stock."</p>
-    <div>
-      <button on.click={send_order()}><Icon name={icons.truck}/>"Mark the order as sent…"</button>
-    </div>
-  }
-}
-
-action send_order() {
-  skip if running
-
-  seen = copy store.shop
-  detail = "This takes everything that it uses off the shelves, and sets the order back to 0."
-  if await dialog.confirm("Has this order been built and sent?", detail, accept: "Yes, it's sent") {
-    store.send_order(seen)
   }
 }

@@ -9,7 +9,7 @@ import ../today
 import ../wording { so_many }
 
 pub view Badges(order: Order) {
-  live standing = figures.served.share_of(order.id).map(share => share.standing(store.shop))
+  live standing = figures.standing_of(order.id)
 
   <span class="badges">
     if today.date is some(day) and order.is_late(day) {

@@ -1,6 +1,8 @@
 // The book of orders, in turn.
 import icons { Icon }
-import ../rules/item { Item }
+import widgets/dialog
+import ../figures
+import ../rules/item { Id, Item }
 import ../rules/order { Order, in_turn }
 import ../selection
 import ../store
@@ -27,8 +29,6 @@ pub view OrdersTab() {
 }
 
 view Entry(order: Order, products: [Item]) {
-  wanted = products.filter(product => order.quantity(product.id) > 0)
-
   <li class="order">
     <div class="about">
       <div class="title">
@@ -38,8 +38,8 @@ view Entry(order: Order, products: [Item]) {
           if order.due is some(due) { "Due {wording.date(due)}" } else { "No due date" }
         </small>
       </div>
-      if not wanted.is_empty() {
-        <p class="wants">{wanted.map(it => so_many(order.quantity(it.id), it)).join(", ")}</p>
+      if not order.wants_nothing() {
+        <p class="wants">{wants_of(order, products)}</p>
       }
 
       <Lacks order={order.id}/>
@@ -52,6 +52,31 @@ view Entry(order: Order, products: [Item]) {
       >
         <Icon name={icons.pencil}/>"Edit"
       </button>
+      <button
+        class="small"
+        aria-label="Send {order.name}…"
+        disabled={figures.standing_of(order.id) != :ready}
+        on.click={send(order.id)}
+      >
+        <Icon name={icons.truck}/>"Send…"
+      </button>
     </div>
   </li>
+}
+
+fn wants_of(order: Order, products: [Item]) -> Text {
+  wanted = products.filter(product => order.quantity(product.id) > 0)
+  wanted.map(product => so_many(order.quantity(product.id), product)).join(", ")
+}
+
+// Names may repeat, so the question also says what's on the order.
+action send(id: Id) {
+  skip if running
+
+  seen = copy store.shop
+  order = copy (seen.find_order(id) else return)
+  question = "Has the order “{order.name}” been built and sent?"
+  detail = "It's for {wants_of(order, seen.products())}. "
+    + "Its share comes off the shelves, and it leaves the book."
+  if await dialog.confirm(question, detail, accept: "Yes, it's sent") { store.send_order(seen, id) }
 }

@@ -1,7 +1,7 @@
-import test_tabs { BrowserTab, css, open_blank_tab, wait }
+import test_tabs { BrowserTab, css, open_blank_tab, open_tab, wait }
 import time
 import ../large
-import ../reading { order_lines }
+import ../reading { enter, order_lines, save_elsewhere, saved_text }
 import ../rules/shops { four_orders, id_of, order_id }
 import ../rules/workshop { Workshop }
 
@@ -60,4 +60,79 @@ test "an order is late by the owner's own calendar, which an open page follows" 
   expect order_lines(tab)[0] == line
   if zone == "Pacific/Honolulu" { wait(24h) }
   expect order_lines(tab)[0] == "Cafe | Late Ready"
+}
+
+fn shelves(tab: BrowserTab) -> List<Text> {
+  tab.click("Shelves")
+  stock = ["Lamp", "Arm", "Shade", "Screw"].map(name => tab.value("{name} on the shelf"))
+  tab.click("Orders")
+  stock
+}
+
+test "an order is sent out of turn after a yes, and one Undo brings it back" {
+  tab = open_orders(four_orders())
+  tab.click("Send Hotel…")
+  tab.click("Cancel")
+  expect order_lines(tab) == four_lines
+  tab.click("Send Hotel…")
+  tab.click("Yes, it's sent")
+  expect shelves(tab) == ["1", "3", "2", "4"]
+  expect order_lines(tab) == four_lines[..1] + four_lines[2..]
+  expect tab.is_enabled("Send Cafe…") and tab.is_disabled("Send School…")
+  tab.click("Undo")
+  expect shelves(tab) == ["1", "3", "4", "20"] and order_lines(tab) == four_lines
+}
+
+fn two_tabs() -> (BrowserTab, BrowserTab) {
+  (first, second) = (open_orders(four_orders()), open_tab("/"))
+  second.click("Orders")
+  (first, second)
+}
+
+test "an order that two tabs both mark as sent comes off the shelves once" {
+  (first, second) = two_tabs()
+  for tab in [first, second] { tab.click("Send Cafe…") }
+  for tab in [first, second] { tab.click("Yes, it's sent") }
+  for tab in [first, second] { expect shelves(tab) == ["0", "0", "2", "16"] }
+}
+
+test "an order isn't sent if another tab has made it too large meanwhile" {
+  (first, second) = two_tabs()
+  first.click("Send Cafe…")
+  second.click("Edit Cafe")
+  enter(second, css(".editor [aria-label='Lamp ordered']"), "6")
+  first.click("Yes, it's sent")
+  expect first.has_text(css(".toast"), "Another tab has changed the workshop")
+  expect first.texts(css(".wants"))[0] == "Lamp × 6" and shelves(first) == ["1", "3", "4", "20"]
+}
+
+test "a yes to one order doesn't send the next, which another tab has entered meanwhile" {
+  (first, second) = two_tabs()
+  second.click("Edit School")
+  enter(second, "Due date", "2020-01-01")
+  for tab in [first, second] { tab.click("Send School…") }
+  second.click("Yes, it's sent")
+
+  // The new order gets the sent one's id, and is ready too.
+  second.click("New order")
+  enter(second, "Order name", "Inn")
+  enter(second, "Due date", "2020-01-01")
+  enter(second, css(".editor [aria-label='Lamp ordered']"), "1")
+  first.click("Yes, it's sent")
+  expect order_lines(first)[0] == "Inn | Late Ready"
+  expect first.has_text(css(".toast"), "Another tab has changed the workshop")
+}
+
+test "an order is only sent from the workshop that the owner was looking at" {
+  set_time_limit(2m)
+  (was, now) = each(("[[1,3]]", "[[1,2]]"), (`"stock":20`, `"stock":56`), ("[[4,4]]", "[[4,3]]"))
+  tab = open_orders(four_orders())
+  tab.click("Send Hotel…")
+
+  // The question hides even a change that's heard.
+  save_elsewhere(tab, was, now, is_heard: each(true, false))
+  before = saved_text(tab)
+  tab.click("Yes, it's sent")
+  expect saved_text(tab) == before
+  expect tab.has_text(css(".toast"), "Another tab has changed the workshop")
 }

@@ -71,38 +71,6 @@ test "a line that's been delivered isn't ticked when it comes back" {
   expect tab.texts(css(".buy"))[0] == "1 pack of 20" and not tab.is_checked("Select Tension spring")
 }
 
-test "an order that's marked as sent comes off the shelves" {
-  tab = order_desk_lamps(5)
-  tab.click("Mark the order as sent…")
-  tab.click("Cancel")
-  expect tab.value("Desk lamp ordered") == "5"
-  tab.click("Mark the order as sent…")
-  tab.click("Yes, it's sent")
-  expect tab.value("Desk lamp ordered") == "0"
-
-  // Three lamps were built, from finished assemblies and one new swing arm.
-  tab.click("Shelves")
-  names = ["Desk lamp", "Lamp head", "Enamel shade", "Swing arm", "Brass tube", "Pivot joint"]
-  expect names.map(name => tab.value("{name} on the shelf")) == ["0", "1", "9", "0", "565", "5"]
-}
-
-test "an order that two tabs both mark as sent comes off the shelves once" {
-  (first, second) = (order_desk_lamps(1), open_tab("/"))
-  for tab in [first, second] { tab.click("Mark the order as sent…") }
-  for tab in [first, second] { tab.click("Yes, it's sent") }
-  for tab in [first, second] { expect tab.texts(css(".finished"))[0] == "1 already built" }
-}
-
-test "an order isn't sent if another tab has made it too large meanwhile" {
-  (first, second) = (order_desk_lamps(8), open_tab("/"))
-  first.click("Mark the order as sent…")
-  enter(second, "Desk lamp ordered", "9")
-  first.click("Yes, it's sent")
-  expect first.has_text(css(".toast"), "Another tab has changed the workshop")
-  expect first.value("Desk lamp ordered") == "9"
-  expect first.texts(css(".finished"))[0] == "2 already built"
-}
-
 test "a part that two tabs have ticked is delivered once" {
   (first, second) = (order_desk_lamps(12), open_tab("/"))
   for tab in [first, second] {
@@ -117,34 +85,17 @@ test "a part that two tabs have ticked is delivered once" {
   expect first.value("Cast iron base on the shelf") == "10"
 }
 
-test "a yes to one order doesn't send the next, which another tab has entered meanwhile" {
-  (first, second) = (order_desk_lamps(1), open_tab("/"))
-  for tab in [first, second] { tab.click("Mark the order as sent…") }
-  second.click("Yes, it's sent")
-  enter(second, "Wall light ordered", "3")
-  first.click("Yes, it's sent")
-  expect first.value("Wall light ordered") == "3"
-  expect first.has_text(css(".toast"), "Another tab has changed the workshop")
-}
-
-test "stock only moves in the workshop that the owner was looking at" {
+test "a delivery only goes into the workshop that the owner was looking at" {
   set_time_limit(2m)
   (was, now) = each((`"ordered":5`, `"ordered":4`), (`"stock":16`, `"stock":56`), (`,35]`, `,30]`))
 
   tab = order_desk_lamps(5)
-  is_sending = each(true, false)
-  if is_sending {
-    tab.click("Mark the order as sent…")
-  } else {
-    enter(tab, "Wall light ordered", "8")
-    tab.click("Shopping list")
-    tab.click("Select Tension spring")
-  }
-
-  // The question hides even a change that's heard.
-  save_elsewhere(tab, was, now, is_heard: is_sending and each(true, false))
+  enter(tab, "Wall light ordered", "8")
+  tab.click("Shopping list")
+  tab.click("Select Tension spring")
+  save_elsewhere(tab, was, now, is_heard: false)
   before = saved_text(tab)
-  tab.click(if is_sending { "Yes, it's sent" } else { "Put ticked parts on the shelves" })
+  tab.click("Put ticked parts on the shelves")
   expect saved_text(tab) == before
   expect tab.has_text(css(".toast"), "Another tab has changed the workshop")
 }
