@@ -1,8 +1,8 @@
-// Unfolds the products into one row for each place where an item is used, and shares the stock out
+// Unfolds some products into one row for each place where an item is used, and shares the stock out
 // among those rows from the top down.
-import ./edit_terms { is_inside }
+import ./edit_terms { has_product, is_inside }
 import ./item { Count, Id, Item, Quantity, max_count }
-import ./plan { Counts, Plan, TooMany, count, plans_the_order, used_by, used_up }
+import ./plan { Counts, Plan, TooMany, count, is_plan_after, left_after, used_by, used_up }
 import ./workshop { Workshop }
 
 part outline_lemmas
@@ -18,7 +18,14 @@ pub fn Row.short(self) -> Count { @needed - @from_shelf }
 
 pub data Outline { rows: List<Row>, is_cut_off: Bool }
 
-spec fn demanded(rows: [Row], id: Id) -> Int {
+// The products to unfold, with how many of each are wanted, and what `earlier` orders need.
+pub data Demand { products: Counts, earlier: Counts }
+
+pub spec fn plans_it(items: [Item], demand: Demand, plan: Plan) -> Bool {
+  is_plan_after(items, demand.earlier, demand.products, plan)
+}
+
+pub spec fn demanded(rows: [Row], id: Id) -> Int {
   rows.sum(row => if row.item == id { row.needed } else { 0 })
 }
 
@@ -37,22 +44,24 @@ spec fn follows_its_parent(row: Row, rows: [Row]) -> Bool {
 }
 
 // A top row is a product with its order. Any other is a line of its assembly's contents.
-spec fn is_called_for(row: Row, above: [Row], items: [Item]) -> Bool {
+spec fn is_called_for(row: Row, above: [Row], items: [Item], demand: Demand) -> Bool {
   if row.link is some(link) {
     link.parent < above.size and any assembly in items {
       assembly.id == above[link.parent].item and assembly.contents.get(row.item) == link.quantity
     }
   } else {
     any item in items {
-      item.id == row.item and item.kind == :product and row.needed == item.ordered
+      item.id == row.item and item.kind == :product and demand.products.get(item.id) == row.needed
     }
   }
 }
 
 // A row takes all that it needs, or else all that the rows above it have left.
-spec fn takes_its_share(row: Row, above: [Row], items: [Item]) -> Bool {
+spec fn takes_its_share(row: Row, above: [Row], items: [Item], demand: Demand) -> Bool {
   any item in items {
-    item.id == row.item and row.from_shelf == min(row.needed, item.stock - promised(above, item.id))
+    item.id == row.item
+      and row.from_shelf
+        == min(row.needed, left_after(demand.earlier, item) - promised(above, item.id))
   }
 }
 
@@ -75,7 +84,7 @@ spec fn lists_contents_once(items: [Item], rows: [Row], waiting: [Row]) -> Bool 
   }
 }
 
-spec fn adds_up_to(plan: Plan, rows: [Row], items: [Item]) -> Bool {
+pub spec fn adds_up_to(plan: Plan, rows: [Row], items: [Item]) -> Bool {
   every item in items {
     demanded(rows, item.id) == count(plan.needed, item.id)
       and promised(rows, item.id) == plan.from_shelf(item.id)
@@ -83,13 +92,16 @@ spec fn adds_up_to(plan: Plan, rows: [Row], items: [Item]) -> Bool {
 }
 
 // Assemblies that are reused at many levels can double the rows at each, so it stops at `max_rows`.
-pub fn outline_of(shop: Workshop, max_rows: Size) -> Outline {
+pub fn outline_of(shop: Workshop, demand: Demand, max_rows: Size) -> Outline {
+  proved require every id, _ in demand.products { has_product(shop.items, id) }
   claim terminates
   claim never panics
 
   // One piece of stock is never promised to two branches.
   claim if succeeds {
-    every item in shop.items { promised(result.rows, item.id) <= item.stock }
+    every item in shop.items {
+      promised(result.rows, item.id) <= left_after(demand.earlier, item)
+    }
   }
 
   claim if succeeds {
@@ -98,15 +110,15 @@ pub fn outline_of(shop: Workshop, max_rows: Size) -> Outline {
 
   claim if succeeds {
     every at, row in result.rows {
-      is_called_for(row, result.rows[..at], shop.items)
-        and takes_its_share(row, result.rows[..at], shop.items)
+      is_called_for(row, result.rows[..at], shop.items, demand)
+        and takes_its_share(row, result.rows[..at], shop.items, demand)
     }
   }
 
   // Unless it's cut off, it has each product once, and each of a row's contents once beneath it.
   claim if succeeds and not result.is_cut_off {
     every item in shop.items {
-      if item.kind == :product { times_listed(result.rows, item.id, none) == 1 }
+      if demand.products.has(item.id) { times_listed(result.rows, item.id, none) == 1 }
     }
   }
 
@@ -118,44 +130,50 @@ pub fn outline_of(shop: Workshop, max_rows: Size) -> Outline {
 
   // There's an outline whenever the order can be counted, and a whole one agrees with the plan.
   claim if fails {
-    not any plan: Plan { plans_the_order(shop.items, plan) }
+    not any plan: Plan { plans_it(shop.items, demand, plan) }
   }
 
   claim if succeeds and not result.is_cut_off {
     every plan: Plan {
-      if plans_the_order(shop.items, plan) { adds_up_to(plan, result.rows, shop.items) }
+      if plans_it(shop.items, demand, plan) { adds_up_to(plan, result.rows, shop.items) }
     }
   }
 
   var rows = List<Row>(), taken = Counts()
-  var waiting = product_rows(shop).reversed()
+  var waiting = product_rows(shop, demand).reversed()
   while rows.size < max_rows {
     invariant every item in shop.items { promised(rows, item.id) == count(taken, item.id) }
-    invariant every item in shop.items { count(taken, item.id) <= item.stock }
+    invariant every item in shop.items { count(taken, item.id) <= left_after(demand.earlier, item) }
     invariant every row in rows { follows_its_parent(row, rows) }
     invariant every row in waiting { follows_its_parent(row, rows) }
     invariant rows.size <= max_rows
-    invariant every row in waiting { is_called_for(row, rows, shop.items) }
-    invariant every at, row in rows { is_called_for(row, rows[..at], shop.items) }
-    invariant every at, row in rows { takes_its_share(row, rows[..at], shop.items) }
+    invariant every row in waiting { is_called_for(row, rows, shop.items, demand) }
+    invariant every at, row in rows { is_called_for(row, rows[..at], shop.items, demand) }
+    invariant every at, row in rows { takes_its_share(row, rows[..at], shop.items, demand) }
     invariant every item in shop.items {
-      if item.kind == :product {
+      if demand.products.has(item.id) {
         times_listed(rows, item.id, none) + times_listed(waiting, item.id, none) == 1
       }
     }
 
     invariant lists_contents_once(shop.items, rows, waiting)
-    invariant uses_stock_first(shop.items, rows)
-    invariant is_balanced(shop.items, rows, waiting)
+    invariant uses_stock_first(shop.items, demand, rows)
+    invariant is_balanced(shop.items, demand, rows, waiting)
 
     spec (rows_before, waiting_before) = (rows, waiting)
     next = waiting.pop() else break
     item = shop.item(next.item)
-    row = Row { ..next, from_shelf: min(next.needed, item.stock - count(taken, item.id)) }
+    row = Row {
+      ..next,
+      from_shelf: min(next.needed, left_after(demand.earlier, item) - count(taken, item.id)),
+    }
+
     taken[item.id] = count(taken, item.id) + row.from_shelf
     rows.push(row)
-    prove uses_stock_first(shop.items, rows)
-    proof a_row_keeps_the_balance(shop, rows_before, waiting_before, rows, waiting, row, item)
+    prove uses_stock_first(shop.items, demand, rows)
+    proof a_row_keeps_the_balance(
+      shop, demand, rows_before, waiting_before, rows, waiting, row, item,
+    )
     under = rows_under(row, rows.size - 1, item.contents)
     waiting.extend(under.reversed())
     proof a_row_lists_its_contents(
@@ -164,26 +182,30 @@ pub fn outline_of(shop: Workshop, max_rows: Size) -> Outline {
   }
 
   prove every plan: Plan {
-    if waiting.is_empty() and plans_the_order(shop.items, plan) {
+    if waiting.is_empty() and plans_it(shop.items, demand, plan) {
       adds_up_to(plan, rows, shop.items)
     }
   } by {
-    rows_add_up(shop, plan, rows, shop.items.size)
+    rows_add_up(shop, demand, plan, rows, shop.items.size)
   }
 
   Outline { rows, is_cut_off: not waiting.is_empty() }
 }
 
-fn product_rows(shop: Workshop) -> List<Row> {
-  claim every row in result { row.link is none and is_called_for(row, [], shop.items) }
-  claim every item in shop.items {
-    if item.kind == :product { times_listed(result, item.id, none) == 1 }
+fn product_rows(shop: Workshop, demand: Demand) -> List<Row> {
+  proved require every id, _ in demand.products { has_product(shop.items, id) }
+  claim every row in result {
+    row.link is none and is_called_for(row, [], shop.items, demand)
   }
 
-  claim every item in shop.items { demanded(result, item.id) == item.ordered }
+  claim every item in shop.items {
+    if demand.products.has(item.id) { times_listed(result, item.id, none) == 1 }
+  }
 
-  products = shop.products()
-  rows = products.map(it => Row { item: it.id, link: none, needed: it.ordered })
+  claim every item in shop.items { demanded(result, item.id) == count(demand.products, item.id) }
+
+  products = shop.products().filter(it => demand.products.has(it.id))
+  rows = products.map(it => Row { item: it.id, link: none, needed: count(demand.products, it.id) })
   prove every at, row in rows {
     times_listed(rows, row.item, none) == 1 and demanded(rows, row.item) == row.needed
   } by {

@@ -13,23 +13,23 @@ spec fn asked_for(items: [Item], rows: [Row], id: Id) -> Int {
   items.sum(parent => asked_by(parent, rows, id))
 }
 
-spec fn uses_stock_first(items: [Item], rows: [Row]) -> Bool {
+spec fn uses_stock_first(items: [Item], demand: Demand, rows: [Row]) -> Bool {
   every item in items {
-    promised(rows, item.id) == min(demanded(rows, item.id), item.stock)
+    promised(rows, item.id) == min(demanded(rows, item.id), left_after(demand.earlier, item))
   }
 }
 
 // All that's ordered or asked for is in a row, though that may still be `waiting`.
-spec fn is_balanced(items: [Item], rows: [Row], waiting: [Row]) -> Bool {
+spec fn is_balanced(items: [Item], demand: Demand, rows: [Row], waiting: [Row]) -> Bool {
   every item in items {
     demanded(rows, item.id) + demanded(waiting, item.id)
-      == item.ordered + asked_for(items, rows, item.id)
+      == count(demand.products, item.id) + asked_for(items, rows, item.id)
   }
 }
 
-spec fn needs_no_extra(items: [Item], rows: [Row]) -> Bool {
+spec fn needs_no_extra(items: [Item], demand: Demand, rows: [Row]) -> Bool {
   every item in items {
-    demanded(rows, item.id) <= item.ordered + asked_for(items, rows, item.id)
+    demanded(rows, item.id) <= count(demand.products, item.id) + asked_for(items, rows, item.id)
   }
 }
 
@@ -93,28 +93,28 @@ proof fn a_row_asks(shop: Workshop, before: [Row], rows: [Row], row: Row, item: 
 }
 
 // The rows never build more than the plan does, of each of the first `size` items.
-proof fn rows_build_no_more(shop: Workshop, plan: Plan, rows: [Row], size: Size) {
-  require size <= shop.items.size and plans_the_order(shop.items, plan)
-  require uses_stock_first(shop.items, rows) and needs_no_extra(shop.items, rows)
+proof fn rows_build_no_more(shop: Workshop, demand: Demand, plan: Plan, rows: [Row], size: Size) {
+  require size <= shop.items.size and plans_it(shop.items, demand, plan)
+  require uses_stock_first(shop.items, demand, rows) and needs_no_extra(shop.items, demand, rows)
   claim every at in 0..size {
     unmet(rows, shop.items[at].id) <= count(plan.short, shop.items[at].id)
   }
 
   if size == 0 { return }
-  rows_build_no_more(shop, plan, rows, size - 1)
+  rows_build_no_more(shop, demand, plan, rows, size - 1)
   id = shop.items[size - 1].id
   sum_le(shop.items, above => asked_by(above, rows, id), above => used_by(above, plan.short, id))
 }
 
 // So if there's a plan, no row asks for too many to count.
-proof fn rows_fit(shop: Workshop, plan: Plan, rows: [Row]) {
-  require plans_the_order(shop.items, plan)
-  require uses_stock_first(shop.items, rows) and needs_no_extra(shop.items, rows)
+proof fn rows_fit(shop: Workshop, demand: Demand, plan: Plan, rows: [Row]) {
+  require plans_it(shop.items, demand, plan)
+  require uses_stock_first(shop.items, demand, rows) and needs_no_extra(shop.items, demand, rows)
   claim every item in shop.items {
-    item.ordered + asked_for(shop.items, rows, item.id) <= max_count
+    count(demand.products, item.id) + asked_for(shop.items, rows, item.id) <= max_count
   }
 
-  rows_build_no_more(shop, plan, rows, shop.items.size)
+  rows_build_no_more(shop, demand, plan, rows, shop.items.size)
   prove every item in shop.items {
     asked_for(shop.items, rows, item.id) <= used_up(shop.items, plan.short, item.id)
   }
@@ -123,6 +123,7 @@ proof fn rows_fit(shop: Workshop, plan: Plan, rows: [Row]) {
 // When a row stops waiting, all that's missing is its contents, which fit if there's a plan.
 proof fn a_row_keeps_the_balance(
   shop: Workshop,
+  demand: Demand,
   rows_before: [Row],
   waiting_before: [Row],
   rows: [Row],
@@ -130,8 +131,8 @@ proof fn a_row_keeps_the_balance(
   row: Row,
   item: Item,
 ) {
-  require is_balanced(shop.items, rows_before, waiting_before)
-    and uses_stock_first(shop.items, rows)
+  require is_balanced(shop.items, demand, rows_before, waiting_before)
+    and uses_stock_first(shop.items, demand, rows)
   require identical(rows, rows_before + [row])
   require every id: Id {
     demanded(waiting_before, id) == demanded(waiting, id) + demanded([row], id)
@@ -142,11 +143,11 @@ proof fn a_row_keeps_the_balance(
     demanded(rows, inner.id)
         + demanded(waiting, inner.id)
         + (row.needed - row.from_shelf) * (item.contents.get(inner.id) else 0)
-      == inner.ordered + asked_for(shop.items, rows, inner.id)
+      == count(demand.products, inner.id) + asked_for(shop.items, rows, inner.id)
   }
 
   claim every plan: Plan {
-    if plans_the_order(shop.items, plan) {
+    if plans_it(shop.items, demand, plan) {
       every _, quantity in item.contents { (row.needed - row.from_shelf) * quantity <= max_count }
     }
   }
@@ -160,29 +161,29 @@ proof fn a_row_keeps_the_balance(
   }
 
   prove every id: Id { demanded(waiting, id) >= 0 and demanded(rows, id) >= 0 }
-  prove needs_no_extra(shop.items, rows)
+  prove needs_no_extra(shop.items, demand, rows)
   prove every plan: Plan {
-    if plans_the_order(shop.items, plan) {
+    if plans_it(shop.items, demand, plan) {
       every inner in shop.items {
-        inner.ordered + asked_for(shop.items, rows, inner.id) <= max_count
+        count(demand.products, inner.id) + asked_for(shop.items, rows, inner.id) <= max_count
       }
     }
   } by {
-    rows_fit(shop, plan, rows)
+    rows_fit(shop, demand, plan, rows)
   }
 }
 
 // Once no row is waiting, they need just what the plan does, of each of the first `size` items.
-proof fn rows_add_up(shop: Workshop, plan: Plan, rows: [Row], size: Size) {
-  require size <= shop.items.size and plans_the_order(shop.items, plan)
-  require uses_stock_first(shop.items, rows) and is_balanced(shop.items, rows, [])
+proof fn rows_add_up(shop: Workshop, demand: Demand, plan: Plan, rows: [Row], size: Size) {
+  require size <= shop.items.size and plans_it(shop.items, demand, plan)
+  require uses_stock_first(shop.items, demand, rows) and is_balanced(shop.items, demand, rows, [])
   claim every at in 0..size {
     demanded(rows, shop.items[at].id) == count(plan.needed, shop.items[at].id)
       and unmet(rows, shop.items[at].id) == count(plan.short, shop.items[at].id)
   }
 
   if size == 0 { return }
-  rows_add_up(shop, plan, rows, size - 1)
+  rows_add_up(shop, demand, plan, rows, size - 1)
   id = shop.items[size - 1].id
   sum_same(shop.items, above => asked_by(above, rows, id), above => used_by(above, plan.short, id))
 }
