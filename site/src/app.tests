@@ -1,6 +1,9 @@
 import test_tabs { css, open_tab, role, wait }
 import ./large
-import ./reading { enter, open_row, outline_rows, save_elsewhere, saved_text, summary_lines }
+import ./reading {
+  card_total, edit_order, enter, open_row, order, outline_rows, save_elsewhere, saved_text,
+  summary_lines,
+}
 
 with test_tabs
 
@@ -18,15 +21,15 @@ test "a deleted assembly leaves every product, and Undo brings it back" {
 
 test "the keys undo and redo one edit at a time, and a refused edit isn't one" {
   tab = open_tab("/")
-  enter(tab, "Desk lamp ordered", "20")
-  enter(tab, "Desk lamp ordered", "30")
+  order(tab, "Desk lamp", "20")
+  order(tab, "Desk lamp", "30")
   open_row(tab, "Desk lamp")
   enter(tab, "Name", "")
   tab.click("Close the editor")
   tab.press("ctrl+z")
-  expect tab.value("Desk lamp ordered") == "20"
+  expect card_total(tab, "Desk lamp") == "20"
   tab.press("ctrl+shift+z")
-  expect tab.value("Desk lamp ordered") == "30"
+  expect card_total(tab, "Desk lamp") == "30"
 }
 
 test "an item that's added after an Undo doesn't take over the editor" {
@@ -43,17 +46,18 @@ test "an item that's added after an Undo doesn't take over the editor" {
 
 test "two tabs keep each other's edits, and Undo can't erase the other's" {
   (first, second) = (open_tab("/"), open_tab("/"))
+  edit_order(first)
   first.type("Desk lamp ordered", "20")
-  enter(second, "Wall light ordered", "9")
+  order(second, "Wall light", "9")
   first.press("enter")
   wait(1s)
   for tab in [first, second] {
-    expect tab.value("Desk lamp ordered") == "20" and tab.value("Wall light ordered") == "9"
+    expect card_total(tab, "Desk lamp") == "20" and card_total(tab, "Wall light") == "9"
   }
 
   expect second.is_disabled("Undo")
   first.click("Undo")
-  expect first.value("Desk lamp ordered") == "12" and first.value("Wall light ordered") == "9"
+  expect card_total(first, "Desk lamp") == "12" and card_total(first, "Wall light") == "9"
 }
 
 test "no list is wider than the screen, with or without the editor" {
@@ -62,11 +66,11 @@ test "no list is wider than the screen, with or without the editor" {
   for width in [360, 1000, 1360] {
     tab.resize(width, 800)
     if width == 1000 { tab.click(css(".product .item-link", text: "Desk lamp")) }
-    for list in ["Outline", "Shelves", "Shopping list"] {
+    for list in ["Outline", "Orders", "Shelves", "Shopping list"] {
       tab.click(list)
       expect not tab.overflows_horizontally(css("html"))
       room = tab.bounding_box(css(".lists")).width
-      expect tab.bounding_box(css(".lists :is(table, [role=tree])")).width <= room
+      expect tab.bounding_box(css(".lists :is(table, ol, [role=tree])")).width <= room
     }
   }
 }
@@ -81,6 +85,7 @@ test "a workshop of 500 items is counted" {
 
   // A long outline only draws the rows that are near the screen.
   tab.resize(1360, 1600)
+  edit_order(tab)
   tab.click("Product 0 ordered, one more")
   expect outline_rows(tab)[2] == "Part 0 × 2 | 22 | 0 | buy 22"
 }
@@ -103,14 +108,14 @@ test "random clicking and typing never breaks the page" {
 test "the owner is told when the browser has no room to save" {
   tab = open_tab("/")
   tab.set_storage_full(true)
-  enter(tab, "Desk lamp ordered", "20")
+  order(tab, "Desk lamp", "20")
   expect tab.has_text(role(:alert), "Your changes couldn't be saved on this device.")
   expect outline_rows(tab)[0] == "Desk lamp | 20 | 2 | build 18"
 }
 
 test "Undo keeps another tab's work that this one hasn't heard of" {
   tab = open_tab("/")
-  enter(tab, "Desk lamp ordered", "20")
+  order(tab, "Desk lamp", "20")
   save_elsewhere(tab, "Wall light", "Sconce", is_heard: false)
   tab.click("Undo")
   expect tab.texts(css(".product h3")) == ["Desk lamp", "Sconce", "Triple pendant"]
@@ -120,7 +125,7 @@ test "Undo keeps another tab's work that this one hasn't heard of" {
 test "no button saves over work that this tab hasn't heard of" {
   set_time_limit(2m)
   tab = open_tab("/")
-  for number in ["20", "21"] { enter(tab, "Desk lamp ordered", number) }
+  for number in ["20", "21"] { order(tab, "Desk lamp", number) }
   tab.click("Undo")
   open_row(tab, "Swing arm × 2")
   save_elsewhere(tab, "Wall light", "Sconce", is_heard: false)
@@ -140,16 +145,15 @@ test "no button saves over work that this tab hasn't heard of" {
 
 test "edits that there's no room to save can still be undone one at a time, and added to" {
   tab = open_tab("/")
-  if each(true, false) { enter(tab, "Desk lamp ordered", "19") }
+  if each(true, false) { order(tab, "Desk lamp", "19") }
   tab.set_storage_full(true)
-  for number in ["20", "21"] { enter(tab, "Desk lamp ordered", number) }
+  for number in ["20", "21"] { order(tab, "Desk lamp", number) }
   tab.click("Undo")
-  expect tab.value("Desk lamp ordered") == "20"
+  expect card_total(tab, "Desk lamp") == "20"
   tab.click("Start my own")
   tab.click("Cancel")
   tab.click("Shopping list")
   tab.click("Select Tension spring")
   tab.click("Put ticked parts on the shelves")
-  expect tab.value("Desk lamp ordered") == "20"
-    and not tab.texts(css(".part")).has("Tension spring")
+  expect card_total(tab, "Desk lamp") == "20" and not tab.texts(css(".part")).has("Tension spring")
 }

@@ -30,9 +30,9 @@ fn add_lamps(edit shop: Workshop) {
   desk = assembly(edit shop, "Desk lamp", 2, [(head, 1), (arm, 2), (lead, 1), (base, 1)])
   wall = assembly(edit shop, "Wall light", 0, [(head, 1), (arm, 1), (plate, 1), (screw, 4)])
   pendant = assembly(edit shop, "Triple pendant", 0, [(head, 3), (cord, 3), (rose, 1)])
-  sell(edit shop, desk, 12)
-  sell(edit shop, wall, 6)
-  sell(edit shop, pendant, 5)
+  for lamp in [desk, wall, pendant] { shop.change(lamp, :kind(:product)) }
+
+  sell(edit shop, "Order", [(desk, 12), (wall, 6), (pendant, 5)])
 }
 
 // A pack is its size, its price and who sells it.
@@ -60,7 +60,7 @@ fn assembly(edit shop: Workshop, name: Str, stock: Count, contents: [(Id, Quanti
   id
 }
 
-fn sell(edit shop: Workshop, id: Id, ordered: Count) {
-  shop.change(id, :kind(:product))
-  shop.change(id, :ordered(ordered))
+fn sell(edit shop: Workshop, customer: Str, wants: [(Id, Count)]) {
+  id = shop.add_order(customer)
+  for (product, number) in wants { shop.change_order(id, :quantity(product, number)) }
 }

@@ -1,8 +1,8 @@
 // What the rules make of the saved workshop.
 import ./rules/book { Book, Standing, serve }
 import ./rules/item { Id, Item }
-import ./rules/outline { Demand, Outline, outline_of }
-import ./rules/plan { Plan, next_order, plan_for }
+import ./rules/plan { Plan }
+import ./rules/sections { Section, sections_of }
 import ./rules/shopping { Purchase, shopping_list }
 import ./shopping_text { Line, lines_of }
 import ./store
@@ -12,20 +12,17 @@ pub const max_rows = 5000
 pub live served: Book = serve(store.shop)
 
 // These two are none if there are too many pieces to count.
-pub live unfolded: Outline? = some(
-  outline_of(
-    store.shop,
-    Demand { products: Map.of(store.shop.products(), it => (it.id, it.ordered)), earlier: Map() },
-    max_rows,
-  )
-) catch _ {
+pub live whole_plan: Plan? = @served.total
+
+pub live unfolded: List<Section>? = if @whole_plan is none {
   none
+} else {
+  some(sections_of(store.shop, @served.shares, max_rows)) catch _ { none }
 }
 
-pub live order_plan: Plan? = some(plan_for(store.shop, next_order(store.shop))) catch _ { none }
-
-pub live purchases: List<Purchase> = @order_plan.map(it => shopping_list(store.shop, it)) else []
-pub live unlisted: List<Item> = @order_plan.map(it => shopping.unlisted(store.shop, it)) else []
+pub live is_cut_off = @unfolded is some(all) and all.any(section => section.outline.is_cut_off)
+pub live purchases: List<Purchase> = @whole_plan.map(it => shopping_list(store.shop, it)) else []
+pub live unlisted: List<Item> = @whole_plan.map(it => shopping.unlisted(store.shop, it)) else []
 pub live lines: List<Line> = lines_of(@purchases)
 
 // It's none for an order that there are too many pieces to count.

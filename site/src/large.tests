@@ -2,6 +2,7 @@
 import json
 import test_tabs { BrowserTab, open_tab }
 import ./rules/item { Id }
+import ./rules/shops { set_order }
 import ./rules/workshop { Workshop }
 
 // It has 20 products, each made of 5 of 80 assemblies, each made of 10 of 400 parts.
@@ -19,7 +20,7 @@ pub fn catalog() -> Workshop {
 
   for n in 0..20 {
     product = shop.add("Product {n}", :product)
-    shop.change(product, :ordered(10))
+    set_order(edit shop, "Product {n}", 10)
     for line in 0..5 { shop.nest(product, assemblies[(n * 4 + line) % 80], 1) }
   }
 
@@ -39,7 +40,7 @@ pub fn doubling() -> Workshop {
     inner = outer
   }
 
-  shop.change(inner, :ordered(1))
+  set_order(edit shop, "Level 25", 1)
   shop
 }
 
@@ -54,7 +55,7 @@ pub fn open_with(shop: Workshop) -> BrowserTab {
 pub fn chain(levels: Int) -> Workshop {
   var shop = Workshop()
   var outer = shop.add("Clock", :product)
-  shop.change(outer, :ordered(1))
+  set_order(edit shop, "Clock", 1)
   for level in 1..=levels {
     inner = shop.add("Gear train {level}", if level == levels { :part } else { :assembly })
     shop.nest(outer, inner, 2)

@@ -25,6 +25,26 @@ pub fn enter(tab: BrowserTab, field: Str, text: Str) {
 
 pub fn open_row(tab: BrowserTab, words: Str) { tab.click(css(".branch .name", text: words)) }
 
+// Opens the first order in the editor, and goes back to the list that was showing.
+pub fn edit_order(tab: BrowserTab) {
+  shown = tab.texts(css("[role=tab][aria-selected=true]"))[0]
+  tab.click("Orders")
+  tab.click(css(".order:first-child [aria-label^=Edit]"))
+  tab.click(shown)
+}
+
+// Sets how many of a product the first order wants.
+pub fn order(tab: BrowserTab, product: Str, number: Str) {
+  edit_order(tab)
+  enter(tab, "{product} ordered", number)
+  tab.click("Close the editor")
+}
+
+// The total on a product's card.
+pub fn card_total(tab: BrowserTab, product: Str) -> Text {
+  tab.texts(css(".product[aria-label='{product}'] .on-order b")).join(" and ")
+}
+
 pub fn saved_text(tab: BrowserTab) -> Text {
   tab.stored(:unsent, "nested-parts-list") else panic("nothing has been saved")
 }

@@ -1,4 +1,4 @@
-import ./rules/plan { next_order, plan_for }
+import ./rules/plan { plan_for }
 import ./rules/shopping { shopping_list }
 import ./rules/shops { Sketches, from_sketches, need_of, on_order }
 
@@ -6,7 +6,7 @@ test "the table has a line for each part that's short, with that part's figures"
   sketches: Sketches,
 ) {
   shop = from_sketches(sketches)
-  lines = lines_of(shopping_list(shop, plan_for(shop, next_order(shop))))
+  lines = lines_of(shopping_list(shop, plan_for(shop, shop.orders[0].wants)))
   for part in shop.items {
     needed = need_of(shop, part, on_order(shop))
     var packs = 0

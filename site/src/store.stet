@@ -11,7 +11,7 @@ import ./rules/order { OrderChange }
 import ./rules/workshop { Refusal, Workshop }
 
 data Saved { workshop: Workshop, is_example: Bool = false }
-Saved is Json
+Saved is Json { is_saved = true }
 
 fn the_example() -> Saved {
   Saved { workshop: example.lamp_workshop(), is_example: true }
@@ -79,23 +79,24 @@ fn edit_shop<R: Owned>(make_change: pure fn(edit Workshop) -> R fails Refusal) -
 
 fn explain(refusal: Refusal) { toasts.show(refusal.message, kind: :warning) }
 
+fn orders_wanting(product: Id) -> Int { @shop.orders.count(order => order.quantity(product) > 0) }
+
+fn warn_of_orders(news: Str, orders: Int) {
+  off = "so it's off {orders.with_noun("order", "orders")}"
+  toasts.show("{news}, {off}. Undo brings it back.", kind: :warning)
+}
+
 pub fn change(id: Id, detail: Change) {
-  ordered = copy @shop.find(id)?.ordered
+  // The warning has to count orders that another tab has just entered.
+  if detail is :kind(_) { @slot.read_again() }
+  orders = orders_wanting(id)
   edit_shop(it => it.change(id, detail)) catch refusal { return explain(refusal) }
-  if detail is :kind(_) and ordered is some(was) and was != @shop.item(id).ordered {
-    news = "Only products can be ordered, so the order for {was.with_commas()} is cleared."
-    toasts.show("{news} Undo brings it back.", kind: :warning)
+  if detail is :kind(kind) and kind != :product and orders > 0 {
+    warn_of_orders("{@shop.item(id).name} is no longer a product", orders)
   }
 }
 
-// One is ordered to begin with, so that the outline has something to multiply.
-pub fn add_product(name: Str) -> Id {
-  edit_shop(it => {
-    id = it.add(name, :product)
-    it.change(id, :ordered(1))
-    id
-  })
-}
+pub fn add_product(name: Str) -> Id { edit_shop(it => it.add(name, :product)) }
 
 pub fn add_inside(parent: Id, name: Str, kind: Kind, quantity: Quantity) {
   edit_shop(it => it.add_inside(parent, name, kind, quantity))
@@ -111,7 +112,10 @@ pub fn take_out(parent: Id, child: Id) {
 
 pub fn delete(id: Id) {
   name = copy (@shop.find(id)?.name else return)
+  @slot.read_again()
+  orders = orders_wanting(id)
   edit_shop(it => it.delete(id)) catch refusal { return explain(refusal) }
+  if orders > 0 { return warn_of_orders("{name} is deleted", orders) }
   toasts.show("{name} is deleted. Undo brings it back.")
 }
 

@@ -28,7 +28,6 @@ pub data Item {
   // How many of each other item go directly into one of these.
   contents: Map<Id, Quantity> = Map(),
   stock: Count = 0,
-  ordered: Count = 0,
   // What a part is counted in, such as "cm". It's empty for pieces.
   unit: Text = "",
   pack_size: Quantity = 1,
@@ -43,7 +42,6 @@ pub type Change =
   | name(Text)
   | kind(Kind)
   | stock(Count)
-  | ordered(Count)
   | unit(Text)
   | pack_size(Quantity)
   | pack_price(Price?)
@@ -62,18 +60,10 @@ pub fn Item.changed(self, change: Change) -> Item {
   claim result.supplier
     == if change is :supplier(name) { unicode.trim(name) } else { @supplier[..] }
 
-  // Only a product can be on the order.
-  claim result.ordered == match change {
-    :ordered(_) | :kind(_) if result.kind != :product => 0
-    :ordered(ordered) => ordered
-    else => @ordered
-  }
-
   match change {
     :name(name) => Item { ..self, name: unicode.trim(name) }
-    :kind(kind) => Item { ..self, kind, ordered: if kind == :product { @ordered } else { 0 } }
+    :kind(kind) => Item { ..self, kind }
     :stock(stock) => Item { ..self, stock }
-    :ordered(ordered) => Item { ..self, ordered: if @kind == :product { ordered } else { 0 } }
     :unit(unit) => Item { ..self, unit: unicode.trim(unit) }
     :pack_size(pack_size) => Item { ..self, pack_size }
     :pack_price(pack_price) => Item { ..self, pack_price }

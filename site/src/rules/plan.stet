@@ -169,19 +169,3 @@ proof fn a_start_agrees(
   sum_same(shop.items[..size], p => used_by(p, short, id), p => used_by(p, plan.short, id))
   prove used_up(shop.items[size..], plan.short, id) == 0
 }
-
-// The products that the owner has put on the next order.
-pub fn next_order(shop: Workshop) -> Counts {
-  claim never panics
-  claim every item in shop.items { count(result, item.id) == item.ordered }
-
-  Map.of(shop.items, item => (item.id, item.ordered))
-}
-
-// Whether this is the plan for what the owner has ordered.
-pub spec fn plans_the_order(items: [Item], plan: Plan) -> Bool {
-  any order: Counts {
-    is_plan_for(items, order, plan)
-      and every item in items { count(order, item.id) == item.ordered }
-  }
-}

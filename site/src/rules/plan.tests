@@ -4,7 +4,7 @@ import ./shops {
 
 // What's needed of an item, what comes off the shelf, and what's short.
 fn figures(shop: Workshop, name: Str) -> (Int, Int, Int) {
-  (plan, id) = (plan_for(shop, next_order(shop)), id_of(shop, name))
+  (plan, id) = (plan_for(shop, shop.orders[0].wants), id_of(shop, name))
   (count(plan.needed, id), plan.from_shelf(id), count(plan.short, id))
 }
 
@@ -51,9 +51,9 @@ expect plan_for(Workshop(), Counts()).needed.is_empty()
 test "a large order is refused just when it needs a billion of something" (sketches: Sketches) {
   shop = enlarged(sketches)
   if needs_a_billion(shop, on_order(shop)) {
-    expect plan_for(shop, next_order(shop)) fails TooMany {}
+    expect plan_for(shop, shop.orders[0].wants) fails TooMany {}
   } else {
-    plan = plan_for(shop, next_order(shop))
+    plan = plan_for(shop, shop.orders[0].wants)
     expect shop.items.all(
       item => count(plan.needed, item.id) == need_of(shop, item, on_order(shop))
     )

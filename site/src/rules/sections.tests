@@ -4,16 +4,11 @@ import ./order { in_turn }
 import ./outline { Link, Row }
 import ./plan { TooMany, count }
 import ./shops {
-  OrderSketches, Shelf, Sketches, carts, from_sketches, id_of, set_stock, with_orders,
+  OrderSketches, Shelf, Sketches, carts, from_sketches, set_order, set_stock, with_orders,
 }
 
 fn outlined(shop: Workshop, max_rows: Size) -> List<Section> {
   sections_of(shop, serve(shop).shares, max_rows)
-}
-
-fn set_order(edit shop: Workshop, name: Str, ordered: Count) {
-  id = shop.orders.first()?.id else shop.add_order("Order")
-  shop.change_order(id, :quantity(id_of(shop, name), ordered))
 }
 
 fn described(shop: Workshop) -> List<Text> {

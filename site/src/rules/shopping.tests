@@ -1,8 +1,8 @@
-import ./plan { next_order, plan_for }
+import ./plan { plan_for }
 import ./shops { Sketches, carts, from_sketches, id_of, set_order, set_stock }
 
 fn list_for(shop: Workshop) -> List<Purchase> {
-  shopping_list(shop, plan_for(shop, next_order(shop)))
+  shopping_list(shop, plan_for(shop, shop.orders[0].wants))
 }
 
 test "shortages from every branch are added up before they're rounded to packs" {
@@ -25,7 +25,7 @@ test "an empty assembly is pointed out, and isn't bought" {
   set_order(edit shop, "Barrow", 1)
   set_stock(edit shop, "Wheel", 1)
   expect list_for(shop).is_empty()
-  expect unlisted(shop, plan_for(shop, next_order(shop))).map(item => item.id) == [tray]
+  expect unlisted(shop, plan_for(shop, shop.orders[0].wants)).map(item => item.id) == [tray]
 }
 
 test "once the list is bought, there's nothing more to buy" (sketches: Sketches) {

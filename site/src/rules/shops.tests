@@ -11,8 +11,10 @@ pub fn set_stock(edit shop: Workshop, name: Str, stock: Count) {
   shop.change(id_of(shop, name), :stock(stock))
 }
 
+// Puts a product on the first order, which is added if there's none.
 pub fn set_order(edit shop: Workshop, name: Str, ordered: Count) {
-  shop.change(id_of(shop, name), :ordered(ordered))
+  id = shop.orders.first()?.id else shop.add_order("Order")
+  shop.change_order(id, :quantity(id_of(shop, name), ordered))
 }
 
 // Two products share a wheel, and bolts are used at two depths. The shelves are empty.
@@ -70,14 +72,14 @@ pub type Shelf = Int where 0 <= it <= 40
 pub data Sketch { stock: Shelf, ordered: Few, pack: Pick, inside: [(Pick, Few); 3] }
 pub type Sketches = [Sketch; 7]
 
-// Builds a tangle of four assemblies and three parts from generated numbers. A link that would
-// make a loop is refused and left out, so an assembly may end up empty.
+// Builds a tangle of four assemblies and three parts, and an order, from generated numbers. A link
+// that would make a loop is refused and left out, so an assembly may end up empty.
 pub fn from_sketches(sketches: Sketches) -> Workshop {
   var shop = Workshop(), ids = List<Id>()
   for at, sketch in sketches {
     id = shop.add("Item {at}", if at < 4 { :product } else { :part })
     shop.change(id, :stock(if at < 4 { sketch.stock % 4 } else { sketch.stock * 3 }))
-    shop.change(id, :ordered(sketch.ordered * 2))
+    if at < 4 { set_order(edit shop, "Item {at}", sketch.ordered * 2) }
     shop.change(id, :pack_size(sketch.pack + 1))
     ids.push(id)
   }
@@ -97,7 +99,9 @@ pub fn enlarged(sketches: Sketches) -> Workshop {
   var shop = copy small
   for item in small.items {
     shop.change(item.id, :stock(item.stock * 8_000_000))
-    shop.change(item.id, :ordered(item.ordered * 30_000_000))
+    if item.kind == :product {
+      set_order(edit shop, item.name, small.orders[0].quantity(item.id) * 30_000_000)
+    }
   }
 
   shop
@@ -119,13 +123,13 @@ pub fn needs_a_billion(shop: Workshop, order: Map<Id, Int>) -> Bool {
 }
 
 pub fn on_order(shop: Workshop) -> Map<Id, Int> {
-  Map.of(shop.items, item => (item.id, Int(item.ordered)))
+  Map.of(shop.items, item => (item.id, shop.orders.sum(order => order.wants.get(item.id) else 0)))
 }
 
 pub data OrderSketch { due: Few?, wants: [Few; 4] }
 pub type OrderSketches = [OrderSketch; 4]
 
-// Adds four orders to a tangle. They have few dates to choose from, so many of them tie.
+// Adds four more orders to a tangle. They have few dates to choose from, so many of them tie.
 pub fn with_orders(take shop: Workshop, sketches: OrderSketches, scale: Int = 1) -> Workshop {
   for sketch in sketches {
     id = shop.add_order("Customer")

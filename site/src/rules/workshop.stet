@@ -6,8 +6,10 @@ import ./edit_terms {
   have_names, holds_its_contents, is_taken_off, is_added, is_called, is_free, is_inside, is_nested,
   is_new_inside, is_within, nothing_is_within,
 }
-import ./item { Change, Id, Item, Kind, Quantity }
+import ./item { Change, Count, Id, Item, Kind, Price, Quantity }
 import ./order { Order, OrderChange }
+
+part workshop_v1
 
 pub table Refusal    | message: Str {
   gone               | "That item has been deleted."
@@ -54,16 +56,18 @@ pub type Workshop { pub readonly items: List<Item>, pub readonly orders: List<Or
     if have_names(old @orders) { have_names(@orders) }
   }
 
-pub Workshop is Json
+pub Workshop is Json {
+  is_saved = true
+  version = 2
+  fn upgrade(take old: WorkshopV1) -> Workshop { with_one_order(old) }
+}
 
 fn can_precede(earlier: Item, later: Item) -> Bool {
   earlier.id != later.id and not later.contents.has(earlier.id)
 }
 
 fn is_sound(item: Item) -> Bool {
-  not item.contents.has(item.id)
-    and (item.kind != :part or item.contents.is_empty())
-    and (item.kind == :product or item.ordered == 0)
+  not item.contents.has(item.id) and (item.kind != :part or item.contents.is_empty())
 }
 
 pub fn Workshop.new() -> Workshop { Workshop { items: [] } }

@@ -48,10 +48,11 @@ test "names are trimmed, and are neither blank nor shared" {
 test "a product that becomes an assembly leaves the order" {
   var shop = Workshop()
   cart = shop.add("Cart", :product)
-  shop.change(cart, :ordered(3))
-  expect shop.items[0].ordered == 3
+  order = shop.add_order("Farm")
+  shop.change_order(order, :quantity(cart, 3))
+  expect shop.orders[0].quantity(cart) == 3
   shop.change(cart, :kind(:assembly))
-  expect shop.items[0].ordered == 0
+  expect shop.orders[0].quantity(cart) == 0
 }
 
 test "a deleted assembly leaves its products, and its parts stay" {

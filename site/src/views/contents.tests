@@ -1,6 +1,6 @@
 import test_tabs { BrowserTab, css, open_tab }
 import ../large
-import ../reading { enter, open_row, outline_rows }
+import ../reading { enter, open_row, order, outline_rows }
 
 with test_tabs
 
@@ -15,7 +15,8 @@ test "a new product is made from a reused assembly, a new one and a new part" {
   tab.click("New product")
   enter(tab, "Product name", "Floor lamp")
   expect tab.has_text(css("[aria-label='Floor lamp']"), "Nothing is listed inside it yet")
-  enter(tab, "Floor lamp ordered", "2")
+  order(tab, "Floor lamp", "2")
+  tab.click(css(".product .item-link", text: "Floor lamp"))
   pick(tab, "3", "lead", "Power lead")
   pick(tab, "2", "Tripod", "New assembly “Tripod”")
   expect outline_rows(tab).last() == "Tripod × 2 | 4 | 0 | no contents"
@@ -75,9 +76,10 @@ test "a product needs a name of its own, and Cancel adds nothing" {
 
 test "the shopping list doesn't call itself complete while an assembly is empty" {
   tab = open_tab("/")
-  for name in ["Desk lamp", "Wall light", "Triple pendant"] { enter(tab, "{name} ordered", "0") }
+  for name in ["Desk lamp", "Wall light", "Triple pendant"] { order(tab, "{name}", "0") }
   tab.click("New product")
   enter(tab, "Product name", "Lantern")
+  order(tab, "Lantern", "1")
   tab.click("Shopping list")
   expect tab.texts(css(".shopping"))
     == ["This list isn't complete, since nothing is listed inside: Lantern."]

@@ -1,5 +1,5 @@
 import test_tabs { css, open_tab }
-import ../reading { enter, open_row, outline_rows, saved_text, summary_lines }
+import ../reading { card_total, enter, open_row, order, outline_rows, saved_text, summary_lines }
 
 with test_tabs
 
@@ -9,12 +9,12 @@ test "an item's stock is traced to each branch that's promised some" {
   expect tab.texts(css(".parents li")) == ["Lamp head", "Pivot joint", "Wall light"]
   expect tab.value("Stock") == "64"
   expect tab.texts(css(".shares li")) == [
-    "Desk lamp › Lamp head gets 12 of 12",
-    "Desk lamp › Swing arm › Pivot joint gets 9 of 9",
-    "Wall light › Lamp head gets 12 of 12",
-    "Wall light › Swing arm › Pivot joint gets 6 of 6",
-    "Wall light gets 24 of 24",
-    "Triple pendant › Lamp head gets 1 of 30",
+    "Order › Desk lamp › Lamp head gets 12 of 12",
+    "Order › Desk lamp › Swing arm › Pivot joint gets 9 of 9",
+    "Order › Wall light › Lamp head gets 12 of 12",
+    "Order › Wall light › Swing arm › Pivot joint gets 6 of 6",
+    "Order › Wall light gets 24 of 24",
+    "Order › Triple pendant › Lamp head gets 1 of 30",
   ]
 }
 
@@ -84,9 +84,10 @@ test "an assembly has its own buildable number, and can be sold as a spare" {
   open_row(tab, "Swing arm × 2")
   expect tab.texts(css(".editor .buildable strong")) == ["8"]
   tab.type("Kind", "Product")
-  enter(tab, "Swing arm ordered", "3")
+  order(tab, "Swing arm", "3")
+  tab.click(css(".product .item-link", text: "Swing arm"))
   expect tab.texts(css(".shares li"))
-    == ["The order gets 3 of 3", "Desk lamp gets 2 of 20", "Wall light gets 0 of 6"]
+    == ["Order gets 3 of 3", "Order › Desk lamp gets 2 of 20", "Order › Wall light gets 0 of 6"]
 }
 
 test "turning a tablet keeps what's being typed" {
@@ -122,9 +123,9 @@ test "arrowing through the kinds doesn't erase a product's order in silence" {
   open_row(tab, "Desk lamp")
   for key in ["down", "up"] { tab.press_in("Kind", key) }
   expect tab.texts(css(".toast"))
-    == ["Only products can be ordered, so the order for 12 is cleared. Undo brings it back. ×"]
+    == ["Desk lamp is no longer a product, so it's off 1 order. Undo brings it back. ×"]
   for _ in 0..2 { tab.click("Undo") }
-  expect tab.value("Desk lamp ordered") == "12"
+  expect card_total(tab, "Desk lamp") == "12"
 }
 
 test "the editor's fields warn just when they change the order" {
@@ -132,10 +133,10 @@ test "the editor's fields warn just when they change the order" {
   (field, text) = each(("Kind", "Assembly"), ("Kind", "Part"), ("Name", "Lamp"), ("Stock", "3"))
   ordered = each("0", "7")
   tab = open_tab("/")
-  enter(tab, "Desk lamp ordered", ordered)
+  order(tab, "Desk lamp", ordered)
   open_row(tab, "Desk lamp")
   tab.type(field, text)
   tab.press("tab")
-  is_cleared = not saved_text(tab).contains("\"ordered\":{ordered}")
-  expect tab.texts(css(".toast")).any(toast => toast.contains("is cleared")) == is_cleared
+  is_cleared = ordered != "0" and not saved_text(tab).contains("[16,{ordered}]")
+  expect tab.texts(css(".toast")).any(toast => toast.contains("off 1 order")) == is_cleared
 }

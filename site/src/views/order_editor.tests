@@ -5,8 +5,6 @@ import ./orders_tab { four_lines, open_orders }
 
 with test_tabs
 
-const lamps = css(".editor [aria-label='Lamp ordered']")
-
 test "an order is added, edited and deleted, on a phone too" {
   tab = open_orders(four_orders())
   tab.resize(each(360, 1280), 800)
@@ -17,7 +15,7 @@ test "an order is added, edited and deleted, on a phone too" {
   expect tab.texts(css(".editor .badges")) == ["Wants nothing"]
   enter(tab, "Name", "Inn")
   enter(tab, "Due date", "2099-03-05")
-  tab.type(lamps, "3")
+  tab.type("Lamp ordered", "3")
   expect not tab.overflows_horizontally(css("[aria-label=Editor]"))
   tab.click("Close the editor")
   expect order_lines(tab)[..2] == ["Cafe | Ready", "Inn | Short | Lacks: Screw × 8, Shade × 1"]
@@ -76,10 +74,10 @@ test "a bad quantity is refused with what's allowed" {
   set_time_limit(2m)
   tab = open_orders(four_orders())
   tab.click("Edit Cafe")
-  tab.type(lamps, each("-3", "2.5", "lots", "", "1000000000"))
+  tab.type("Lamp ordered", each("-3", "2.5", "lots", "", "1000000000"))
   tab.press(each("enter", "tab"))
   expect tab.is_visible("Enter a whole number from 0 to 999,999,999.")
-  expect tab.texts(css(".wants"))[0] == "Lamp × 3" and tab.value(lamps) == "3"
+  expect tab.texts(css(".wants"))[0] == "Lamp × 3" and tab.value("Lamp ordered") == "3"
 }
 
 test "a name of only spaces is refused" {
@@ -102,12 +100,12 @@ test "two tabs that edit one order keep each other's changes" {
   (first, second) = (open_orders(four_orders()), open_tab("/"))
   second.click("Orders")
   for tab in [first, second] { tab.click("Edit Cafe") }
-  first.type(lamps, "4")
+  first.type("Lamp ordered", "4")
   enter(second, "Due date", "2098-01-01")
   first.press("enter")
   wait(1s)
   for tab in [first, second] {
-    expect tab.value(lamps) == "4" and tab.value("Due date") == "2098-01-01"
+    expect tab.value("Lamp ordered") == "4" and tab.value("Due date") == "2098-01-01"
   }
 
   expect second.is_disabled("Undo")
@@ -117,6 +115,6 @@ test "an order's edits don't save over work that this tab hasn't heard of" {
   tab = open_orders(four_orders())
   tab.click("Edit Cafe")
   save_elsewhere(tab, "Hotel", "Motel", is_heard: false)
-  if each(true, false) { enter(tab, lamps, "4") } else { tab.click("Delete this order") }
+  if each(true, false) { enter(tab, "Lamp ordered", "4") } else { tab.click("Delete this order") }
   expect saved_text(tab).contains("Motel")
 }

@@ -1,4 +1,4 @@
-// What both the shopping list and its summary say about the order.
+// What both the shopping list and its summary say about the orders.
 import ../figures
 import ../rules/shopping { Purchase, total_cost }
 import ../shopping_text { unlisted_warning }
@@ -36,11 +36,15 @@ pub view UnlistedWarning() {
 }
 
 pub view NothingToBuy() {
-  if figures.order_plan is none {
+  if figures.whole_plan is none {
     <p class="alert warning">{wording.too_many}</p>
-  } else if store.shop.items.all(item => item.ordered == 0) {
-    <p class="empty">"Nothing is ordered. Put a number on a product to see what it needs."</p>
+  } else if store.shop.orders.all(order => order.wants_nothing()) {
+    <p class="empty">
+      "Nothing is ordered. Put a product on an order, under Orders, to see what it needs."
+    </p>
   } else if figures.unlisted.is_empty() {
-    <p class="alert success">"There's nothing to buy. The whole order can be made from stock."</p>
+    <p class="alert success">
+      "There's nothing to buy. Everything on order can be made from stock."
+    </p>
   }
 }

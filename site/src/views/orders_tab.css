@@ -1,4 +1,6 @@
-header { display: flex; align-items: center; gap: 0.75rem; margin-bottom: 0.75rem }
+.orders { display: grid; grid-template-columns: minmax(0, 1fr); gap: 0.75rem }
+
+header { display: flex; align-items: center; gap: 0.75rem }
 header p { flex: 1; font-size: 0.85rem }
 p, h3 { margin: 0; overflow-wrap: anywhere }
 h3 { font-size: 1.05rem }

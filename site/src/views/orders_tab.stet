@@ -18,6 +18,7 @@ pub view OrdersTab() {
       <p class="muted">"The earliest due date comes first. Each gets what those above it leave."</p>
       <NewButton adds={:order}/>
     </header>
+    if figures.whole_plan is none { <p class="alert warning">{wording.too_many}</p> }
     if store.shop.orders.is_empty() {
       <p class="empty">"There are no orders. Add one to see what it needs."</p>
     }

@@ -100,7 +100,7 @@ test "an order isn't sent if another tab has made it too large meanwhile" {
   (first, second) = two_tabs()
   first.click("Send Cafe…")
   second.click("Edit Cafe")
-  enter(second, css(".editor [aria-label='Lamp ordered']"), "6")
+  enter(second, "Lamp ordered", "6")
   first.click("Yes, it's sent")
   expect first.has_text(css(".toast"), "Another tab has changed the workshop")
   expect first.texts(css(".wants"))[0] == "Lamp × 6" and shelves(first) == ["1", "3", "4", "20"]
@@ -117,7 +117,7 @@ test "a yes to one order doesn't send the next, which another tab has entered me
   second.click("New order")
   enter(second, "Order name", "Inn")
   enter(second, "Due date", "2020-01-01")
-  enter(second, css(".editor [aria-label='Lamp ordered']"), "1")
+  enter(second, "Lamp ordered", "1")
   first.click("Yes, it's sent")
   expect order_lines(first)[0] == "Inn | Late Ready"
   expect first.has_text(css(".toast"), "Another tab has changed the workshop")

@@ -1,9 +1,10 @@
 .outline { container-type: inline-size }
 
-.headings, .branch { display: flex; align-items: center; gap: 0.5rem }
+.headings, .branch, .order-heading { display: flex; align-items: center; gap: 0.5rem }
 .headings { position: sticky; top: 0; z-index: 1; padding: 0.4rem 0.5rem; background: var(--card) }
 .outline :global([role=treeitem]) { scroll-margin-top: 2rem }
-.branch { flex: 1; min-width: 0; font-variant-numeric: tabular-nums; white-space: nowrap }
+.branch, .order-heading { flex: 1; min-width: 0; font-variant-numeric: tabular-nums; white-space: nowrap }
+.outline :global([role=treeitem]:has(.order-heading):not([aria-selected=true])) { background: var(--secondary) }
 
 /* The indent stops growing before it crowds out a deep row's name and figures. */
 .outline :global([role=treeitem]) { --indents: min(var(--depth), 8) }
@@ -13,7 +14,7 @@
 .name :global(svg) { flex: none; color: var(--muted-foreground) }
 .words { overflow: hidden; text-overflow: ellipsis }
 .times { flex: none; color: var(--muted-foreground); font-size: 0.85em; font-weight: 400 }
-.is-product { font-weight: 700 }
+.is-product, .order-heading .words { font-weight: 700 }
 .is-assembly .words { font-weight: 600 }
 .chosen { color: var(--primary-text); text-decoration: underline 2px; text-underline-offset: 2px }
 .idle { color: var(--muted-foreground) }

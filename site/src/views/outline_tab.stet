@@ -1,17 +1,21 @@
 // The outline, with what each branch needs and where that comes from.
+import icons { Icon }
 import extra/tree_view
 import extra/viewers/trees
 import ../figures
-import ../rules/outline { Outline, Row }
+import ../rules/order { Order }
+import ../rules/outline { Row }
+import ../rules/sections { Section }
 import ../rules/workshop { Workshop }
 import ../selection
 import ../store
 import ../wording { amount }
 import ./kind_icon { KindIcon }
+import ./order_status { Badges }
 import ./remainder { Remainder }
 
 pub view OutlineTab() {
-  if store.shop.products().is_empty() {
+  if store.shop.products().is_empty() and store.shop.orders.is_empty() {
     <p class="empty">"Each product unfolds here into its assemblies and parts."</p>
   } else if figures.unfolded is some(unfolded) {
     <OutlineTree unfolded={unfolded}/>
@@ -20,8 +24,9 @@ pub view OutlineTab() {
   }
 }
 
-view OutlineTree(unfolded: Outline) {
-  live branches = as_tree(unfolded, store.shop)
+view OutlineTree(unfolded: [Section]) {
+  live nodes = nodes_of(unfolded)
+  live branches = as_tree(@nodes, store.shop)
   live tree = tree_view.tree(
     @branches,
     selected: selection.row,
@@ -31,7 +36,10 @@ view OutlineTree(unfolded: Outline) {
 
   fn select(id: Str) {
     position = trees.find(@branches, id) else return
-    selection.open(:item(unfolded.rows[position].item), from_row: id)
+    match @nodes[position].shows {
+      :heading(order) => selection.open(:order(order.id), from_row: id)
+      :branch(row) => selection.open(:item(row.item), from_row: id)
+    }
   }
 
   <div class="outline">
@@ -42,14 +50,19 @@ view OutlineTree(unfolded: Outline) {
       <span class="figure">"From shelf"</span>
       <span class="rest">"The rest"</span>
     </div>
-    <tree_view.Rows tree={@tree} label="Products and their contents">
+    <tree_view.Rows tree={@tree} label="Orders, products and their contents">
       view row(it) {
         <tree_view.TreeRow tree={@tree} row={it}>
-          if unfolded.rows.get(it.position) is some(row) { <Branch row={row}/> }
+          if @nodes.get(it.position) is some(node) {
+            match node.shows {
+              :heading(order) => <OrderHeading order={order}/>
+              :branch(row) => <Branch row={row}/>
+            }
+          }
         </tree_view.TreeRow>
       }
     </tree_view.Rows>
-    if unfolded.is_cut_off {
+    if figures.is_cut_off {
       <p class="alert">
         "Only the first {figures.max_rows.with_commas()} rows are shown. The totals count them all."
       </p>
@@ -57,21 +70,63 @@ view OutlineTree(unfolded: Outline) {
   </div>
 }
 
-// A row is known by its path, so that it stays open or closed while others come and go.
-fn row_id(unfolded: Outline, position: Size) -> Text {
-  unfolded.path(position).map(id => "{id}").join("/")
+type Content = heading(Order) | branch(Row)
+data Node { id: Text, parent: Text?, shows: Content }
+
+// A row is known by its order and its path, so that it stays open or closed while others come and
+// go.
+fn nodes_of(unfolded: [Section]) -> List<Node> {
+  var nodes = List<Node>()
+  for section in unfolded {
+    var top: Text? = none
+    if section.order is some(order) {
+      id = "order {order.id}"
+      nodes.push(Node { id, parent: none, shows: :heading(order) })
+      top = id
+    }
+
+    first = nodes.size
+    for row in section.outline.rows {
+      parent = if row.link is some(link) {
+        some(copy nodes[first + link.parent].id)
+      } else {
+        copy top
+      }
+
+      nodes.push(Node { id: "{parent else ""}/{row.item}", parent, shows: :branch(row) })
+    }
+  }
+
+  nodes
 }
 
-fn as_tree(unfolded: Outline, shop: Workshop) -> trees.Tree {
+fn as_tree(nodes: [Node], shop: Workshop) -> trees.Tree {
   trees.from_records(
-    List.filled_by(unfolded.rows.size, position => Size(position)),
-    position => trees.Item {
-      id: row_id(unfolded, position),
-      label: shop.item(unfolded.rows[position].item).name,
+    nodes,
+    node => trees.Item {
+      id: node.id,
+      label: match node.shows {
+        :heading(order) => order.name
+        :branch(row) => shop.item(row.item).name
+      },
       starts_open: true,
     },
-    position => unfolded.rows[position].link.map(link => row_id(unfolded, link.parent)),
+    node => node.parent,
   )
+}
+
+view OrderHeading(order: Order) {
+  <span class="order-heading">
+    <span class="name">
+      <Icon name={icons.clipboard_list}/>
+      <span class="words" class.chosen={selection.order?.id == order.id}>{order.name}</span>
+      if order.due is some(due) {
+        <span class="times wide-only">" due {wording.date(due)}"</span>
+      }
+    </span>
+    <span class="sr-only">", "</span>
+    <Badges order={order}/>
+  </span>
 }
 
 view Branch(row: Row) {

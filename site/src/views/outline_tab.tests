@@ -1,6 +1,7 @@
 import test_tabs { css, open_tab }
 import ../large
 import ../reading { enter, open_row, outline_rows }
+import ../rules/shops { four_orders }
 
 with test_tabs
 
@@ -81,4 +82,46 @@ test "however deep a row is, its name and its figures each have room" {
     expect row[0].width >= 20.0 and row[3].x + row[3].width <= tree.x + tree.width
     for at in 1..4 { expect not row[at - 1].overlaps(row[at]) }
   }
+}
+
+test "the orders unfold in turn, and a product that's on no order follows" {
+  var shop = four_orders()
+  torch = shop.add("Torch", :product)
+  shop.add_inside(torch, "Shade", :part, 1)
+  _ = shop.add_order("Inn")
+  tab = large.open_with(shop)
+  tab.resize(1280, 1400)
+  expect tab.texts(css("[aria-level='1'] :is(.words, .badges)")) == [
+    "Cafe", "Ready", "Hotel", "Ready", "School", "Short", "Fair", "Short", "Inn", "Wants nothing",
+    "Torch",
+  ]
+  gets_nothing: List<Text> = [
+    "Lamp | 1 | 0 | build 1",
+    "Arm × 2 | 2 | 0 | build 2",
+    "Screw × 4 | 8 | 0 | buy 8",
+    "Shade × 1 | 1 | 0 | buy 1",
+  ]
+  rows = outline_rows(tab)
+  expect rows[..8] == [
+    "Lamp | 3 | 1 | build 2",
+    "Arm × 2 | 4 | 3 | build 1",
+    "Screw × 4 | 4 | 4 | covered",
+    "Shade × 1 | 2 | 2 | covered",
+    "Lamp | 2 | 0 | build 2",
+    "Arm × 2 | 4 | 0 | build 4",
+    "Screw × 4 | 16 | 16 | covered",
+    "Shade × 1 | 2 | 2 | covered",
+  ]
+  expect rows[8..16] == gets_nothing + gets_nothing
+  expect rows[16..] == ["Torch | 0 | 0 | not needed", "Shade × 1 | 0 | 0 | not needed"]
+  open_row(tab, "Torch")
+  expect tab.value("Name") == "Torch"
+}
+
+test "an order's row opens it in the editor, and folds only its own branches" {
+  tab = large.open_with(four_orders())
+  tab.click(css(".order-heading .words", text: "Cafe"))
+  expect tab.value("Lamp ordered") == "3"
+  tab.press("left")
+  expect outline_rows(tab)[..2] == ["Lamp | 2 | 0 | build 2", "Arm × 2 | 4 | 0 | build 4"]
 }

@@ -13,6 +13,8 @@ h2, h3 { margin: 0; font-size: 1.05rem; overflow-wrap: anywhere }
 
 .title { display: flex; align-items: center; gap: 0.5rem }
 .title > div { flex: 1; min-width: 0 }
+.on-order { flex: none; margin: 0; color: var(--muted-foreground); font-size: 0.85rem }
+.on-order b { color: var(--foreground); font-size: 1.05rem }
 
 .cards:empty { display: none }
 .steps { display: grid; gap: 0.4rem; margin: 0; padding-inline-start: 2.5rem }

@@ -1,10 +1,10 @@
 // A card for each product, with how many are ordered and how many can be built.
 import ../rules/item { Item }
+import ../rules/order { on_order }
 import ../store
 import ./capacity { Capacity }
 import ./item_link { ItemLink }
 import ./new_buttons { NewButton }
-import ./stepper { Stepper }
 
 // With more products than this, the charts are left to the editor, to keep the lists in sight.
 const max_charts = 4
@@ -37,12 +37,9 @@ view ProductCard(product: Item, has_chart: Bool) {
         <h3><ItemLink id={product.id} name={product.name}/></h3>
         <small class="muted finished">"{product.stock.with_commas()} already built"</small>
       </div>
-      <span class="eyebrow" aria-hidden="true">"Order"</span>
-      <Stepper
-        label="{product.name} ordered"
-        number={product.ordered}
-        on.change={store.change(product.id, :ordered(value))}
-      />
+      <p class="on-order">
+        <b>{on_order(store.shop.orders, product.id).with_commas()}</b>" on order"
+      </p>
     </div>
     <Capacity id={product.id} has_chart={has_chart}/>
   </article>
@@ -54,6 +51,8 @@ view FirstSteps() {
     <li>
       <b>"List what goes into it."</b>" An assembly is entered once, and can be reused anywhere."
     </li>
-    <li><b>"Count the shelves,"</b>" and see what you can build and what to buy."</li>
+    <li>
+      <b>"Count the shelves and add your orders,"</b>" and see what you can build and what to buy."
+    </li>
   </ol>
 }

@@ -1,6 +1,6 @@
 import test_tabs { BrowserTab, css, open_tab }
 import ../large
-import ../reading { enter, outline_rows }
+import ../reading { card_total, edit_order, enter, outline_rows }
 import ../rules/workshop { Workshop }
 
 with test_tabs
@@ -29,6 +29,7 @@ test "the chart shows how far the scarcest parts go" {
 
 test "the order can be typed or stepped, and is there after a reload" {
   tab = open_tab("/")
+  edit_order(tab)
   tab.type("Desk lamp ordered", "3")
   tab.click("Desk lamp ordered, one more")
   tab.click("Desk lamp ordered, one more")
@@ -43,15 +44,17 @@ test "the order can be typed or stepped, and is there after a reload" {
 
 test "an order that isn't a whole number changes nothing" {
   tab = open_tab("/")
+  edit_order(tab)
   for mistake in ["-1", "2.5", "lots", "", "1000000000"] {
     tab.type("Desk lamp ordered", mistake)
     tab.press("tab")
-    expect tab.value("Desk lamp ordered") == "12"
+    expect tab.value("Desk lamp ordered") == "12" and card_total(tab, "Desk lamp") == "12"
   }
 }
 
 test "an order that's too large to count is explained, and can be corrected" {
   tab = open_tab("/")
+  edit_order(tab)
   tab.type("Desk lamp ordered", "999999999")
   tab.press("enter")
   expect tab.has_text(css("main"), "a billion times or more") and outline_rows(tab).is_empty()

@@ -66,7 +66,7 @@ view Cell(item: Item, field: Str) {
       />
       {item.unit}
     </span>
-    else => if figures.order_plan is some(plan) {
+    else => if figures.whole_plan is some(plan) {
       <PlanCell item={item} plan={plan} field={field}/>
     }
   }

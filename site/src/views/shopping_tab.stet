@@ -1,4 +1,4 @@
-// What to buy for the order, by supplier.
+// What to buy for all the orders, by supplier.
 import browser
 import icons { Icon }
 import extra/data_table { column }

@@ -1,6 +1,7 @@
 import test_tabs { BrowserTab, css, open_tab }
 import ../large
-import ../reading { enter, open_row, save_elsewhere, saved_text, summary_lines }
+import ../reading { edit_order, enter, open_row, order, save_elsewhere, saved_text, summary_lines }
+import ../rules/shops { set_order }
 import ../rules/workshop { Workshop }
 
 with test_tabs
@@ -8,9 +9,11 @@ with test_tabs
 // Orders only desk lamps.
 fn order_desk_lamps(number: Int) -> BrowserTab {
   tab = open_tab("/")
+  edit_order(tab)
   enter(tab, "Desk lamp ordered", "{number}")
   enter(tab, "Wall light ordered", "0")
   enter(tab, "Triple pendant ordered", "0")
+  tab.click("Close the editor")
   tab
 }
 
@@ -33,9 +36,9 @@ test "the list rounds the whole order's shortages to packs, and prices them" {
 test "the summary is empty until the order passes what's finished and buildable" {
   tab = order_desk_lamps(0)
   expect tab.has_text(css(".summary"), "Nothing is ordered.")
-  enter(tab, "Desk lamp ordered", "8")
+  order(tab, "Desk lamp", "8")
   expect tab.has_text(css(".summary"), "There's nothing to buy.")
-  tab.click("Desk lamp ordered, one more")
+  order(tab, "Desk lamp", "9")
   expect summary_lines(tab) == ["Tension spring 1 pack of 20"]
   expect tab.texts(css(".total")) == ["Total 9.60"]
 }
@@ -67,7 +70,7 @@ test "a line that's been delivered isn't ticked when it comes back" {
   tab.click("Shopping list")
   tab.click("Select Tension spring")
   tab.click("Put ticked parts on the shelves")
-  enter(tab, "Desk lamp ordered", "14")
+  order(tab, "Desk lamp", "14")
   expect tab.texts(css(".buy"))[0] == "1 pack of 20" and not tab.is_checked("Select Tension spring")
 }
 
@@ -87,10 +90,10 @@ test "a part that two tabs have ticked is delivered once" {
 
 test "a delivery only goes into the workshop that the owner was looking at" {
   set_time_limit(2m)
-  (was, now) = each((`"ordered":5`, `"ordered":4`), (`"stock":16`, `"stock":56`), (`,35]`, `,30]`))
+  (was, now) = each(("[16,5]", "[16,4]"), (`"stock":16`, `"stock":56`), (`,35]`, `,30]`))
 
   tab = order_desk_lamps(5)
-  enter(tab, "Wall light ordered", "8")
+  order(tab, "Wall light", "8")
   tab.click("Shopping list")
   tab.click("Select Tension spring")
   save_elsewhere(tab, was, now, is_heard: false)
@@ -113,7 +116,7 @@ test "a tick for two packs doesn't put seven on the shelf once the order has gro
   tab = open_tab("/")
   tab.click("Shopping list")
   tab.click("Select Tension spring")
-  enter(tab, "Desk lamp ordered", "40")
+  order(tab, "Desk lamp", "40")
   expect tab.texts(css(".buy")).has("7 packs of 20")
   expect tab.is_disabled("Put ticked parts on the shelves")
 }
@@ -133,11 +136,15 @@ test "a tick lasts just as long as its line asks for the same thing" {
   tab.click("Select Tension spring")
   tab.click(css(".part .item-link", text: "Tension spring"))
   tab.click("Outline")
+  if field.ends_with("ordered") { edit_order(tab) }
   enter(tab, field, text)
   tab.click("Shopping list")
   expect tab.is_enabled("Put ticked parts on the shelves") == is_same
   if is_same { tab.click("Put ticked parts on the shelves") }
-  expect tab.value("Stock") == if is_same { "56" } else { "16" }
+  tab.click("Shelves")
+  name = if field == "Name" { text } else { "Tension spring" }
+  tab.type("Find an item", name)
+  expect tab.value("{name} on the shelf") == if is_same { "56" } else { "16" }
 }
 
 test "a refused delivery keeps its ticks for another try" {
@@ -156,7 +163,7 @@ test "a tick goes with its line, even while another list is showing" {
   tab.click("Shopping list")
   tab.click("Select Tension spring")
   tab.click("Outline")
-  for number in ["0", "9"] { enter(tab, "Desk lamp ordered", number) }
+  for number in ["0", "9"] { order(tab, "Desk lamp", number) }
   tab.click("Shopping list")
   expect not tab.is_checked("Select Tension spring")
 }
@@ -165,6 +172,7 @@ test "a copied list says so if an empty assembly leaves it incomplete" {
   tab = order_desk_lamps(9)
   tab.click("New product")
   enter(tab, "Product name", "Lantern")
+  order(tab, "Lantern", "1")
   tab.click("Shopping list")
   tab.click("Copy")
   expect tab.copied()
@@ -203,7 +211,7 @@ test "the total and a subtotal each give the whole cost, or say why not" {
 
   var shop = Workshop()
   crown = shop.add("Crown", :product)
-  shop.change(crown, :ordered(ordered))
+  set_order(edit shop, "Crown", ordered)
   for n in 0..10 {
     jewel = shop.add("Jewel {n}", :part)
     shop.nest(crown, jewel, 1)

@@ -4,7 +4,7 @@ import ./order_notes { NothingToBuy, Total, UnlistedWarning }
 
 pub view Summary() {
   <div class="summary stack">
-    <h2>"To buy for this order"</h2>
+    <h2>"To buy for all orders"</h2>
     <UnlistedWarning/>
     if figures.lines.is_empty() {
       <NothingToBuy/>

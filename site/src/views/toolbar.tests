@@ -1,5 +1,7 @@
 import test_tabs { BrowserTab, css, open_tab }
-import ../reading { enter, open_row, outline_rows, save_elsewhere, summary_lines }
+import ../reading {
+  card_total, enter, open_row, order, outline_rows, save_elsewhere, summary_lines,
+}
 
 with test_tabs
 
@@ -19,15 +21,15 @@ test "starting afresh leaves helpful empty lists, and can be undone" {
 
 test "the example can be kept, with its edits" {
   tab = open_tab("/")
-  enter(tab, "Desk lamp ordered", "7")
+  order(tab, "Desk lamp", "7")
   tab.click("Keep this one")
   tab.reload()
-  expect tab.value("Desk lamp ordered") == "7" and not tab.is_visible("Start my own")
+  expect card_total(tab, "Desk lamp") == "7" and not tab.is_visible("Start my own")
 }
 
 test "a workshop is saved to a file, and opened in another browser" {
   tab = open_tab("/")
-  enter(tab, "Desk lamp ordered", "7")
+  order(tab, "Desk lamp", "7")
   tab.click("Workshop")
   tab.click("Save to a file")
 
@@ -36,7 +38,7 @@ test "a workshop is saved to a file, and opened in another browser" {
   other.click("Open a file…")
   other.add_file("lamps.json", "application/json", tab.downloads()[0].body)
   other.drop_files(css(".drop-zone"), ["lamps.json"])
-  expect other.value("Desk lamp ordered") == "7" and outline_rows(other) == outline_rows(tab)
+  expect card_total(other, "Desk lamp") == "7" and outline_rows(other) == outline_rows(tab)
 }
 
 test "a file that isn't a workshop changes nothing" {
@@ -129,7 +131,7 @@ test "Start my own asks first, once the example holds the owner's work" {
 
 test "Start my own asks too if the work is another tab's, and hasn't been heard of" {
   tab = open_tab("/")
-  for number in ["7", "12"] { enter(tab, "Desk lamp ordered", number) }
+  for number in ["7", "12"] { order(tab, "Desk lamp", number) }
   save_elsewhere(tab, "Wall light", "Sconce", is_heard: false)
   tab.click("Start my own")
   expect tab.is_visible("Replace this workshop?")

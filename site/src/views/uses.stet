@@ -1,7 +1,7 @@
 // Which assemblies an item goes into, and which branches its stock is promised to.
 import ../figures
 import ../rules/item { Id, Item }
-import ../rules/outline { Outline }
+import ../rules/sections { Section }
 import ../rules/workshop { Workshop }
 import ../store
 import ../wording { amount }
@@ -9,14 +9,17 @@ import ./item_link { ItemLink }
 
 data Share { key position: Int, branch: Text, needed: Int, from_shelf: Int }
 
-fn shares_of(id: Id, unfolded: Outline, shop: Workshop) -> List<Share> {
+fn shares_of(id: Id, unfolded: [Section], shop: Workshop) -> List<Share> {
   var shares = List<Share>()
-  for position, row in unfolded.rows {
-    if row.item != id or row.needed == 0 { continue }
-    above = if row.link is some(link) { unfolded.path(link.parent) } else { [] }
-    names = above.map(it => shop.item(it).name)
-    branch = if names.is_empty() { "The order" } else { names.join(" › ") }
-    shares.push(Share { position, branch, needed: row.needed, from_shelf: row.from_shelf })
+  for section in unfolded {
+    order = section.order else continue
+    for row in section.outline.rows {
+      if row.item != id or row.needed == 0 { continue }
+      above = if row.link is some(link) { section.outline.path(link.parent) } else { [] }
+      branch = ([copy order.name] + above.map(it => shop.item(it).name)).join(" › ")
+      position = shares.size
+      shares.push(Share { position, branch, needed: row.needed, from_shelf: row.from_shelf })
+    }
   }
 
   shares
@@ -49,7 +52,7 @@ view Shares(item: Item, shares: [Share]) {
       </li>
     }
   </ul>
-  if figures.unfolded?.is_cut_off == true {
+  if figures.is_cut_off {
     <small class="muted">"Branches past the end of the outline aren't listed."</small>
   }
 }
