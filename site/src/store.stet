@@ -4,7 +4,7 @@ import storage
 import extra/undo
 import widgets/toasts
 import ./example
-import ./rules/edit_terms { are_well_named }
+import ./rules/edit_terms { are_well_named, have_names }
 import ./rules/item { Change, Id, Kind, Quantity }
 import ./rules/movements { Delivery, after_receiving, after_sending }
 import ./rules/order { OrderChange }
@@ -64,7 +64,7 @@ fn save<R: Owned, E>(make_change: pure fn(edit Saved) -> R fails E) -> R fails E
 }
 
 pub fn replace_with(workshop: Workshop) {
-  proved require are_well_named(workshop.items)
+  proved require are_well_named(workshop.items) and have_names(workshop.orders)
 
   save(saved => saved = Saved { workshop })
 }

@@ -1,24 +1,26 @@
 // Opens a workshop's file, which may have been edited by hand.
 import json
 import unicode
-import ./edit_terms { are_well_named }
+import ./edit_terms { are_well_named, have_names }
 import ./workshop { Workshop }
 
-pub type BadFile = not_a_workshop | blank_name | shared_name(Text)
+pub type BadFile = not_a_workshop | blank_name | shared_name(Text) | blank_order_name
 
 // Workshop's own claims are tested as it's decoded. Its names are tested here instead, so that a
 // browser which has already saved bad ones can still read its workshop.
 pub fn read_workshop(text: Str) -> Workshop {
   claim if json.decode_strict<Workshop>(text) returns decoded {
-    succeeds == are_well_named(decoded.items) and if succeeds { identical(result, decoded) }
+    succeeds == (are_well_named(decoded.items) and have_names(decoded.orders))
+      and if succeeds { identical(result, decoded) }
   } else {
     fails
   }
 
-  claim if succeeds { are_well_named(result.items) }
+  claim if succeeds { are_well_named(result.items) and have_names(result.orders) }
 
   shop = json.decode_strict<Workshop>(text) catch _ { fail BadFile.not_a_workshop }
   check_names(shop)
+  if shop.orders.any(order => unicode.trim(order.name).is_empty()) { fail BadFile.blank_order_name }
   shop
 }
 

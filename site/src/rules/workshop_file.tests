@@ -86,3 +86,28 @@ test "an old file that's damaged is still refused" {
   )
   expect read_workshop(old_file.replace(was, now)) fails BadFile.not_a_workshop
 }
+
+test "a file with a damaged order is refused" {
+  text = json.encode(four_orders())
+  (was, now) = each(
+    ("[[1,3]]", "[[4,3]]"),  // It wants a part.
+    ("[[1,3]]", "[[2,3]]"),  // It wants an assembly.
+    ("[[1,3]]", "[[9,3]]"),  // It wants an item that isn't there.
+    ("[[1,3]]", "[[1,3],[1,4]]"),
+    ("[[1,3]]", "[[1,-3]]"),
+    ("[[1,3]]", "[[1,1000000000]]"),
+    ("2099-03-01", "2099-02-30"),
+    (`"due"`, `"dew"`),
+    (`"id":3,"name":"Cafe"`, `"id":2,"name":"Cafe"`),
+    (`"stock":1,`, `"stock":1,"ordered":7,`),
+  )
+
+  expect read_workshop(text.replace(was, now)) fails BadFile.not_a_workshop
+}
+
+test "in a file, an order's name may repeat but can't be blank, and it may want 0" {
+  text = json.encode(four_orders())
+  expect read_workshop(text.replace("Cafe", "Hotel")) succeeds
+  expect read_workshop(text.replace("Cafe", " ")) fails BadFile.blank_order_name
+  expect read_workshop(text.replace("[[1,3]]", "[[1,0]]")).orders[2].wants_nothing()
+}

@@ -64,6 +64,7 @@ fn describe(problem: BadFile) -> Text {
   match problem {
     :not_a_workshop => "That isn't a workshop saved by this page"
     :blank_name => "An item in that file has no name"
+    :blank_order_name => "An order in that file has no name"
     :shared_name(name) => "Two items in that file are named “{name}”"
   }
 }

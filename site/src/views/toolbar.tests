@@ -1,7 +1,11 @@
 import test_tabs { BrowserTab, css, open_tab }
 import ../reading {
-  card_total, enter, open_row, order, outline_rows, save_elsewhere, summary_lines,
+  card_total, enter, open_row, order, order_lines, outline_rows, save_elsewhere, saved_text,
+  summary_lines,
 }
+import ../rules/shops { four_orders }
+import ../rules/workshop_file { old_file }
+import ./orders_tab { four_lines, open_orders }
 
 with test_tabs
 
@@ -170,4 +174,48 @@ test "a saved file opens in another browser, unless there was a warning" {
   other.add_file("cart.json", "application/json", tab.downloads()[0].body)
   other.type("Choose a file", "cart.json")
   expect (other.texts(css(".product h3")) == ["Cart"]) == (tab.count(css(".toast")) == 0)
+}
+
+fn open_file(tab: BrowserTab, text: Str) {
+  tab.click("Workshop")
+  tab.click("Open a file…")
+  tab.add_file("workshop.json", "application/json", text.bytes)
+  tab.type("Choose a file", "workshop.json")
+}
+
+test "the book is saved to a file, and opened in another browser" {
+  (tab, other) = (open_orders(four_orders()), open_tab("/", browser: "laptop"))
+  tab.click("Workshop")
+  tab.click("Save to a file")
+  open_file(other, tab.downloads()[0].text())
+  other.click("Orders")
+  expect order_lines(other) == four_lines and saved_text(other).contains(json.encode(four_orders()))
+}
+
+test "a file with a damaged order changes nothing" {
+  (was, now) = each(("[[1,3]]", "[[4,3]]"), ("2099-03-01", "2099-02-30"), ("Cafe", " "))
+  tab = open_orders(four_orders())
+  before = saved_text(tab)
+  open_file(tab, json.encode(four_orders()).replace(was, now))
+  expect tab.has_text(css("dialog"), "so nothing was changed") and saved_text(tab) == before
+}
+
+test "a workshop from before the book opens with one order, from the browser or from a file" {
+  tab = open_tab("/")
+  if each(true, false) {
+    tab.store(:unsent, "nested-parts-list", `{"workshop":` + old_file + `,"is_example":false}`)
+  } else {
+    open_file(tab, old_file)
+  }
+
+  tab.reload()
+  tab.click("Orders")
+  expect order_lines(tab) == ["Order | Short | Lacks: Screw × 16, Shade × 2"]
+  expect tab.texts(css(".due, .wants")) == ["No due date", "Lamp × 7"]
+  expect summary_lines(tab) == ["Screw 1 pack of 50", "Shade 1 pack of 4"]
+
+  // Once it's saved again, the old order isn't added a second time.
+  order(tab, "Lamp", "5")
+  tab.reload()
+  expect card_total(tab, "Lamp") == "5"
 }
