@@ -2,6 +2,8 @@
 import csv
 import fields
 import locale
+import time { Date }
+import ./rules/book { Share, needed_by }
 import ./rules/item { Id, Item, Money }
 import ./rules/shopping { Purchase }
 import ./wording { amount }
@@ -19,19 +21,20 @@ pub data Line {
   buy: Text,
   spare: Int,
   cost: Money?,
+  needed_by: Date?,
 }
 
 pub Line is fields.Fields
 
 // The lines come sorted by supplier, and then by name.
-pub fn lines_of(list: [Purchase]) -> List<Line> {
-  var lines = list.map(line_of)
+pub fn lines_of(list: [Purchase], shares: [Share]) -> List<Line> {
+  var lines = list.map(purchase => line_of(purchase, shares))
   locale.sort_by(edit lines, line => line.name)
   locale.sort_by(edit lines, line => line.supplier)
   lines
 }
 
-fn line_of(purchase: Purchase) -> Line {
+fn line_of(purchase: Purchase, shares: [Share]) -> Line {
   part = purchase.part
   Line {
     id: part.id,
@@ -46,6 +49,7 @@ fn line_of(purchase: Purchase) -> Line {
     buy: what_to_ask_for(purchase),
     spare: purchase.spare(),
     cost: purchase.cost(),
+    needed_by: needed_by(shares, part.id),
   }
 }
 
@@ -64,7 +68,9 @@ pub fn unlisted_warning(unlisted: [Item]) -> Text? {
 pub fn as_message(lines: [Line], unlisted: [Item]) -> Text {
   var sections = Map<Text, Text>()
   for line in lines {
-    sections.get_or_insert(line.supplier, line.supplier).add("\n- {line.name}: {line.buy}")
+    deadline = line.needed_by.map(day => ", needed by {wording.date(day)}") else ""
+    sections.get_or_insert(line.supplier, line.supplier)
+      .add("\n- {line.name}: {line.buy}{deadline}")
   }
 
   var paragraphs = sections.values()
@@ -74,7 +80,7 @@ pub fn as_message(lines: [Line], unlisted: [Item]) -> Text {
 
 pub fn as_csv(lines: [Line], unlisted: [Item]) -> Text {
   var sheet = csv.Writer.for_people(',', [:words, :words, :words])
-  sheet.write_row(["Supplier", "Part", "Unit", "Short", "Pack size", "Packs", "Cost"])
+  sheet.write_row(["Supplier", "Part", "Unit", "Short", "Pack size", "Packs", "Cost", "Needed by"])
   for line in lines {
     cost = line.cost.map(cost => "{cost}") else ""
     sheet.write_row([
@@ -85,11 +91,12 @@ pub fn as_csv(lines: [Line], unlisted: [Item]) -> Text {
       "{line.pack_size}",
       "{line.packs}",
       cost,
+      line.needed_by.map(day => "{day}") else "",
     ])
   }
 
   if unlisted_warning(unlisted) is some(warning) {
-    sheet.write_row([warning, "", "", "", "", "", ""])
+    sheet.write_row([warning, "", "", "", "", "", "", ""])
   }
 
   // Excel needs this mark to read the file as UTF-8.

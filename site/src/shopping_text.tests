@@ -1,12 +1,16 @@
-import ./rules/plan { plan_for }
+import ./rules/book { serve }
+import ./rules/order { in_turn }
 import ./rules/shopping { shopping_list }
-import ./rules/shops { Sketches, from_sketches, need_of, on_order }
+import ./rules/shops { OrderSketches, Sketches, from_sketches, need_of, on_order, with_orders }
 
 test "the table has a line for each part that's short, with that part's figures" (
   sketches: Sketches,
+  orders: OrderSketches,
 ) {
-  shop = from_sketches(sketches)
-  lines = lines_of(shopping_list(shop, plan_for(shop, shop.orders[0].wants)))
+  shop = with_orders(from_sketches(sketches), orders)
+  served = serve(shop)
+  lines =
+    lines_of(shopping_list(shop, served.total else panic("the orders are small")), served.shares)
   for part in shop.items {
     needed = need_of(shop, part, on_order(shop))
     var packs = 0
@@ -16,5 +20,15 @@ test "the table has a line for each part that's short, with that part's figures"
     expect (line.needed, line.stock, line.short) == (needed, part.stock, needed - part.stock)
     expect line.name == part.name and line.packs == packs and line.pack_size == part.pack_size
     expect line.spare == part.stock + packs * part.pack_size - needed
+
+    // It's needed by the order that first takes the need past the stock.
+    var so_far = Map<Id, Int>()
+    for order in in_turn(shop.orders) {
+      for product, number in order.wants { so_far.get_or_insert(product, 0) += number }
+      if need_of(shop, part, so_far) > part.stock {
+        expect line.needed_by == order.due
+        break
+      }
+    }
   }
 }

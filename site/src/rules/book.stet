@@ -1,4 +1,5 @@
 // Shares the stock out among the orders, in turn.
+import time { Date }
 import ./item { Count, Id, Item }
 import ./order { Order, in_turn, on_order }
 import ./plan { Counts, Plan, TooMany, count, is_plan_after, is_plan_for, left_after, plan_for }
@@ -78,4 +79,10 @@ pub type Standing = wants_nothing | ready | short
 pub fn Share.standing(self, shop: Workshop) -> Standing {
   if @order.wants_nothing() { return :wants_nothing }
   if shop.items.any(item => holds_up(item, @plan)) { :short } else { :ready }
+}
+
+// The due date of the first order in turn that lacks a part.
+pub fn needed_by(shares: [Share], part: Id) -> Date? {
+  first = try shares.first_where(share => count(share.plan.short, part) > 0)
+  first.order.due
 }

@@ -27,6 +27,7 @@ fn columns_for(is_beside_editor: Bool) -> List<data_table.Column> {
     column("name", "Part", cell_class: "wrap"),
     column("supplier", "Supplier", hidden: true),
     column("buy", "Buy", sortable: false, cell_class: "wrap"),
+    column("needed_by", "Needed by", cell_class: "wrap"),
     column("needed", "Needed", cell_class: "wide-only"),
     column("stock", "On the shelf", cell_class: "wide-only"),
     column("short", "Short"),
@@ -77,6 +78,7 @@ view Cell(line: Line, field: Str) {
   match field {
     "name" => <span class="part"><ItemLink id={line.id} name={line.name}/></span>
     "buy" => <b class="buy">{line.buy}</b>
+    "needed_by" => <span class="needed-by">{line.needed_by.map(wording.date) else ""}</span>
     "needed" => "{wording.with_unit(line.needed, line.unit)}"
     "stock" => "{wording.with_unit(line.stock, line.unit)}"
     "short" => "{wording.with_unit(line.short, line.unit)}"

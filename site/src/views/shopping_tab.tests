@@ -1,7 +1,9 @@
 import test_tabs { BrowserTab, css, open_tab }
 import ../large
-import ../reading { edit_order, enter, open_row, order, save_elsewhere, saved_text, summary_lines }
-import ../rules/shops { set_order }
+import ../reading {
+  edit_order, enter, open_row, order_lines, order, save_elsewhere, saved_text, summary_lines,
+}
+import ../rules/shops { four_orders, set_order, set_stock }
 import ../rules/workshop { Workshop }
 
 with test_tabs
@@ -20,7 +22,7 @@ fn order_desk_lamps(number: Int) -> BrowserTab {
 test "the list rounds the whole order's shortages to packs, and prices them" {
   tab = open_tab("/")
   tab.click("Shopping list")
-  cells = tab.texts(css("tr:has(.part) td:not(:has([type=checkbox]))"))
+  cells = tab.texts(css("tr:has(.part) td:not(:has([type=checkbox], .needed-by))"))
   expect cells.chunks(7).map(row => row.join(" | ")) == [
     "Bulb holder | 1 pack of 10 | 27 | 25 | 2 | 8 | 17.50",
     "M4 screw | 1 pack of 100 | 93 | 64 | 29 | 71 | 4.90",
@@ -51,7 +53,7 @@ test "the list can be copied as a message, or downloaded for a spreadsheet" {
     == "Fastenry\n- Tension spring: 1 pack of 20\n\nHolt Metalworks\n- Cast iron base: 2"
   tab.click("Download CSV")
   expect tab.downloads()[0].text().lines()[1..]
-    == ["Fastenry,Tension spring,,14,20,1,9.60", "Holt Metalworks,Cast iron base,,2,1,2,25.00"]
+    == ["Fastenry,Tension spring,,14,20,1,9.60,", "Holt Metalworks,Cast iron base,,2,1,2,25.00,"]
 }
 
 test "ticked parts go on the shelves in whole packs, once" {
@@ -221,4 +223,51 @@ test "the total and a subtotal each give the whole cost, or say why not" {
   tab = large.open_with(shop)
   tab.click("Shopping list")
   expect tab.texts(css(".total, .subtotal")) == ["Total {cost}", cost]
+}
+
+fn shopping_rows(tab: BrowserTab) -> List<Text> {
+  tab.click("Shopping list")
+  cells = tab.texts(css("tr:has(.part) td:not(:has([type=checkbox]))"))
+  cells.chunks(8).map(row => row.join(" | "))
+}
+
+test "one list serves the whole book, and sending an order leaves it as it was" {
+  tab = large.open_with(four_orders())
+  rows: List<Text> = [
+    "Screw | 1 pack of 50 | 10 March 2099 | 36 | 20 | 16 | 34 | no price",
+    "Shade | 1 pack of 4 | 10 March 2099 | 6 | 4 | 2 | 2 | no price",
+  ]
+  expect shopping_rows(tab) == rows
+  tab.click("Orders")
+  tab.click("Send Hotel…")
+  tab.click("Yes, it's sent")
+  expect shopping_rows(tab)
+    == [rows[0].replace("36 | 20", "20 | 4"), rows[1].replace("6 | 4", "4 | 2")]
+}
+
+test "each line is needed by the first order that lacks it, unless that's undated" {
+  var shop = four_orders()
+  set_stock(edit shop, "Shade", 5)
+  tab = large.open_with(shop)
+  expect shopping_rows(tab)[1] == "Shade | 1 pack of 4 |  | 6 | 5 | 1 | 3 | no price"
+  tab.click("Copy")
+  expect tab.copied()
+    == "Any supplier\n- Screw: 1 pack of 50, needed by 10 March 2099\n- Shade: 1 pack of 4"
+}
+
+test "buying the list makes every order ready" {
+  tab = large.open_with(four_orders())
+  order(tab, "Lamp", "6")
+  tab.click("Shopping list")
+  tab.click("Download CSV")
+  expect tab.downloads()[0].text().lines() == [
+    "Supplier,Part,Unit,Short,Pack size,Packs,Cost,Needed by",
+    "Any supplier,Screw,,40,50,1,,2099-03-01",
+    "Any supplier,Shade,,5,4,2,,2099-03-01",
+  ]
+  for target in ["Select Screw", "Select Shade", "Put ticked parts on the shelves", "Orders"] {
+    tab.click(target)
+  }
+
+  expect order_lines(tab) == ["Cafe | Ready", "Hotel | Ready", "School | Ready", "Fair | Ready"]
 }
