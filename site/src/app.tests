@@ -1,5 +1,5 @@
 import test_tabs { css, open_tab, role, wait }
-import ./large
+import ./large { open_one_order }
 import ./reading {
   card_total, edit_order, enter, open_row, order, outline_rows, save_elsewhere, saved_text,
   summary_lines,
@@ -8,7 +8,7 @@ import ./reading {
 with test_tabs
 
 test "a deleted assembly leaves every product, and Undo brings it back" {
-  tab = open_tab("/")
+  tab = open_one_order()
   before = outline_rows(tab)
   open_row(tab, "Swing arm × 2")
   tab.click("Delete everywhere")
@@ -20,7 +20,7 @@ test "a deleted assembly leaves every product, and Undo brings it back" {
 }
 
 test "the keys undo and redo one edit at a time, and a refused edit isn't one" {
-  tab = open_tab("/")
+  tab = open_one_order()
   order(tab, "Desk lamp", "20")
   order(tab, "Desk lamp", "30")
   open_row(tab, "Desk lamp")
@@ -45,7 +45,7 @@ test "an item that's added after an Undo doesn't take over the editor" {
 }
 
 test "two tabs keep each other's edits, and Undo can't erase the other's" {
-  (first, second) = (open_tab("/"), open_tab("/"))
+  (first, second) = (open_one_order(), open_tab("/"))
   edit_order(first)
   first.type("Desk lamp ordered", "20")
   order(second, "Wall light", "9")
@@ -106,7 +106,7 @@ test "random clicking and typing never breaks the page" {
 }
 
 test "the owner is told when the browser has no room to save" {
-  tab = open_tab("/")
+  tab = open_one_order()
   tab.set_storage_full(true)
   order(tab, "Desk lamp", "20")
   expect tab.has_text(role(:alert), "Your changes couldn't be saved on this device.")
@@ -114,7 +114,7 @@ test "the owner is told when the browser has no room to save" {
 }
 
 test "Undo keeps another tab's work that this one hasn't heard of" {
-  tab = open_tab("/")
+  tab = open_one_order()
   order(tab, "Desk lamp", "20")
   save_elsewhere(tab, "Wall light", "Sconce", is_heard: false)
   tab.click("Undo")
@@ -124,7 +124,7 @@ test "Undo keeps another tab's work that this one hasn't heard of" {
 
 test "no button saves over work that this tab hasn't heard of" {
   set_time_limit(2m)
-  tab = open_tab("/")
+  tab = open_one_order()
   for number in ["20", "21"] { order(tab, "Desk lamp", number) }
   tab.click("Undo")
   open_row(tab, "Swing arm × 2")
@@ -144,7 +144,7 @@ test "no button saves over work that this tab hasn't heard of" {
 }
 
 test "edits that there's no room to save can still be undone one at a time, and added to" {
-  tab = open_tab("/")
+  tab = open_one_order()
   if each(true, false) { order(tab, "Desk lamp", "19") }
   tab.set_storage_full(true)
   for number in ["20", "21"] { order(tab, "Desk lamp", number) }

@@ -1,4 +1,5 @@
 // A lamp maker's workshop, for a first visit.
+import time { Date }
 import ./rules/item { Count, Id, Price, Quantity }
 import ./rules/workshop { Workshop }
 
@@ -32,7 +33,10 @@ fn add_lamps(edit shop: Workshop) {
   pendant = assembly(edit shop, "Triple pendant", 0, [(head, 3), (cord, 3), (rose, 1)])
   for lamp in [desk, wall, pendant] { shop.change(lamp, :kind(:product)) }
 
-  sell(edit shop, "Order", [(desk, 12), (wall, 6), (pendant, 5)])
+  // The dates are far off, so that the example doesn't go late.
+  sell(edit shop, "Harbor Cafe", Date.of(2099, 3, 1), [(desk, 7), (pendant, 1)])
+  sell(edit shop, "Station Hotel", Date.of(2099, 3, 15), [(desk, 5), (wall, 6)])
+  sell(edit shop, "Corner Gallery", none, [(pendant, 4)])
 }
 
 // A pack is its size, its price and who sells it.
@@ -60,7 +64,8 @@ fn assembly(edit shop: Workshop, name: Str, stock: Count, contents: [(Id, Quanti
   id
 }
 
-fn sell(edit shop: Workshop, customer: Str, wants: [(Id, Count)]) {
+fn sell(edit shop: Workshop, customer: Str, due: Date?, wants: [(Id, Count)]) {
   id = shop.add_order(customer)
+  shop.change_order(id, :due(due))
   for (product, number) in wants { shop.change_order(id, :quantity(product, number)) }
 }

@@ -1,5 +1,5 @@
 import test_tabs { BrowserTab, css, open_tab }
-import ../large
+import ../large { open_one_order }
 import ../reading { enter, open_row, order, outline_rows }
 
 with test_tabs
@@ -11,7 +11,7 @@ fn pick(tab: BrowserTab, quantity: Str, typed: Str, choice: Str) {
 }
 
 test "a new product is made from a reused assembly, a new one and a new part" {
-  tab = open_tab("/")
+  tab = open_one_order()
   tab.click("New product")
   enter(tab, "Product name", "Floor lamp")
   expect tab.has_text(css("[aria-label='Floor lamp']"), "Nothing is listed inside it yet")
@@ -36,7 +36,7 @@ test "a new product is made from a reused assembly, a new one and a new part" {
 }
 
 test "a change to a shared assembly shows in every product" {
-  tab = open_tab("/")
+  tab = open_one_order()
   open_row(tab, "Lamp head × 3")
   enter(tab, "Quantity of Bulb holder", "2")
   tab.click("Take out Enamel shade")
@@ -48,7 +48,7 @@ test "a change to a shared assembly shows in every product" {
 }
 
 test "a loop isn't offered, and mistakes in the form change nothing" {
-  tab = open_tab("/")
+  tab = open_one_order()
   before = outline_rows(tab)
   open_row(tab, "Swing arm × 2")
   tab.type("What to add", "lamp")
@@ -75,7 +75,7 @@ test "a product needs a name of its own, and Cancel adds nothing" {
 }
 
 test "the shopping list doesn't call itself complete while an assembly is empty" {
-  tab = open_tab("/")
+  tab = open_one_order()
   for name in ["Desk lamp", "Wall light", "Triple pendant"] { order(tab, "{name}", "0") }
   tab.click("New product")
   enter(tab, "Product name", "Lantern")
@@ -86,7 +86,7 @@ test "the shopping list doesn't call itself complete while an assembly is empty"
 }
 
 test "a double click takes out one line, though the next slides under the pointer" {
-  tab = open_tab("/")
+  tab = open_one_order()
   open_row(tab, "Swing arm × 2")
   tab.double_click("Take out Brass tube")
   expect tab.texts(css(".contents .item-link")) == ["Tension spring", "Pivot joint"]

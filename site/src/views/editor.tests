@@ -1,10 +1,11 @@
 import test_tabs { css, open_tab }
+import ../large { open_one_order }
 import ../reading { card_total, enter, open_row, order, outline_rows, saved_text, summary_lines }
 
 with test_tabs
 
 test "an item's stock is traced to each branch that's promised some" {
-  tab = open_tab("/")
+  tab = open_one_order()
   open_row(tab, "M4 screw × 4")
   expect tab.texts(css(".parents li")) == ["Lamp head", "Pivot joint", "Wall light"]
   expect tab.value("Stock") == "64"
@@ -19,7 +20,7 @@ test "an item's stock is traced to each branch that's promised some" {
 }
 
 test "a new pack size or price reaches the shopping list, even if Enter isn't pressed" {
-  tab = open_tab("/")
+  tab = open_one_order()
   open_row(tab, "Cast iron base × 1")
   enter(tab, "Stock", "3")
   tab.type("Pack size", "6")
@@ -30,7 +31,7 @@ test "a new pack size or price reaches the shopping list, even if Enter isn't pr
 }
 
 test "the total says when a part has no price" {
-  tab = open_tab("/")
+  tab = open_one_order()
   open_row(tab, "Cast iron base × 1")
   enter(tab, "Pack price", "")
   enter(tab, "Supplier", "")
@@ -40,7 +41,7 @@ test "the total says when a part has no price" {
 }
 
 test "what's half entered for one item doesn't land on the next" {
-  tab = open_tab("/")
+  tab = open_one_order()
   open_row(tab, "Cast iron base × 1")
   tab.type("Stock", "9")
   open_row(tab, "Wall plate × 1")
@@ -49,7 +50,7 @@ test "what's half entered for one item doesn't land on the next" {
 }
 
 test "a refused change is explained, and the field goes back" {
-  tab = open_tab("/")
+  tab = open_one_order()
   open_row(tab, "Lamp head × 3")
   enter(tab, "Name", "plug")
   expect tab.is_visible("Something else already has that name.")
@@ -73,14 +74,14 @@ test "on a phone the editor is a sheet, and a tap outside keeps what was typed" 
 }
 
 test "a part's unit shows wherever it's counted" {
-  tab = open_tab("/")
+  tab = open_one_order()
   open_row(tab, "Cast iron base × 1")
   enter(tab, "Counted in", "kg")
   expect outline_rows(tab).has("Cast iron base × 1 kg | 10 | 8 | buy 2 kg")
 }
 
 test "an assembly has its own buildable number, and can be sold as a spare" {
-  tab = open_tab("/")
+  tab = open_one_order()
   open_row(tab, "Swing arm × 2")
   expect tab.texts(css(".editor .buildable strong")) == ["8"]
   tab.type("Kind", "Product")
@@ -91,7 +92,7 @@ test "an assembly has its own buildable number, and can be sold as a spare" {
 }
 
 test "turning a tablet keeps what's being typed" {
-  tab = open_tab("/")
+  tab = open_one_order()
   tab.resize(1024, 768)
   open_row(tab, "Cast iron base × 1")
   tab.type("Stock", "77")
@@ -119,7 +120,7 @@ test "what's typed is saved, however the typing is cut short" {
 }
 
 test "arrowing through the kinds doesn't erase a product's order in silence" {
-  tab = open_tab("/")
+  tab = open_one_order()
   open_row(tab, "Desk lamp")
   for key in ["down", "up"] { tab.press_in("Kind", key) }
   expect tab.texts(css(".toast"))
@@ -132,11 +133,19 @@ test "the editor's fields warn just when they change the order" {
   set_time_limit(2m)
   (field, text) = each(("Kind", "Assembly"), ("Kind", "Part"), ("Name", "Lamp"), ("Stock", "3"))
   ordered = each("0", "7")
-  tab = open_tab("/")
+  tab = open_one_order()
   order(tab, "Desk lamp", ordered)
   open_row(tab, "Desk lamp")
   tab.type(field, text)
   tab.press("tab")
   is_cleared = ordered != "0" and not saved_text(tab).contains("[16,{ordered}]")
   expect tab.texts(css(".toast")).any(toast => toast.contains("off 1 order")) == is_cleared
+}
+
+test "an item's stock is traced to each order in turn" {
+  tab = open_tab("/")
+  tab.click("Shelves")
+  tab.click("Cast iron base")
+  expect tab.texts(css(".shares li"))
+    == ["Harbor Cafe › Desk lamp gets 5 of 5", "Station Hotel › Desk lamp gets 3 of 5"]
 }

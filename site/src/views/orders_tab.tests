@@ -42,6 +42,19 @@ test "an order names the empty assembly that holds it up, or says that it wants 
   ]
 }
 
+test "the example has three customers, of whom one is ready" {
+  tab = open_tab("/")
+  tab.click("Orders")
+  expect tab.texts(css(".on-order")) == ["12 on order", "6 on order", "5 on order"]
+  expect order_lines(tab) == [
+    "Harbor Cafe | Ready",
+    "Station Hotel | Short | Lacks: "
+      + "Brass tube × 135 cm, Cast iron base × 2, Enamel shade × 6, "
+      + "M4 screw × 5, Tension spring × 26",
+    "Corner Gallery | Short | Lacks: Bulb holder × 2, Enamel shade × 12, M4 screw × 24",
+  ]
+}
+
 test "an empty book says so" {
   expect open_orders(Workshop()).has_text(css(".orders"), "There are no orders.")
 }

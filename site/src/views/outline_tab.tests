@@ -1,12 +1,12 @@
-import test_tabs { css, open_tab }
-import ../large
+import test_tabs { css }
+import ../large { open_one_order }
 import ../reading { enter, open_row, outline_rows }
 import ../rules/shops { four_orders }
 
 with test_tabs
 
-test "the example's outline multiplies downward and shares out the stock" {
-  expect outline_rows(open_tab("/")) == [
+test "an order's outline multiplies downward and shares out the stock" {
+  expect outline_rows(open_one_order()) == [
     "Desk lamp | 12 | 2 | build 10",
     "Lamp head × 1 | 10 | 4 | build 6",
     "Enamel shade × 1 | 6 | 6 | covered",
@@ -46,7 +46,7 @@ test "the example's outline multiplies downward and shares out the stock" {
 }
 
 test "a row's bar is split between the shelf and the rest" {
-  tab = open_tab("/")
+  tab = open_one_order()
   whole = tab.bounding_boxes(css(".bar"))[0].width
   from_shelf =
     tab.bounding_boxes(css(".bar .from-shelf")).map(box => (box.width / whole).to_fixed(2))
@@ -55,7 +55,7 @@ test "a row's bar is split between the shelf and the rest" {
 }
 
 test "a closed branch stays closed through an edit, and the rows below it keep their own figures" {
-  tab = open_tab("/")
+  tab = open_one_order()
   open_row(tab, "Desk lamp")
   tab.press("left")
   tab.press("down")

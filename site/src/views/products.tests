@@ -1,5 +1,5 @@
 import test_tabs { BrowserTab, css, open_tab }
-import ../large
+import ../large { open_one_order }
 import ../reading { card_total, edit_order, enter, outline_rows }
 import ../rules/workshop { Workshop }
 
@@ -28,7 +28,7 @@ test "the chart shows how far the scarcest parts go" {
 }
 
 test "the order can be typed or stepped, and is there after a reload" {
-  tab = open_tab("/")
+  tab = open_one_order()
   edit_order(tab)
   tab.type("Desk lamp ordered", "3")
   tab.click("Desk lamp ordered, one more")
@@ -43,7 +43,7 @@ test "the order can be typed or stepped, and is there after a reload" {
 }
 
 test "an order that isn't a whole number changes nothing" {
-  tab = open_tab("/")
+  tab = open_one_order()
   edit_order(tab)
   for mistake in ["-1", "2.5", "lots", "", "1000000000"] {
     tab.type("Desk lamp ordered", mistake)
@@ -53,7 +53,7 @@ test "an order that isn't a whole number changes nothing" {
 }
 
 test "an order that's too large to count is explained, and can be corrected" {
-  tab = open_tab("/")
+  tab = open_one_order()
   edit_order(tab)
   tab.type("Desk lamp ordered", "999999999")
   tab.press("enter")

@@ -1,5 +1,5 @@
 import test_tabs { BrowserTab, css, open_tab }
-import ../large
+import ../large { open_one_order }
 import ../reading {
   edit_order, enter, open_row, order_lines, order, save_elsewhere, saved_text, summary_lines,
 }
@@ -10,7 +10,7 @@ with test_tabs
 
 // Orders only desk lamps.
 fn order_desk_lamps(number: Int) -> BrowserTab {
-  tab = open_tab("/")
+  tab = open_one_order()
   edit_order(tab)
   enter(tab, "Desk lamp ordered", "{number}")
   enter(tab, "Wall light ordered", "0")
@@ -115,7 +115,7 @@ test "ticks are still there after a look at the shelves" {
 }
 
 test "a tick for two packs doesn't put seven on the shelf once the order has grown" {
-  tab = open_tab("/")
+  tab = open_one_order()
   tab.click("Shopping list")
   tab.click("Select Tension spring")
   order(tab, "Desk lamp", "40")
@@ -133,7 +133,7 @@ test "a tick lasts just as long as its line asks for the same thing" {
     ("Name", "Washer", false),
   )
 
-  tab = open_tab("/")
+  tab = open_one_order()
   tab.click("Shopping list")
   tab.click("Select Tension spring")
   tab.click(css(".part .item-link", text: "Tension spring"))
@@ -196,7 +196,7 @@ test "the message and the spreadsheet name everything that holds the order up" {
 }
 
 test "a supplier's subtotal says when one of its parts has no price" {
-  tab = open_tab("/")
+  tab = open_one_order()
   open_row(tab, "Cast iron base × 1")
   enter(tab, "Pack price", "")
   tab.click("Shopping list")

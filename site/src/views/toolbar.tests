@@ -1,4 +1,5 @@
 import test_tabs { BrowserTab, css, open_tab }
+import ../large { open_one_order }
 import ../reading {
   card_total, enter, open_row, order, order_lines, outline_rows, save_elsewhere, saved_text,
   summary_lines,
@@ -25,14 +26,14 @@ test "starting afresh leaves helpful empty lists, and can be undone" {
 
 test "the example can be kept, with its edits" {
   tab = open_tab("/")
-  order(tab, "Desk lamp", "7")
+  order(tab, "Desk lamp", "10")
   tab.click("Keep this one")
   tab.reload()
-  expect card_total(tab, "Desk lamp") == "7" and not tab.is_visible("Start my own")
+  expect card_total(tab, "Desk lamp") == "15" and not tab.is_visible("Start my own")
 }
 
 test "a workshop is saved to a file, and opened in another browser" {
-  tab = open_tab("/")
+  tab = open_one_order()
   order(tab, "Desk lamp", "7")
   tab.click("Workshop")
   tab.click("Save to a file")
@@ -135,7 +136,7 @@ test "Start my own asks first, once the example holds the owner's work" {
 
 test "Start my own asks too if the work is another tab's, and hasn't been heard of" {
   tab = open_tab("/")
-  for number in ["7", "12"] { order(tab, "Desk lamp", number) }
+  for number in ["8", "7"] { order(tab, "Desk lamp", number) }
   save_elsewhere(tab, "Wall light", "Sconce", is_heard: false)
   tab.click("Start my own")
   expect tab.is_visible("Replace this workshop?")
@@ -201,7 +202,7 @@ test "a file with a damaged order changes nothing" {
 }
 
 test "a workshop from before the book opens with one order, from the browser or from a file" {
-  tab = open_tab("/")
+  tab = open_one_order()
   if each(true, false) {
     tab.store(:unsent, "nested-parts-list", `{"workshop":` + old_file + `,"is_example":false}`)
   } else {
