@@ -90,11 +90,24 @@ test "a workshop of 500 items is counted" {
   expect outline_rows(tab)[2] == "Part 0 × 2 | 22 | 0 | buy 22"
 }
 
+test "a long book is cut off in the outline, and its last order is still counted" {
+  set_time_limit(2m)
+  tab = large.open_with(large.busy_catalog(100))
+  expect tab.has_text(css(".outline"), "Only the first 5,000 rows are shown.")
+  tab.click("Orders")
+  expect tab.count(css(".order")) == 101
+
+  // Part 0 goes twice into assemblies 0 and 79, and ten of each product take 30 of those.
+  expect tab.has_text(css(".order:last-child .lacks"), "Lacks: Part 0 × 60,")
+}
+
 test "an outline of millions of rows is cut off, and its shopping list is still exact" {
   set_time_limit(2m)
   tab = large.open_with(large.doubling())
   expect tab.has_text(css(".outline"), "Only the first 5,000 rows are shown.")
   expect summary_lines(tab) == ["Bolt 33,554,432"]
+  tab.click("Orders")
+  expect tab.texts(css(".lacks")) == ["Lacks: Bolt × 33,554,432"]
   tab.click("Shelves")
   tab.click("Bolt")
   expect tab.has_text(css(".editor"), "Branches past the end of the outline aren't listed.")

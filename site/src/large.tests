@@ -81,3 +81,18 @@ pub fn chain(levels: Int) -> Workshop {
 
   shop
 }
+
+// The catalog with more orders, each for three of its products.
+pub fn busy_catalog(orders: Int) -> Workshop {
+  var shop = catalog()
+  products = shop.products()
+  for n in 0..orders {
+    id = shop.add_order("Customer {n}")
+    shop.change_order(id, :due(shops.day("2099-01-01").plus_days(n * 7 % 365)))
+    for line in 0..3 {
+      shop.change_order(id, :quantity(products[(n + line * 7) % 20].id, 1))
+    }
+  }
+
+  shop
+}

@@ -1,9 +1,11 @@
 // Everything about one order.
 import icons { Icon }
 import time { Date }
+import ../figures
 import ../rules/order { Order }
 import ../selection
 import ../store
+import ../wording
 import ./order_status { Badges, Lacks }
 import ./stepper { Stepper }
 
@@ -32,6 +34,7 @@ pub view OrderEditor(order: Order) {
         </button>
       </div>
       <Lacks order={order.id}/>
+      if figures.whole_plan is none { <p class="alert warning">{wording.too_many}</p> }
     </section>
   </div>
 }

@@ -25,19 +25,31 @@ pub view Badges(order: Order) {
 }
 
 // Lists the parts that an order lacks, or else the empty assemblies that it does.
-fn lacks_of(order: Id, are_parts: Bool) -> Text {
-  share = figures.served.share_of(order) else return ""
+fn lacks_of(order: Id, are_parts: Bool) -> List<Text> {
+  share = figures.served.share_of(order) else return []
   var items = share.lacking(store.shop).filter(item => (item.kind == :part) == are_parts)
   locale.sort_by(edit items, item => item.name)
-  items.map(item => so_many(count(share.plan.short, item.id), item)).join(", ")
+  items.map(item => so_many(count(share.plan.short, item.id), item))
 }
 
 pub view Lacks(order: Id) {
   live parts = lacks_of(order, true)
   live unlisted = lacks_of(order, false)
 
-  if not @parts.is_empty() { <p class="lacks"><b>"Lacks: "</b>{@parts}</p> }
-  if not @unlisted.is_empty() {
-    <p class="lacks"><b>"Held up, since nothing is listed inside: "</b>{@unlisted}</p>
-  }
+  <LackList heading="Lacks" lacks={@parts}/>
+  <LackList heading="Held up, since nothing is listed inside" lacks={@unlisted}/>
+}
+
+view LackList(heading: Str, lacks: [Text]) {
+  if lacks.is_empty() { return }
+
+  <p class="lacks">
+    <b>"{heading}:"</b>
+    for at, lack in lacks key at {
+      " "
+      <span>
+        {if at + 1 < lacks.size { "{lack}," } else { lack }}
+      </span>
+    }
+  </p>
 }

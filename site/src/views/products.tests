@@ -1,7 +1,9 @@
 import test_tabs { BrowserTab, css, open_tab }
 import ../large { open_one_order }
-import ../reading { card_total, edit_order, enter, outline_rows }
+import ../reading { card_total, edit_order, enter, order_lines, outline_rows, save_elsewhere }
+import ../rules/shops { four_orders }
 import ../rules/workshop { Workshop }
+import ./orders_tab { four_lines, open_orders }
 
 with test_tabs
 
@@ -99,4 +101,58 @@ test "the editor's chart shows all that a hover on the card's does" {
   tab.click(css(".product .item-link"))
   expect tab.texts(css(".editor .names")).first() == hover
   expect not tab.overflows_horizontally(css(".editor .names"))
+}
+
+test "a card has the total of all the orders, and counts as if it had the shelves to itself" {
+  tab = open_orders(four_orders())
+  expect tab.texts(css(".on-order, .buildable")) == ["7 on order", "4 can be built today"]
+}
+
+test "a new product joins no order, and goes without a warning" {
+  tab = open_orders(four_orders())
+  tab.click("New product")
+  enter(tab, "Product name", "Torch")
+  expect card_total(tab, "Torch") == "0" and order_lines(tab) == four_lines
+  tab.click("Delete everywhere")
+  expect tab.texts(css(".toast")) == ["Torch is deleted. Undo brings it back. ×"]
+}
+
+test "a product that's deleted or changes its kind leaves every order, with a warning" {
+  tab = open_orders(four_orders())
+  tab.click("Lamp")
+  fate = each("deleted", "no longer a product")
+  if fate == "deleted" { tab.click("Delete everywhere") } else { tab.type("Kind", "Assembly") }
+  expect tab.texts(css(".toast[data-kind=warning]"))
+    == ["Lamp is {fate}, so it's off 4 orders. Undo brings it back. ×"]
+  for at, name in ["Cafe", "Hotel", "School", "Fair"] {
+    expect order_lines(tab)[at] == "{name} | Wants nothing" and tab.is_disabled("Send {name}…")
+  }
+
+  tab.click("Undo")
+  expect order_lines(tab) == four_lines and card_total(tab, "Lamp") == "7"
+}
+
+test "the warning counts an order that this tab hasn't heard of" {
+  var shop = four_orders()
+  torch = shop.add("Torch", :product)
+  tab = open_orders(shop)
+  tab.click("Torch")
+  save_elsewhere(tab, "[[1,3]]", "[[1,3],[{torch},1]]", is_heard: false)
+  if each(true, false) { tab.click("Delete everywhere") } else { tab.type("Kind", "Assembly") }
+  expect tab.has_text(css(".toast"), "so it's off 1 order.")
+}
+
+test "orders that only pass the limit together can still be edited" {
+  tab = open_orders(four_orders())
+  for name in ["Hotel", "School"] {
+    expect not tab.has_text(css("main"), "a billion times or more")
+    tab.click("Edit {name}")
+    enter(tab, "Lamp ordered", "100000000")
+  }
+
+  expect tab.has_text(css(".orders"), "a billion times or more")
+  expect tab.texts(css(".order .badges")) == ["Ready", "Short", "Not counted", "Not counted"]
+  expect card_total(tab, "Lamp") == "200,000,004" and tab.is_disabled("Send Fair…")
+  enter(tab, "Lamp ordered", "1")
+  expect not tab.has_text(css("main"), "a billion times or more")
 }
