@@ -1,3 +1,4 @@
+import ./order { on_order }
 import ./shops {
   OrderSketches, Sketches, day, enlarged, four_orders, from_sketches, id_of, need_of,
   needs_a_billion, order_id, with_orders,

@@ -55,8 +55,22 @@ pub fn on_order(orders: [Order], product: Id) -> Int {
   orders.sum(order => order.quantity(product))
 }
 
+pub spec fn is_due_before(a: Order, b: Order) -> Bool {
+  a.due is some(first) and if b.due is some(second) { first < second }
+}
+
+pub spec fn is_ahead(orders: [Order], a: Order, b: Order) -> Bool {
+  is_due_before(a, b) or (a.due == b.due and appears_before(orders, a, b))
+}
+
 // The earliest due date comes first, and undated orders last. Ties stay as they are.
 pub fn in_turn(orders: [Order]) -> List<Order> {
+  claim never panics
+  claim is_permutation(result, orders)
+  claim every later in 0..result.size {
+    every earlier in 0..later { is_ahead(orders, result[earlier], result[later]) }
+  }
+
   orders.sorted_by(order => if order.due is some(due) {
     Int(due.day_number())
   } else {

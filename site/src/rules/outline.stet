@@ -170,12 +170,24 @@ pub fn outline_of(shop: Workshop, demand: Demand, max_rows: Size) -> Outline {
 
     taken[item.id] = count(taken, item.id) + row.from_shelf
     rows.push(row)
-    prove uses_stock_first(shop.items, demand, rows)
+    prove every id: Id {
+      times_listed(rows, id, none) + times_listed(waiting, id, none)
+        == times_listed(rows_before, id, none) + times_listed(waiting_before, id, none)
+    }
+
+    proof a_row_uses_stock_first(shop, demand, rows_before, rows, row, item)
     proof a_row_keeps_the_balance(
       shop, demand, rows_before, waiting_before, rows, waiting, row, item,
     )
     under = rows_under(row, rows.size - 1, item.contents)
+    prove every id: Id { times_listed(under, id, none) == 0 }
+    prove every id: Id {
+      if is_inside(shop.items, row.item, id) { item.contents.has(id) }
+    }
+
+    spec still_waiting = waiting
     waiting.extend(under.reversed())
+    proof more_rows_wait(still_waiting, under, waiting)
     proof a_row_lists_its_contents(
       shop.items, rows_before, waiting_before, rows, waiting, row, under,
     )

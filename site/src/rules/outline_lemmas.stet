@@ -41,6 +41,21 @@ proof fn the_only_row(rows: [Row], at: Int) {
   claim demanded(rows, rows[at].item) == rows[at].needed
 }
 
+// The order in which rows wait makes no difference to their counts.
+proof fn more_rows_wait(before: [Row], under: [Row], waiting: [Row]) {
+  require identical(waiting, before + under.reversed())
+  claim every id: Id {
+    demanded(waiting, id) == demanded(before, id) + demanded(under, id)
+  }
+
+  claim every id: Id {
+    every parent: Int? {
+      times_listed(waiting, id, parent)
+        == times_listed(before, id, parent) + times_listed(under, id, parent)
+    }
+  }
+}
+
 // The rows that are new hang from the new row, and no others do.
 proof fn a_row_lists_its_contents(
   items: [Item],
@@ -72,6 +87,21 @@ proof fn a_row_lists_its_contents(
   claim lists_contents_once(items, rows, waiting)
 
   prove every id: Id { times_listed(waiting_before, id, rows_before.size) == 0 }
+}
+
+proof fn a_row_uses_stock_first(
+  shop: Workshop,
+  demand: Demand,
+  before: [Row],
+  rows: [Row],
+  row: Row,
+  item: Item,
+) {
+  require uses_stock_first(shop.items, demand, before) and identical(rows, before + [row])
+  require row.item == item.id and any listed in shop.items { identical(listed, item) }
+  require row.from_shelf
+    == min(row.needed, left_after(demand.earlier, item) - promised(before, item.id))
+  claim uses_stock_first(shop.items, demand, rows)
 }
 
 // A new row asks for its own contents, and leaves the other rows' as they were.

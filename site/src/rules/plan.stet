@@ -53,11 +53,24 @@ pub spec fn is_countable(items: [Item], order: Counts) -> Bool {
   any plan: Plan { is_plan_for(items, order, plan) }
 }
 
+// Whether a plan provides for an order, and perhaps for more besides.
+pub spec fn covers(items: [Item], order: Counts, plan: Plan) -> Bool {
+  every item in items {
+    count(plan.needed, item.id) >= count(order, item.id) + used_up(items, plan.short, item.id)
+      and count(plan.short, item.id) >= count(plan.needed, item.id) - item.stock
+  }
+}
+
 pub fn plan_for(shop: Workshop, order: Counts) -> Plan {
   claim terminates
   claim never panics
   claim succeeds == is_countable(shop.items, order)
   claim if succeeds { is_plan_for(shop.items, order, result) }
+
+  // If it's too large to count, so is any larger order.
+  claim if fails {
+    not any plan: Plan { covers(shop.items, order, plan) }
+  }
 
   // Nobody is sent to a shelf for more than it holds.
   claim if succeeds {
@@ -91,7 +104,7 @@ pub fn plan_for(shop: Workshop, order: Counts) -> Plan {
 
     // If there's a plan at all, it has room for all that has been counted so far.
     prove every plan: Plan {
-      if is_plan_for(shop.items, order, plan) {
+      if covers(shop.items, order, plan) {
         every inner in shop.items {
           count(order, inner.id) + used_up(shop.items[..at + 1], short, inner.id) <= max_count
         }
@@ -134,22 +147,22 @@ spec fn starts_a_plan(top: [Item], order: Counts, short: Counts) -> Bool {
 // The first `size` items call for no more of anything than the whole plan does.
 proof fn a_start_fits(shop: Workshop, order: Counts, plan: Plan, short: Counts, size: Int) {
   require 0 <= size <= shop.items.size
-  require is_plan_for(shop.items, order, plan) and starts_a_plan(shop.items[..size], order, short)
+  require covers(shop.items, order, plan) and starts_a_plan(shop.items[..size], order, short)
   claim every inner in shop.items {
     count(order, inner.id) + used_up(shop.items[..size], short, inner.id) <= max_count
   }
 
-  a_start_agrees(shop, order, plan, short, size, size)
+  a_start_builds_least(shop, order, plan, short, size, size)
   top = shop.items[..size]
   prove every inner in shop.items {
     used_up(top, short, inner.id) <= used_up(shop.items, plan.short, inner.id)
   } by {
-    sum_same(top, p => used_by(p, short, inner.id), p => used_by(p, plan.short, inner.id))
+    sum_le(top, p => used_by(p, short, inner.id), p => used_by(p, plan.short, inner.id))
   }
 }
 
-// There's only one way to start a plan. This shows it for the first `done` items.
-proof fn a_start_agrees(
+// A plan that covers the order builds at least as many, of each of the first `done` items.
+proof fn a_start_builds_least(
   shop: Workshop,
   order: Counts,
   plan: Plan,
@@ -158,14 +171,27 @@ proof fn a_start_agrees(
   done: Int,
 ) {
   require 0 <= done <= size <= shop.items.size
-  require is_plan_for(shop.items, order, plan) and starts_a_plan(shop.items[..size], order, short)
+  require covers(shop.items, order, plan) and starts_a_plan(shop.items[..size], order, short)
   claim every at in 0..done {
-    count(short, shop.items[at].id) == count(plan.short, shop.items[at].id)
+    count(short, shop.items[at].id) <= count(plan.short, shop.items[at].id)
   }
 
   if done == 0 { return }
-  a_start_agrees(shop, order, plan, short, size, done - 1)
+  a_start_builds_least(shop, order, plan, short, size, done - 1)
   id = shop.items[done - 1].id
-  sum_same(shop.items[..size], p => used_by(p, short, id), p => used_by(p, plan.short, id))
+  sum_le(shop.items[..size], p => used_by(p, short, id), p => used_by(p, plan.short, id))
   prove used_up(shop.items[size..], plan.short, id) == 0
+}
+
+// Ordering more never makes anything less needed.
+pub proof fn a_plan_only_grows(shop: Workshop, order: Counts, plan: Plan, grown: Plan) {
+  require is_plan_for(shop.items, order, plan) and covers(shop.items, order, grown)
+  claim every item in shop.items { count(plan.needed, item.id) <= count(grown.needed, item.id) }
+
+  a_start_builds_least(shop, order, grown, plan.short, shop.items.size, shop.items.size)
+  prove every item in shop.items {
+    used_up(shop.items, plan.short, item.id) <= used_up(shop.items, grown.short, item.id)
+  } by {
+    sum_le(shop.items, p => used_by(p, plan.short, item.id), p => used_by(p, grown.short, item.id))
+  }
 }

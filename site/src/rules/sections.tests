@@ -1,8 +1,7 @@
 import ./book { serve }
-import ./item { Count, Id }
-import ./order { in_turn }
-import ./outline { Link, Row }
-import ./plan { TooMany, count }
+import ./item { Count }
+import ./outline { Link }
+import ./plan { TooMany }
 import ./shops {
   OrderSketches, Shelf, Sketches, carts, from_sketches, set_order, set_stock, with_orders,
 }
