@@ -1,7 +1,8 @@
 // Shares the stock out among the orders, in turn.
 import time { Date }
 import ./item { Count, Id, Item, max_count }
-import ./order { Order, in_turn }
+import ./movements { after_sending, is_sent }
+import ./order { Order, in_turn, is_ahead }
 import ./plan {
   Counts, Plan, TooMany, a_plan_only_grows, count, covers, is_plan_after, is_plan_for, left_after,
   plan_for, used_by, used_up,
@@ -10,6 +11,8 @@ import ./supply { can_supply_after, holds_up, plan_decides_after }
 import ./workshop { Workshop }
 
 part book_lemmas
+part fairness
+part fairness_lemmas
 
 // What one order gets and lacks, and what all the orders before it need.
 pub data Share { order: Order, earlier: Counts, plan: Plan }
@@ -49,6 +52,11 @@ spec fn plans_them_all(items: [Item], orders: [Order], plan: Plan) -> Bool {
   }
 }
 
+// Whether these orders together need no item more than `max_count` times.
+spec fn can_count(items: [Item], orders: [Order]) -> Bool {
+  any plan: Plan { plans_them_all(items, orders, plan) }
+}
+
 spec fn is_their_sum(items: [Item], shares: [Share], total: Plan) -> Bool {
   every item in items {
     total.from_shelf(item.id) == held(shares, item.id)
@@ -73,11 +81,10 @@ pub fn serve(shop: Workshop) -> Book {
       and is_their_sum(shop.items, result.shares, total)
   }
 
-  // It only stops at an order that takes the book past the limit.
+  // It stops just at the first order that takes the book past the limit.
+  claim every size in 0..=result.shares.size { can_count(shop.items, in_turn(shop.orders)[..size]) }
   claim every size in result.shares.size + 1..=shop.orders.size {
-    not any plan: Plan {
-      plans_them_all(shop.items, in_turn(shop.orders)[..size], plan)
-    }
+    not can_count(shop.items, in_turn(shop.orders)[..size])
   }
 
   turn = in_turn(shop.orders)
@@ -87,6 +94,7 @@ pub fn serve(shop: Workshop) -> Book {
     invariant shares.size == at and follows_the_turn(shares, turn)
     invariant every id: Id { count(wanted, id) == wanted_by(turn[..at], id) }
     invariant is_plan_for(shop.items, wanted, total)
+    invariant every size in 0..=at { can_count(shop.items, turn[..size]) }
     invariant is_served(shop.items, shares)
     invariant is_their_sum(shop.items, shares, total)
 

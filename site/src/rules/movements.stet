@@ -45,7 +45,7 @@ pub fn after_receiving(take shop: Workshop, deliveries: [Delivery]) -> Workshop 
 }
 
 // Whether an item has given the plan its share, and is otherwise as it was.
-spec fn is_sent(was: Item, now: Item, plan: Plan) -> Bool {
+pub spec fn is_sent(was: Item, now: Item, plan: Plan) -> Bool {
   now.stock == was.stock - plan.from_shelf(was.id)
     and identical(now, Item { ..was, stock: now.stock })
 }
