@@ -25,7 +25,7 @@ pub spec fn plans_it(items: [Item], demand: Demand, plan: Plan) -> Bool {
   is_plan_after(items, demand.earlier, demand.products, plan)
 }
 
-pub spec fn demanded(rows: [Row], id: Id) -> Int {
+spec fn demanded(rows: [Row], id: Id) -> Int {
   rows.sum(row => if row.item == id { row.needed } else { 0 })
 }
 
@@ -66,7 +66,7 @@ spec fn takes_its_share(row: Row, above: [Row], items: [Item], demand: Demand) -
 }
 
 // How many rows for `id` hang from the row at `parent`, or from nothing if that's none.
-spec fn times_listed(rows: [Row], id: Id, parent: Int?) -> Int {
+pub spec fn times_listed(rows: [Row], id: Id, parent: Int?) -> Int {
   rows.count(
     row => row.item == id
       and if row.link is some(link) { parent == Int(link.parent) } else { parent is none }
