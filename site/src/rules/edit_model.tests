@@ -6,6 +6,8 @@ import ./workshop { Refusal, Workshop }
 
 type Name = a | b | c | d | e
 type Few = Int where 1 <= it <= 3
+type Wanted = Int where 0 <= it <= 2
+type Customer = Int where 0 <= it <= 1
 
 type Edit =
   | add(Name, Kind)
@@ -14,9 +16,10 @@ type Edit =
   | add_inside(Name, Name, Kind, Few)
   | take_out(Name, Name)
   | delete(Name)
+  | order(Customer, Name, Wanted)
 
 // The model knows items by name, and keeps everything in the order that it was entered.
-data Entry { kind: Kind, inside: List<(Name, Int)> = [] }
+data Entry { kind: Kind, inside: List<(Name, Int)> = [], wanted: [Int; 2] = [0, 0] }
 type Model = Map<Name, Entry>
 
 fn reaches(model: Model, from: Name, to: Name) -> Bool {
@@ -33,6 +36,7 @@ fn edited(take model: Model, step: Edit) -> Model fails Refusal {
       if not model.has(name) { fail Refusal.gone }
       if kind == :part and not model[name].inside.is_empty() { fail Refusal.part_with_contents }
       model[name].kind = kind
+      if kind != :product { model[name].wanted = [0, 0] }
     }
     :nest(parent, child, quantity) => {
       if not model.has(parent) or not model.has(child) { fail Refusal.gone }
@@ -54,6 +58,11 @@ fn edited(take model: Model, step: Edit) -> Model fails Refusal {
     :take_out(parent, child) => {
       if not model.has(parent) { fail Refusal.gone }
       model[parent].inside.retain(line => line.0 != child)
+    }
+    :order(customer, name, number) => {
+      if not model.has(name) { fail Refusal.gone }
+      if model[name].kind != :product { fail Refusal.not_a_product }
+      model[name].wanted[customer] = number
     }
     :delete(name) => {
       if not model.has(name) { fail Refusal.gone }
@@ -77,12 +86,15 @@ fn apply(edit shop: Workshop, step: Edit) {
     :add_inside(parent, child, kind, quantity) =>
       shop.add_inside(id(shop, parent), " {child.name} ", kind, quantity)
     :take_out(parent, child) => shop.take_out(id(shop, parent), id(shop, child))
+    :order(customer, name, number) =>
+      shop.change_order(shop.orders[customer].id, :quantity(id(shop, name), number))
     :delete(name) => shop.delete(id(shop, name))
   }
 }
 
 test "edits agree with a plain model" (steps: [Edit; 40]) {
   var shop = Workshop(), model = Model()
+  for _ in 0..2 { _ = shop.add_order("Customer") }
   for step in Name.all.map(name => Edit.add(name, :product)) + steps {
     expected: Refusal? = {
       model = edited(copy model, step)
@@ -104,6 +116,7 @@ test "edits agree with a plain model" (steps: [Edit; 40]) {
     for name, entry in model {
       item = shop.item(id(shop, name))
       expect item.kind == entry.kind
+      expect shop.orders.map(order => Int(order.quantity(item.id))) == entry.wanted
       expect item.contents.map((inner, quantity) => "{quantity} {shop.item(inner).name}")
         == entry.inside.map(((inner, quantity)) => "{quantity} {inner.name}")
     }
