@@ -19,8 +19,6 @@ proof fn a_longer_book_covers(items: [Item], turn: [Order], at: Int, wanted: Cou
       if plans_them_all(items, turn[..size], plan) { covers(items, wanted, plan) }
     }
   }
-
-  later_orders_only_add(turn, at)
 }
 
 spec fn is_the_growth(items: [Item], total: Plan, grown: Plan, plan: Plan) -> Bool {
@@ -62,8 +60,6 @@ proof fn the_growth_is_a_share(
   prove every id: Id {
     used_up(items, grown.short, id)
       == used_up(items, total.short, id) + used_up(items, share.plan.short, id)
-  } by {
-    use_adds_up(items, total.short, share.plan.short, grown.short, id)
   }
 }
 

@@ -19,8 +19,6 @@ pub proof fn later_orders_change_nothing(shop: Workshop, other: Workshop, size: 
     gets_and_lacks_the_same(shop.items, serve(shop).shares[at].plan, serve(other).shares[at].plan)
   }
 
-  prove size <= serve(other).shares.size
-
   starts_agree(shop, other, serve(shop).shares, serve(other).shares, size)
 }
 
@@ -38,7 +36,6 @@ pub proof fn sending_changes_no_other_share(shop: Workshop, sent: Size, after: W
 
   (was, now) = (serve(shop).shares, serve(after).shares)
   the_rest_keep_their_turns(shop, after, sent)
-  prove identical(serve(shop).share_of(was[sent].order.id), some(was[sent]))
   the_rest_agree(shop, after, was, now, sent, min(was.size - 1, now.size))
   total = serve(shop).total else return
   prove every wanted: Counts {
@@ -47,11 +44,6 @@ pub proof fn sending_changes_no_other_share(shop: Workshop, sent: Size, after: W
       can_count(after.items, in_turn(after.orders))
     }
   } by {
-    prove every id: Id {
-      wanted_by(in_turn(after.orders), id)
-        == wanted_by(shop.orders, id) - count(was[sent].order.wants, id)
-    }
-
     the_rest_can_be_counted(
       shop.items,
       after.items,

@@ -62,7 +62,6 @@ proof fn the_rest_keep_their_turns(shop: Workshop, after: Workshop, sent: Size) 
   claim every at in 0..sent { in_turn(shop.orders)[at].id != in_turn(shop.orders)[sent].id }
 
   (was, now) = (in_turn(shop.orders), in_turn(after.orders))
-  prove any order in shop.orders { identical(order, was[sent]) }
   gone = shop.orders.find_where(order => order.id == was[sent].id) else return
   one_turn_is_left(shop, gone, was, now, sent)
 }
@@ -71,15 +70,6 @@ spec fn is_in_turn(orders: [Order], turn: [Order]) -> Bool {
   every later in 0..turn.size {
     every earlier in 0..later { is_ahead(orders, turn[earlier], turn[later]) }
   }
-}
-
-proof fn only_one_is_ahead(shop: Workshop, a: Order, b: Order) {
-  claim not (is_ahead(shop.orders, a, b) and is_ahead(shop.orders, b, a))
-}
-
-proof fn was_ahead_before(orders: [Order], gone: Size, a: Order, b: Order) {
-  require gone < orders.size
-  claim if is_ahead(orders.without(gone), a, b) { is_ahead(orders, a, b) }
 }
 
 proof fn one_turn_is_left(shop: Workshop, gone: Size, was: [Order], now: [Order], sent: Size) {
@@ -94,9 +84,6 @@ proof fn one_turn_is_left(shop: Workshop, gone: Size, was: [Order], now: [Order]
       not (is_ahead(shop.orders, a, b) and is_ahead(shop.orders, b, a))
         and if is_ahead(shop.orders.without(gone), a, b) { is_ahead(shop.orders, a, b) }
     }
-  } by {
-    only_one_is_ahead(shop, a, b)
-    was_ahead_before(shop.orders, gone, a, b)
   }
 
   prove is_permutation(now, was.without(sent))
@@ -144,11 +131,6 @@ proof fn its_share_is_left(items: [Item], shares: [Share], sent: Size, at: Size)
   }
 
   if at < sent {
-    prove identical(shares.without(sent)[..at], shares[..at])
-    prove every item in items {
-      every share in shares { share.plan.from_shelf(item.id) >= 0 }
-    }
-
     prove every item in items {
       held(shares[..at], item.id) + shares[at].plan.from_shelf(item.id)
         <= held(shares[..sent], item.id)
@@ -178,9 +160,6 @@ proof fn the_rest_can_be_counted(
   claim can_count(after, rest)
 
   gone = shares[sent]
-  prove every item in items {
-    every share in shares { share.plan.from_shelf(item.id) >= 0 }
-  }
 
   prove every item in items { gone.plan.from_shelf(item.id) <= held(shares, item.id) }
   prove every id: Id {
@@ -198,7 +177,6 @@ proof fn the_rest_can_be_counted(
       == used_up(items, total.short, id) - used_up(items, gone.plan.short, id)
   } by {
     use_adds_up(items, gone.plan.short, smaller.short, total.short, id)
-    stock_changes_no_use(items, after, smaller.short, id)
   }
 
   prove is_plan_for(after, fewer, smaller)

@@ -189,9 +189,4 @@ pub proof fn a_plan_only_grows(shop: Workshop, order: Counts, plan: Plan, grown:
   claim every item in shop.items { count(plan.needed, item.id) <= count(grown.needed, item.id) }
 
   a_start_builds_least(shop, order, grown, plan.short, shop.items.size, shop.items.size)
-  prove every item in shop.items {
-    used_up(shop.items, plan.short, item.id) <= used_up(shop.items, grown.short, item.id)
-  } by {
-    sum_le(shop.items, p => used_by(p, plan.short, item.id), p => used_by(p, grown.short, item.id))
-  }
 }

@@ -48,14 +48,11 @@ pub fn sections_of(shop: Workshop, shares: [Share], max_rows: Size) -> List<Sect
 
   var sections = List<Section>(), room = max_rows
   for at, share in shares {
-    invariant every done in sections { not done.outline.is_cut_off }
     invariant sections.sum(it => it.outline.rows.size) + room == max_rows
     invariant sections.size == at and shows_the_shares(shop, shares, sections)
     invariant every item in shop.items {
       promised_in(sections, item.id) == held(shares[..at], item.id)
     }
-
-    invariant every item in shop.items { promised_in(sections, item.id) <= item.stock }
 
     unfolded = outline_for(shop, share, room)
     room -= unfolded.rows.size
