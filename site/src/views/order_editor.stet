@@ -1,6 +1,7 @@
 // Everything about one order.
 import icons { Icon }
 import time { Date }
+import widgets/toasts
 import ../figures
 import ../rules/order { Order }
 import ../selection
@@ -51,9 +52,13 @@ view DueDate(due: Date?, on.change: Date?) {
     @entered = due
   }
 
-  fn finish() {
+  // If what's typed is impossible or half done, its text is empty, and `entered` is out of date.
+  fn finish(text: Str) {
     @is_typing = false
-    if @entered != due { on.change(@entered) }
+    if @entered == due { return }
+    if Date.parse(text) == @entered { return on.change(@entered) }
+    toasts.show("That isn't a date, so the due date wasn't changed.", kind: :warning)
+    @entered = due
   }
 
   <label>
@@ -62,13 +67,14 @@ view DueDate(due: Date?, on.change: Date?) {
       type="date"
       max="9999-12-31"
       value={@entered}
-      on.keydown={if event.key == "Enter" { finish() } else { @is_typing = true }}
+      on.keydown={@is_typing = event.key != "Enter"}
+      on.keydown.enter={finish(value)}
       on.pointerdown={@is_typing = false}
       on.change={
         @entered = value
-        if not @is_typing { finish() }
+        if not @is_typing { on.change(value) }
       }
-      on.blur={finish()}
+      on.blur={finish(value)}
     />
   </label>
 }

@@ -53,6 +53,16 @@ test "a date that's typed key by key is one edit, and a date can be cleared" {
   expect tab.texts(css(".order h3")) == ["Hotel", "School", "Fair", "Cafe"]
 }
 
+test "a date that's picked is saved at once" {
+  tab = open_orders(four_orders())
+  tab.click("Edit Cafe")
+
+  // The browser's own calendar runs in real time, so this sends the events that a pick would.
+  tab.type("Due date", "2099-03-02")
+  for event in ["pointerdown", "change"] { tab.fire_event("Due date", event) }
+  expect tab.texts(css(".due"))[0] == "Due 2 March 2099"
+}
+
 test "a date that's being typed outlasts a reload" {
   tab = open_orders(four_orders())
   tab.click("Edit Fair")
@@ -68,6 +78,17 @@ test "half a date doesn't cost an order its turn" {
   tab.press_in("Due date", "backspace")
   tab.click("Name")
   expect order_lines(tab) == four_lines and tab.has_text(role(:alert), "Due date: ")
+}
+
+test "typing 30 February doesn't save the 3 February that it passed through" {
+  tab = open_orders(four_orders())
+  tab.click("Edit Cafe")
+  tab.focus("Due date")
+  for digit in "0230".chars { tab.press("{digit}") }
+  if each(true, false) { tab.press("enter") }
+  tab.click("Name")
+  expect tab.texts(css(".due"))[0] == "Due 1 March 2099" and tab.is_disabled("Undo")
+  expect tab.has_text(css(".toast"), "That isn't a date") and tab.value("Due date") == "2099-03-01"
 }
 
 test "a bad quantity is refused with what's allowed" {
