@@ -103,7 +103,7 @@ pub fn serve(shop: Workshop) -> Book {
     more = add_wants(order, wanted) else return Book { shares, total: none }
     proof a_longer_book_covers(shop.items, turn, at, more)
     grown = plan_for(shop, more) catch TooMany(_) { return Book { shares, total: none } }
-    proof a_plan_only_grows(shop, wanted_before, total, grown)
+    proof a_plan_only_grows(shop, Counts(), wanted_before, total, grown)
     plan = Plan {
       needed: growth(total.needed, grown.needed, shop.items),
       short: growth(total.short, grown.short, shop.items),

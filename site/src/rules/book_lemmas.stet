@@ -16,7 +16,7 @@ proof fn a_longer_book_covers(items: [Item], turn: [Order], at: Int, wanted: Cou
     and every id: Id { count(wanted, id) == wanted_by(turn[..at + 1], id) }
   claim every size in at + 1..=turn.size {
     every plan: Plan {
-      if plans_them_all(items, turn[..size], plan) { covers(items, wanted, plan) }
+      if plans_them_all(items, turn[..size], plan) { covers(items, Counts(), wanted, plan) }
     }
   }
 }

@@ -53,14 +53,15 @@ pub spec fn is_countable(items: [Item], order: Counts) -> Bool {
   any plan: Plan { is_plan_for(items, order, plan) }
 }
 
-// Whether a plan provides for an order, and perhaps for more besides.
-pub spec fn covers(items: [Item], order: Counts, plan: Plan) -> Bool {
+// Whether a plan provides for an order, and perhaps for more besides, after `earlier` needs.
+pub spec fn covers(items: [Item], earlier: Counts, order: Counts, plan: Plan) -> Bool {
   every item in items {
     count(plan.needed, item.id) >= count(order, item.id) + used_up(items, plan.short, item.id)
-      and count(plan.short, item.id) >= count(plan.needed, item.id) - item.stock
+      and count(plan.short, item.id) >= count(plan.needed, item.id) - left_after(earlier, item)
   }
 }
 
+// Plans an order that has the shelves to itself.
 pub fn plan_for(shop: Workshop, order: Counts) -> Plan {
   claim terminates
   claim never panics
@@ -69,12 +70,24 @@ pub fn plan_for(shop: Workshop, order: Counts) -> Plan {
 
   // If it's too large to count, so is any larger order.
   claim if fails {
-    not any plan: Plan { covers(shop.items, order, plan) }
+    not any plan: Plan { covers(shop.items, Counts(), order, plan) }
   }
 
   // Nobody is sent to a shelf for more than it holds.
   claim if succeeds {
     every item in shop.items { 0 <= result.from_shelf(item.id) <= item.stock }
+  }
+
+  plan_after(shop, Counts(), order)
+}
+
+// Plans an order from the stock that's left after `earlier` needs.
+pub fn plan_after(shop: Workshop, earlier: Counts, order: Counts) -> Plan {
+  claim terminates
+  claim if succeeds {
+    is_plan_after(shop.items, earlier, order, result)
+  } else {
+    not any plan: Plan { covers(shop.items, earlier, order, plan) }
   }
 
   var needed = order, short = Counts()
@@ -83,13 +96,13 @@ pub fn plan_for(shop: Workshop, order: Counts) -> Plan {
       count(needed, id) == count(order, id) + used_up(shop.items[..at], short, id)
     }
 
-    invariant starts_a_plan(shop.items[..at], order, short)
+    invariant starts_a_plan(shop.items[..at], earlier, order, short)
     invariant every done in shop.items[..at] {
-      count(short, done.id) == max(count(needed, done.id) - done.stock, 0)
+      count(short, done.id) == max(count(needed, done.id) - left_after(earlier, done), 0)
     }
 
     // Every assembly that uses this item is above it, so its need is complete by now.
-    missing: Count = max(count(needed, item.id) - item.stock, 0)
+    missing: Count = max(count(needed, item.id) - left_after(earlier, item), 0)
     spec before = short
     short[item.id] = missing
 
@@ -100,17 +113,17 @@ pub fn plan_for(shop: Workshop, order: Counts) -> Plan {
       sum_same(shop.items[..at], p => used_by(p, short, id), p => used_by(p, before, id))
     }
 
-    prove starts_a_plan(shop.items[..at + 1], order, short)
+    prove starts_a_plan(shop.items[..at + 1], earlier, order, short)
 
     // If there's a plan at all, it has room for all that has been counted so far.
     prove every plan: Plan {
-      if covers(shop.items, order, plan) {
+      if covers(shop.items, earlier, order, plan) {
         every inner in shop.items {
           count(order, inner.id) + used_up(shop.items[..at + 1], short, inner.id) <= max_count
         }
       }
     } by {
-      a_start_fits(shop, order, plan, short, at + 1)
+      a_start_fits(shop, earlier, order, plan, short, at + 1)
     }
 
     break_down(item, missing, edit needed)
@@ -137,22 +150,30 @@ fn break_down(assembly: Item, number: Count, edit needed: Counts) {
 }
 
 // Whether `short` is right for the items at the `top` of a workshop's list.
-spec fn starts_a_plan(top: [Item], order: Counts, short: Counts) -> Bool {
+spec fn starts_a_plan(top: [Item], earlier: Counts, order: Counts, short: Counts) -> Bool {
   every item in top {
     count(short, item.id)
-      == max(count(order, item.id) + used_up(top, short, item.id) - item.stock, 0)
+      == max(count(order, item.id) + used_up(top, short, item.id) - left_after(earlier, item), 0)
   }
 }
 
 // The first `size` items call for no more of anything than the whole plan does.
-proof fn a_start_fits(shop: Workshop, order: Counts, plan: Plan, short: Counts, size: Int) {
+proof fn a_start_fits(
+  shop: Workshop,
+  earlier: Counts,
+  order: Counts,
+  plan: Plan,
+  short: Counts,
+  size: Int,
+) {
   require 0 <= size <= shop.items.size
-  require covers(shop.items, order, plan) and starts_a_plan(shop.items[..size], order, short)
+  require covers(shop.items, earlier, order, plan)
+    and starts_a_plan(shop.items[..size], earlier, order, short)
   claim every inner in shop.items {
     count(order, inner.id) + used_up(shop.items[..size], short, inner.id) <= max_count
   }
 
-  a_start_builds_least(shop, order, plan, short, size, size)
+  a_start_builds_least(shop, earlier, order, plan, short, size, size)
   top = shop.items[..size]
   prove every inner in shop.items {
     used_up(top, short, inner.id) <= used_up(shop.items, plan.short, inner.id)
@@ -164,6 +185,7 @@ proof fn a_start_fits(shop: Workshop, order: Counts, plan: Plan, short: Counts, 
 // A plan that covers the order builds at least as many, of each of the first `done` items.
 proof fn a_start_builds_least(
   shop: Workshop,
+  earlier: Counts,
   order: Counts,
   plan: Plan,
   short: Counts,
@@ -171,22 +193,30 @@ proof fn a_start_builds_least(
   done: Int,
 ) {
   require 0 <= done <= size <= shop.items.size
-  require covers(shop.items, order, plan) and starts_a_plan(shop.items[..size], order, short)
+  require covers(shop.items, earlier, order, plan)
+    and starts_a_plan(shop.items[..size], earlier, order, short)
   claim every at in 0..done {
     count(short, shop.items[at].id) <= count(plan.short, shop.items[at].id)
   }
 
   if done == 0 { return }
-  a_start_builds_least(shop, order, plan, short, size, done - 1)
+  a_start_builds_least(shop, earlier, order, plan, short, size, done - 1)
   id = shop.items[done - 1].id
   sum_le(shop.items[..size], p => used_by(p, short, id), p => used_by(p, plan.short, id))
   prove used_up(shop.items[size..], plan.short, id) == 0
 }
 
 // Ordering more never makes anything less needed.
-pub proof fn a_plan_only_grows(shop: Workshop, order: Counts, plan: Plan, grown: Plan) {
-  require is_plan_for(shop.items, order, plan) and covers(shop.items, order, grown)
+pub proof fn a_plan_only_grows(
+  shop: Workshop,
+  earlier: Counts,
+  order: Counts,
+  plan: Plan,
+  grown: Plan,
+) {
+  require is_plan_after(shop.items, earlier, order, plan)
+    and covers(shop.items, earlier, order, grown)
   claim every item in shop.items { count(plan.needed, item.id) <= count(grown.needed, item.id) }
 
-  a_start_builds_least(shop, order, grown, plan.short, shop.items.size, shop.items.size)
+  a_start_builds_least(shop, earlier, order, grown, plan.short, shop.items.size, shop.items.size)
 }

@@ -36,6 +36,18 @@ test "a finished product on the shelf needs nothing" {
   expect figures(shop, "Bolt") == (0, 0, 0)
 }
 
+test "a plan has only the stock that earlier needs leave" {
+  var shop = carts()
+  set_order(edit shop, "Cart", 1)
+  set_stock(edit shop, "Wheel", 5)
+  set_stock(edit shop, "Bolt", 4)
+  earlier = plan_for(shop, shop.orders[0].wants).needed
+  plan = plan_after(shop, earlier, shop.orders[0].wants)
+  (wheel, bolt) = (id_of(shop, "Wheel"), id_of(shop, "Bolt"))
+  expect plan.from_shelf(wheel) == 1 and count(plan.short, wheel) == 3
+  expect plan.from_shelf(bolt) == 0 and count(plan.short, bolt) == 9
+}
+
 test "counting goes right up to the limit, and is refused past it" {
   var shop = carts()
   set_order(edit shop, "Barrow", max_count)
