@@ -24,7 +24,7 @@ claim before store.replace_with(_) {
 }
 
 // Nor is an order sent without a yes.
-claim before store.send_order(_, _) { dialog.confirm returned true }
+claim before store.send_order(_, _, _) { dialog.confirm returned true }
 
 table Tab  | label: Str {
   outline  | "Outline"

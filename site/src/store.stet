@@ -6,8 +6,9 @@ import widgets/toasts
 import ./example
 import ./rules/edit_terms { are_well_named, have_names }
 import ./rules/item { Change, Id, Kind, Quantity }
-import ./rules/movements { Delivery, after_receiving, after_sending }
+import ./rules/movements { Delivery, Unsendable, after_receiving, after_sending }
 import ./rules/order { OrderChange }
+import ./rules/plan { Counts }
 import ./rules/workshop { Refusal, Workshop }
 
 data Saved { workshop: Workshop, is_example: Bool = false }
@@ -132,11 +133,11 @@ pub fn delete_order(id: Id) {
 }
 
 // Stock is moved on the strength of what the owner has `seen`, so that has to be what's saved.
-fn move_stock(seen: Workshop, done: Str, move: pure fn(Workshop) -> Workshop fails Refusal) {
-  edit_shop(it => {
-    if it != seen { fail Refusal.changed_elsewhere }
-    it = move(it)
-  }) catch refusal {
+fn move_stock(seen: Workshop, done: Str, move: pure fn(Workshop) -> Workshop fails Refusal | Unsendable) {
+  save(saved => {
+    if saved.workshop != seen { fail Refusal.changed_elsewhere }
+    saved.workshop = move(saved.workshop)
+  }) catch Refusal(refusal) {
     return explain(refusal)
   }
 
@@ -147,6 +148,6 @@ pub fn receive(deliveries: [Delivery]) {
   move_stock(copy @shop, "The packs are on the shelves.", it => after_receiving(it, deliveries))
 }
 
-pub fn send_order(seen: Workshop, id: Id) {
-  move_stock(seen, "What the order used is off the shelves.", it => after_sending(it, id))
+pub fn send_order(seen: Workshop, id: Id, going: Counts) {
+  move_stock(seen, "What the order used is off the shelves.", it => after_sending(it, id, going))
 }

@@ -25,8 +25,11 @@ pub proof fn later_orders_change_nothing(shop: Workshop, other: Workshop, size: 
 // Once an order is sent, every other keeps its turn, its share and its shortage.
 pub proof fn sending_changes_no_other_share(shop: Workshop, sent: Size, after: Workshop) {
   require sent < serve(shop).shares.size
-  require after_sending(shop, serve(shop).shares[sent].order.id) returns rest
-    and identical(rest, after)
+  require after_sending(
+    shop,
+    serve(shop).shares[sent].order.id,
+    serve(shop).shares[sent].order.wants,
+  ) returns rest and identical(rest, after)
   claim every at in 0..min(serve(shop).shares.size - 1, serve(after).shares.size) {
     is_unchanged(shop.items, serve(shop).shares.without(sent)[at], serve(after).shares[at])
   }

@@ -1,8 +1,10 @@
 // Stock that comes in with a delivery, or goes out with an order.
-import ./book { serve }
+import ./book { Share, serve }
 import ./edit_terms { has_item }
 import ./item { Count, Id, Item, max_count }
-import ./plan { Counts, Plan, count, used_up }
+import ./order { Order }
+import ./plan { Counts, Plan, count, is_plan_after, plan_after, used_up }
+import ./supply { can_supply_after, holds_up }
 import ./workshop { Refusal, Workshop }
 
 pub data Delivery { part: Id, number: Size }
@@ -59,39 +61,98 @@ spec fn accounts_for(before: [Item], after: [Item], built: Counts, sent: Counts)
   }
 }
 
-// Takes an order's own share off the shelves, and the order out of the book.
-pub fn after_sending(shop: Workshop, id: Id) -> Workshop {
+// Whether an order has gone down by what was sent, and is otherwise as it was.
+pub spec fn is_lowered(was: Order, now: Order, sent: Counts) -> Bool {
+  identical(now, Order { ..was, wants: now.wants }) and every id: Id {
+    count(now.wants, id) == count(was.wants, id) - count(sent, id)
+  }
+}
+
+// Whether the order at one place has gone down, or has left if that's all of it, and no other has.
+pub spec fn is_sent_from(before: [Order], after: [Order], at: Int, sent: Counts) -> Bool {
+  if every id: Id { count(sent, id) == before[at].quantity(id) } {
+    identical(after, before.without(at))
+  } else {
+    after.size == before.size and every place, was in before {
+      if place == at { is_lowered(was, after[place], sent) } else { identical(after[place], was) }
+    }
+  }
+}
+
+spec fn is_some_of(order: Order, going: Counts) -> Bool {
+  (every id: Id { count(going, id) <= order.quantity(id) }) and any id: Id { count(going, id) > 0 }
+}
+
+// Why what the owner entered can't go. `lacking` has the plan that's held up.
+pub type Unsendable = out_of_range(product: Id) | nothing | lacking(Plan)
+
+// Plans what's `going` of an order. Earlier orders keep their shares, so it has just what they
+// leave.
+fn plan_sending(shop: Workshop, share: Share, going: Counts) -> Plan {
+  proved require is_plan_after(shop.items, share.earlier, share.order.wants, share.plan)
+
+  for product, number in going {
+    if number > share.order.quantity(product) { fail Unsendable.out_of_range(product) }
+  }
+
+  if going.all((_, number) => number == 0) { fail Unsendable.nothing }
+  plan = plan_after(shop, share.earlier, going) catch _ { panic("the whole order was counted") }
+  if shop.items.any(item => holds_up(item, plan)) { fail Unsendable.lacking(plan) }
+  plan
+}
+
+// Takes what's `going` off an order, and what that uses off the shelves.
+pub fn after_sending(shop: Workshop, id: Id, going: Counts) -> Workshop {
   claim never panics
-  claim succeeds == (serve(shop).share_of(id) is some(share) and share.standing(shop) == :ready)
+
+  // It's refused just if the order isn't counted, a number is wrong, or there's no way to make
+  // them.
+  claim succeeds
+    == (serve(shop).share_of(id) is some(share)
+      and is_some_of(share.order, going)
+      and can_supply_after(shop.items, share.earlier, going))
+
+  // The shelves give what the plan for them takes: finished things first, and then their contents.
   claim if succeeds and serve(shop).share_of(id) is some(share) {
-    result.items.size == shop.items.size
-      and every at, was in shop.items { is_sent(was, result.items[at], share.plan) }
+    any plan: Plan {
+      is_plan_after(shop.items, share.earlier, going, plan)
+        and result.items.size == shop.items.size
+        and every at, was in shop.items { is_sent(was, result.items[at], plan) }
+    }
   }
 
   claim if succeeds {
     every at, was in shop.orders {
-      if was.id == id { identical(result.orders, shop.orders.without(at)) }
+      if was.id == id { is_sent_from(shop.orders, result.orders, at, going) }
     }
   }
 
   // No stock vanishes, and nothing is sent that was made out of thin air.
-  claim if succeeds and serve(shop).share_of(id) is some(share) {
-    accounts_for(shop.items, result.items, share.plan.short, share.order.wants)
+  claim if succeeds {
+    any built: Counts { accounts_for(shop.items, result.items, built, going) }
   }
 
   served = serve(shop)
-  share = served.share_of(id) else fail Refusal.not_ready
-  if share.standing(shop) != :ready { fail Refusal.not_ready }
+  share = served.share_of(id) else fail Refusal.not_counted
+  plan = plan_sending(shop, share, going)
 
   var after = copy shop
   for at, item in shop.items {
     invariant identical(after.orders, shop.orders)
-    invariant every done in 0..at { is_sent(shop.items[done], after.items[done], share.plan) }
+    invariant every done in 0..at { is_sent(shop.items[done], after.items[done], plan) }
     invariant every rest in at..shop.items.size { identical(after.items[rest], shop.items[rest]) }
 
-    after.change(item.id, :stock(item.stock - share.plan.from_shelf(item.id)))
+    after.change(item.id, :stock(item.stock - plan.from_shelf(item.id)))
   }
 
-  after.delete_order(id)
+  if share.order.wants.all((product, number) => number == count(going, product)) {
+    after.delete_order(id)
+    return after
+  }
+
+  for product, number in share.order.wants {
+    after.change_order(id, :quantity(product, number - count(going, product)))
+  }
+
   after
 }

@@ -39,8 +39,8 @@ pub fn order_id(shop: Workshop, name: Str) -> Id {
   shop.orders.first_where(order => order.name == name)?.id else panic("there's no {name}")
 }
 
-// Four orders compete for stock that makes five lamps.
-pub fn four_orders() -> Workshop {
+// The stock makes five lamps, and there are no orders.
+fn lamps() -> Workshop {
   var shop = Workshop()
   lamp = shop.add("Lamp", :product)
   shop.add_inside(lamp, "Arm", :assembly, 2)
@@ -52,7 +52,13 @@ pub fn four_orders() -> Workshop {
   set_stock(edit shop, "Screw", 20)
   shop.change(id_of(shop, "Shade"), :pack_size(4))
   shop.change(id_of(shop, "Screw"), :pack_size(50))
-  for (name, due, lamps) in [
+  shop
+}
+
+// Four orders compete for that stock.
+pub fn four_orders() -> Workshop {
+  var shop = lamps()
+  for (name, due, number) in [
     ("Fair", "", 1),
     ("Hotel", "2099-03-10", 2),
     ("Cafe", "2099-03-01", 3),
@@ -60,9 +66,22 @@ pub fn four_orders() -> Workshop {
   ] {
     id = shop.add_order(name)
     shop.change_order(id, :due(Date.parse(due)))
-    shop.change_order(id, :quantity(lamp, lamps))
+    shop.change_order(id, :quantity(id_of(shop, "Lamp"), number))
   }
 
+  shop
+}
+
+// Hotel wants more lamps and sconces than the stock makes, and Fair waits behind it.
+pub fn short_hotel() -> Workshop {
+  var shop = lamps()
+  (lamp, sconce) = (id_of(shop, "Lamp"), shop.add("Sconce", :product))
+  for name in ["Arm", "Shade"] { shop.nest(sconce, id_of(shop, name), 1) }
+  (hotel, fair) = (shop.add_order("Hotel"), shop.add_order("Fair"))
+  shop.change_order(hotel, :due(day("2099-03-10")))
+  shop.change_order(hotel, :quantity(lamp, 6))
+  shop.change_order(hotel, :quantity(sconce, 2))
+  shop.change_order(fair, :quantity(lamp, 1))
   shop
 }
 

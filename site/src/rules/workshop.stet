@@ -21,7 +21,7 @@ pub table Refusal    | message: Str {
   inside_itself      | "An assembly can't go inside itself, or inside anything that it's made of."
   part_with_contents | "A part is bought whole, so it can't have anything inside it."
   too_much_stock     | "That would put a billion or more on one shelf."
-  not_ready          | "That order isn't ready to send."
+  not_counted        | "That order isn't counted, so it can't be sent."
   changed_elsewhere  | "Another tab has changed the workshop. Check it, and try again."
 }
 

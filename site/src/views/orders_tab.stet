@@ -79,5 +79,7 @@ action send(id: Id) {
   question = "Has the order “{order.name}” been built and sent?"
   detail = "It's for {wants_of(order, seen.products())}. "
     + "Its share comes off the shelves, and it leaves the book."
-  if await dialog.confirm(question, detail, accept: "Yes, it's sent") { store.send_order(seen, id) }
+  if await dialog.confirm(question, detail, accept: "Yes, it's sent") {
+    store.send_order(seen, id, order.wants)
+  }
 }
