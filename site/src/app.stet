@@ -11,6 +11,7 @@ import ./views/notices { Notices }
 import ./views/orders_tab { OrdersTab }
 import ./views/outline_tab { OutlineTab }
 import ./views/products { Products }
+import ./views/send_dialog
 import ./views/shelves_tab { ShelvesTab }
 import ./views/shopping_tab { ShoppingTab }
 import ./views/side { Side }
@@ -23,8 +24,8 @@ claim before store.replace_with(_) {
   dialog.confirm returned true or read_workshop returned _ or store.is_untouched returned true
 }
 
-// Nor is an order sent without a yes.
-claim before store.send_order(_, _, _) { dialog.confirm returned true }
+// Nor is anything sent but the numbers that they've just said yes to.
+claim before store.send_order(_, _, going) { last send_dialog.wait_for_yes returned some(going) }
 
 table Tab  | label: Str {
   outline  | "Outline"

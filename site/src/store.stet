@@ -148,6 +148,7 @@ pub fn receive(deliveries: [Delivery]) {
   move_stock(copy @shop, "The packs are on the shelves.", it => after_receiving(it, deliveries))
 }
 
+// It fails if the numbers can't go, so that the owner can put them right.
 pub fn send_order(seen: Workshop, id: Id, going: Counts) {
-  move_stock(seen, "What the order used is off the shelves.", it => after_sending(it, id, going))
+  move_stock(seen, "What was sent is off the shelves.", it => after_sending(it, id, going))
 }

@@ -13,3 +13,9 @@ pub fn finish_on_leaving() {
   window.on_beforeunload(_ => finish())
   document.on_visibilitychange(_ => finish())
 }
+
+// Selects what's in the field that has the focus, so that typing replaces it.
+pub fn select_all() {
+  field = document.active_element?.as<HTMLInputElement>() else return
+  field.select()
+}

@@ -83,8 +83,8 @@ spec fn is_some_of(order: Order, going: Counts) -> Bool {
   (every id: Id { count(going, id) <= order.quantity(id) }) and any id: Id { count(going, id) > 0 }
 }
 
-// Why what the owner entered can't go. `lacking` has the plan that's held up.
-pub type Unsendable = out_of_range(product: Id) | nothing | lacking(Plan)
+// Why what the owner entered can't go. `lacking` has the items that hold up the plan for it.
+pub type Unsendable = out_of_range(product: Id) | nothing | lacking(items: List<Item>, plan: Plan)
 
 // Plans what's `going` of an order. Earlier orders keep their shares, so it has just what they
 // leave.
@@ -97,7 +97,8 @@ fn plan_sending(shop: Workshop, share: Share, going: Counts) -> Plan {
 
   if going.all((_, number) => number == 0) { fail Unsendable.nothing }
   plan = plan_after(shop, share.earlier, going) catch _ { panic("the whole order was counted") }
-  if shop.items.any(item => holds_up(item, plan)) { fail Unsendable.lacking(plan) }
+  lacking = shop.items.filter(item => holds_up(item, plan))
+  if not lacking.is_empty() { fail Unsendable.lacking(lacking, plan) }
   plan
 }
 

@@ -23,7 +23,7 @@ test "a sent order uses finished things first, and then the parts for the rest" 
   set_stock(edit shop, "Wheel", 3)
   set_stock(edit shop, "Spoke", 20)
   set_stock(edit shop, "Bolt", 6)
-  expect send_whole(shop, order) fails Unsendable.lacking(_)
+  expect send_whole(shop, order) fails Unsendable.lacking(_, _)
 
   sent =
     send_whole(after_receiving(shop, [Delivery { part: id_of(shop, "Bolt"), number: 10 }]), order)
@@ -36,7 +36,7 @@ test "an order that's sent out of turn takes just its own share" {
   sent = send_whole(shop, order_id(shop, "Hotel"))
   expect shelves(sent) == "1 Lamp, 3 Arm, 2 Shade, 4 Screw"
   expect described(sent) == described(shop).filter(line => not line.starts_with("Hotel"))
-  expect send_whole(sent, order_id(shop, "School")) fails Unsendable.lacking(_)
+  expect send_whole(sent, order_id(shop, "School")) fails Unsendable.lacking(_, _)
   empty = shop.add_order("Inn")
   expect send_whole(shop, empty) fails Unsendable.nothing
 }
@@ -50,7 +50,7 @@ test "part of a short order goes, and the rest lacks what it did" {
 }
 
 test "a part can't have what an earlier order holds, even one that's short" {
-  expect send_part(short_hotel(), "Fair", [("Lamp", 1)]) fails Unsendable.lacking(_)
+  expect send_part(short_hotel(), "Fair", [("Lamp", 1)]) fails Unsendable.lacking(_, _)
 }
 
 test "a part has to be something, and no more than the order wants" {
@@ -130,7 +130,7 @@ test "sending takes what packing by hand would, and changes no other share" (
       if order.wants.is_empty() {
         expect send_whole(shop, order.id) fails Unsendable.nothing
       } else {
-        expect send_whole(shop, order.id) fails Unsendable.lacking(_)
+        expect send_whole(shop, order.id) fails Unsendable.lacking(_, _)
       }
 
       continue
@@ -177,7 +177,7 @@ test "part of an order takes what packing by hand would, and the rest can follow
     if going.values().sum() == 0 {
       expect after_sending(shop, order.id, going) fails Unsendable.nothing
     } else if not fetch_all(shop, going, edit unpacked) {
-      expect after_sending(shop, order.id, going) fails Unsendable.lacking(_)
+      expect after_sending(shop, order.id, going) fails Unsendable.lacking(_, _)
     } else {
       sent = after_sending(shop, order.id, going)
       expect sent.items

@@ -1,9 +1,9 @@
 // Whether an order is ready, and if it isn't, why not.
 import locale
 import ../figures
-import ../rules/item { Id }
+import ../rules/item { Id, Item }
 import ../rules/order { Order }
-import ../rules/plan { count }
+import ../rules/plan { Plan, count }
 import ../store
 import ../today
 import ../wording { so_many }
@@ -24,20 +24,33 @@ pub view Badges(order: Order) {
   </span>
 }
 
-// Lists the parts that an order lacks, or else the empty assemblies that it does.
-fn lacks_of(order: Id, are_parts: Bool) -> List<Text> {
-  share = figures.served.share_of(order) else return []
-  var items = share.lacking(store.shop).filter(item => (item.kind == :part) == are_parts)
-  locale.sort_by(edit items, item => item.name)
-  items.map(item => so_many(count(share.plan.short, item.id), item))
+// The parts that a plan lacks, and the empty assemblies that it does, in words.
+pub data Shortages { parts: List<Text> = [], unlisted: List<Text> = [] }
+
+pub fn shortages_of(take lacking: List<Item>, plan: Plan) -> Shortages {
+  locale.sort_by(edit lacking, item => item.name)
+  var found = Shortages {}
+  for item in lacking {
+    words = so_many(count(plan.short, item.id), item)
+    if item.kind == :part { found.parts.push(words) } else { found.unlisted.push(words) }
+  }
+
+  found
 }
 
 pub view Lacks(order: Id) {
-  live parts = lacks_of(order, true)
-  live unlisted = lacks_of(order, false)
+  live shortages = if figures.served.share_of(order) is some(share) {
+    shortages_of(share.lacking(store.shop), share.plan)
+  } else {
+    Shortages {}
+  }
 
-  <LackList heading="Lacks" lacks={@parts}/>
-  <LackList heading="Held up, since nothing is listed inside" lacks={@unlisted}/>
+  <ShortageLists shortages={@shortages}/>
+}
+
+pub view ShortageLists(shortages: Shortages) {
+  <LackList heading="Lacks" lacks={shortages.parts}/>
+  <LackList heading="Held up, since nothing is listed inside" lacks={shortages.unlisted}/>
 }
 
 view LackList(heading: Str, lacks: [Text]) {

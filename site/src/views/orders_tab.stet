@@ -1,14 +1,14 @@
 // The book of orders, in turn.
 import icons { Icon }
-import widgets/dialog
 import ../figures
-import ../rules/item { Id, Item }
+import ../rules/item { Item }
 import ../rules/order { Order, in_turn }
 import ../selection
 import ../store
 import ../wording { so_many }
 import ./new_buttons { NewButton }
 import ./order_status { Badges, Lacks }
+import ./send_dialog { SendDialog }
 
 pub view OrdersTab() {
   live products = store.shop.products()
@@ -26,6 +26,7 @@ pub view OrdersTab() {
     <ol>
       for order in in_turn(store.shop.orders) { <Entry order={order} products={@products}/> }
     </ol>
+    <SendDialog/>
   </div>
 }
 
@@ -56,8 +57,8 @@ view Entry(order: Order, products: [Item]) {
       <button
         class="small"
         aria-label="Send {order.name}…"
-        disabled={figures.standing_of(order.id) != :ready}
-        on.click={send(order.id)}
+        disabled={figures.standing_of(order.id) is none | some(:wants_nothing)}
+        on.click={send_dialog.send(order.id)}
       >
         <Icon name={icons.truck}/>"Send…"
       </button>
@@ -68,18 +69,4 @@ view Entry(order: Order, products: [Item]) {
 fn wants_of(order: Order, products: [Item]) -> Text {
   wanted = products.filter(product => order.quantity(product.id) > 0)
   wanted.map(product => so_many(order.quantity(product.id), product)).join(", ")
-}
-
-// Names may repeat, so the question also says what's on the order.
-action send(id: Id) {
-  skip if running
-
-  seen = copy store.shop
-  order = copy (seen.find_order(id) else return)
-  question = "Has the order “{order.name}” been built and sent?"
-  detail = "It's for {wants_of(order, seen.products())}. "
-    + "Its share comes off the shelves, and it leaves the book."
-  if await dialog.confirm(question, detail, accept: "Yes, it's sent") {
-    store.send_order(seen, id, order.wants)
-  }
 }

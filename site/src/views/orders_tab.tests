@@ -75,7 +75,7 @@ test "an order is late by the owner's own calendar, which an open page follows" 
   expect order_lines(tab)[0] == "Cafe | Late Ready"
 }
 
-fn shelves(tab: BrowserTab) -> List<Text> {
+pub fn shelves(tab: BrowserTab) -> List<Text> {
   tab.click("Shelves")
   stock = ["Lamp", "Arm", "Shade", "Screw"].map(name => tab.value("{name} on the shelf"))
   tab.click("Orders")
@@ -91,7 +91,7 @@ test "an order is sent out of turn after a yes, and one Undo brings it back" {
   tab.click("Yes, it's sent")
   expect shelves(tab) == ["1", "3", "2", "4"]
   expect order_lines(tab) == four_lines[..1] + four_lines[2..]
-  expect tab.is_enabled("Send Cafe…") and tab.is_disabled("Send School…")
+  expect tab.is_enabled("Send Cafe…") and tab.is_enabled("Send School…")
   tab.click("Undo")
   expect shelves(tab) == ["1", "3", "4", "20"] and order_lines(tab) == four_lines
 }

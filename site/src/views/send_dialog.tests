@@ -1,0 +1,182 @@
+import test_tabs { BrowserTab, css, open_blank_tab, open_tab }
+import ../large
+import ../reading { card_total, order_lines, saved_text }
+import ../rules/item { max_count }
+import ../rules/shops { four_orders, id_of, order_id, short_hotel }
+import ./orders_tab { open_orders, shelves }
+
+with test_tabs
+
+fn enter_for_hotel(tab: BrowserTab, lamps: Str, sconces: Str = "0") {
+  tab.click("Send Hotel…")
+  tab.type("Lamp going", lamps)
+  tab.type("Sconce going", sconces)
+}
+
+fn send_hotel(tab: BrowserTab, lamps: Str, sconces: Str = "0") {
+  enter_for_hotel(tab, lamps, sconces)
+  tab.click("Yes, it's sent")
+}
+
+fn wants(tab: BrowserTab) -> List<Text> { tab.texts(css(".wants")) }
+
+fn refusal(tab: BrowserTab) -> List<Text> { tab.texts(css("dialog .alert p")) }
+
+// The shelves are listed as Lamps, Arms, Shades and Screws.
+test "one lamp comes off its own shelf, and the order keeps its date" {
+  tab = open_orders(short_hotel())
+  send_hotel(tab, "1")
+  expect shelves(tab) == ["0", "3", "4", "20"]
+  expect wants(tab) == ["Lamp × 5, Sconce × 2", "Lamp × 1"]
+  expect tab.texts(css(".due"))[0] == "Due 10 March 2099" and card_total(tab, "Lamp") == "6"
+}
+
+test "three lamps leave the shortages as they were, and one Undo brings them back" {
+  tab = open_orders(short_hotel())
+  lines = order_lines(tab)
+  expect lines[0] == "Hotel | Short | Lacks: Screw × 16, Shade × 3"
+  send_hotel(tab, "3")
+  expect shelves(tab) == ["0", "0", "2", "16"] and wants(tab)[0] == "Lamp × 3, Sconce × 2"
+  expect order_lines(tab) == lines
+  tab.click("Shopping list")
+  expect tab.texts(css(".part, .buy")) == ["Screw", "1 pack of 50", "Shade", "1 pack of 4"]
+  tab.click("Undo")
+  expect shelves(tab) == ["1", "3", "4", "20"] and wants(tab)[0] == "Lamp × 6, Sconce × 2"
+  expect tab.is_disabled("Undo")
+}
+
+test "two products go at once, and that outlasts a reload" {
+  tab = open_orders(short_hotel())
+  send_hotel(tab, "2", "2")
+  expect shelves(tab) == ["0", "0", "1", "16"] and wants(tab)[0] == "Lamp × 4"
+  tab.reload()
+  expect shelves(tab) == ["0", "0", "1", "16"] and wants(tab)[0] == "Lamp × 4"
+}
+
+test "six lamps are refused with what they lack, and five then go" {
+  tab = open_orders(short_hotel())
+  before = saved_text(tab)
+  send_hotel(tab, "6")
+  expect refusal(tab)
+    == ["There isn't the stock to make these, so nothing was sent.", "Lacks: Screw × 8, Shade × 1"]
+  expect saved_text(tab) == before
+  tab.type("Lamp going", "5")
+  expect refusal(tab).is_empty()
+  tab.click("Yes, it's sent")
+  expect shelves(tab) == ["0", "0", "0", "0"] and wants(tab)[0] == "Lamp × 1, Sconce × 2"
+}
+
+test "a wrong number, none of anything and a cancel all change nothing" {
+  set_time_limit(2m)
+  tab = open_orders(short_hotel())
+  before = saved_text(tab)
+  enter_for_hotel(tab, "0", "1")
+  for wrong in ["7", "-1", "1.5", "lots", "", "1000000000"] {
+    tab.type("Lamp going", wrong)
+    tab.click("Yes, it's sent")
+    expect refusal(tab) == ["For Lamp, enter a whole number from 0 to 6."]
+    expect tab.value("Lamp going") == wrong and not tab.screen().contains("isn't valid")
+  }
+
+  tab.type("Lamp going", "0")
+  tab.type("Sconce going", "0")
+  tab.click("Yes, it's sent")
+  expect refusal(tab) == ["Enter at least 1 of something to send."]
+  tab.type("Lamp going", "1")
+  tab.click("Cancel")
+  expect not tab.is_visible(css("dialog")) and saved_text(tab) == before and tab.is_disabled("Undo")
+}
+
+test "an order that goes in two parts leaves the book, and takes what it would have whole" {
+  tab = open_orders(short_hotel())
+  tab.click("Shopping list")
+  for part in ["Shade", "Screw"] { tab.click("Select {part}") }
+  tab.click("Put ticked parts on the shelves")
+  tab.click("Orders")
+  send_hotel(tab, "0", "2")
+  expect shelves(tab) == ["1", "1", "6", "70"]
+  tab.click("Send Hotel…")
+  expect tab.value("Lamp going") == "6" and tab.count(css("dialog input")) == 1
+  tab.click("Yes, it's sent")
+  expect order_lines(tab) == ["Fair | Ready"] and shelves(tab) == ["0", "0", "1", "34"]
+}
+
+test "a part that two tabs both say yes to comes off once" {
+  set_time_limit(2m)
+  (first, second) = (open_orders(short_hotel()), open_tab("/"))
+  second.click("Orders")
+  for tab in [first, second] { enter_for_hotel(tab, "3") }
+  for tab in [first, second] { tab.click("Yes, it's sent") }
+  expect second.has_text(css(".toast"), "Another tab has changed the workshop")
+  for tab in [first, second] {
+    expect shelves(tab) == ["0", "0", "2", "16"] and wants(tab)[0] == "Lamp × 3, Sconce × 2"
+  }
+}
+
+test "a later order can't send what an earlier one holds" {
+  tab = open_orders(short_hotel())
+  tab.click("Send Fair…")
+  tab.type("Lamp going", "1")
+  tab.click("Yes, it's sent")
+  expect refusal(tab) == [
+    "There isn't the stock to make these, so nothing was sent. Earlier orders keep their shares.",
+    "Lacks: Screw × 8, Shade × 1",
+  ]
+}
+
+test "a refusal names an empty assembly too" {
+  var shop = short_hotel()
+  shop.take_out(id_of(shop, "Arm"), id_of(shop, "Screw"))
+  tab = open_orders(shop)
+  send_hotel(tab, "3")
+  expect refusal(tab)[1..] == ["Held up, since nothing is listed inside: Arm × 1"]
+}
+
+test "an order that isn't counted, or wants nothing, can't be sent" {
+  var shop = short_hotel()
+  shop.change_order(order_id(shop, "Fair"), :quantity(id_of(shop, "Lamp"), max_count))
+  shop.change_order(shop.add_order("Inn"), :due(shops.day("2099-01-01")))
+  tab = open_orders(shop)
+  expect ["Inn", "Hotel", "Fair"].map(name => tab.is_enabled("Send {name}…"))
+    == [false, true, false]
+}
+
+test "typing replaces a number, and Enter moves on until it reaches the yes" {
+  tab = open_orders(short_hotel())
+  tab.click("Send Hotel…")
+  for key in ["2", "escape"] { tab.press(key) }
+  tab.click("Send Hotel…")
+  expect tab.value("Lamp going") == "0"
+  for key in ["1", "enter", "2", "enter"] { tab.press(key) }
+  expect tab.is_focused("Yes, it's sent") and wants(tab)[0] == "Lamp × 6, Sconce × 2"
+  tab.press("enter")
+  expect wants(tab)[0] == "Lamp × 5"
+}
+
+test "part of a ready order is sent by touch on a phone" {
+  large.open_with(four_orders()).close()
+  tab = open_blank_tab()
+  tab.add_touch_screen()
+  tab.resize(320, 600)
+  tab.visit("/")
+  tab.tap("Orders")
+  tab.tap("Send Cafe…")
+  box = tab.bounding_box(css("dialog"))
+  expect box.x >= 0 and box.x + box.width <= 320 and not tab.overflows_horizontally(css("dialog"))
+  tab.tap("Lamp going")
+  tab.press("2")
+  tab.tap("Yes, it's sent")
+  expect wants(tab)[0] == "Lamp × 1" and shelves(tab) == ["0", "1", "3", "20"]
+}
+
+test "a refusal is in sight under twenty products on a phone" {
+  set_time_limit(2m)
+  tab = open_orders(large.catalog())
+  tab.resize(360, 640)
+  tab.click("Send Order…")
+  tab.type("Product 0 going", "1")
+  tab.click("Yes, it's sent")
+  expect refusal(tab)[1..] == ["Lacks: Part 0 × 2, Part 1 × 1"]
+  (box, room) = (tab.bounding_box(css("dialog .lacks")), tab.bounding_box(css("dialog")))
+  expect box.y >= room.y and box.y + box.height <= room.y + room.height
+}
