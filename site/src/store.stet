@@ -10,6 +10,7 @@ import ./rules/movements { Delivery, Unsendable, after_receiving, after_sending 
 import ./rules/order { OrderChange }
 import ./rules/plan { Counts }
 import ./rules/workshop { Refusal, Workshop }
+import ./warnings { warn }
 
 data Saved { workshop: Workshop, is_example: Bool = false }
 Saved is Json { is_saved = true }
@@ -78,13 +79,13 @@ fn edit_shop<R: Owned>(make_change: pure fn(edit Workshop) -> R fails Refusal) -
   save(saved => make_change(edit saved.workshop))
 }
 
-fn explain(refusal: Refusal) { toasts.show(refusal.message, kind: :warning) }
+fn explain(refusal: Refusal) { warn(refusal.message) }
 
 fn orders_wanting(product: Id) -> Int { @shop.orders.count(order => order.quantity(product) > 0) }
 
 fn warn_of_orders(news: Str, orders: Int) {
   off = "so it's off {orders.with_noun("order", "orders")}"
-  toasts.show("{news}, {off}. Undo brings it back.", kind: :warning)
+  warn("{news}, {off}. Undo brings it back.")
 }
 
 pub fn change(id: Id, detail: Change) {

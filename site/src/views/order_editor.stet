@@ -1,11 +1,11 @@
 // Everything about one order.
 import icons { Icon }
 import time { Date }
-import widgets/toasts
 import ../figures
 import ../rules/order { Order }
 import ../selection
 import ../store
+import ../warnings { warn }
 import ../wording
 import ./order_status { Badges, Lacks }
 import ./stepper { Stepper }
@@ -57,7 +57,7 @@ view DueDate(due: Date?, on.change: Date?) {
     @is_typing = false
     if @entered == due { return }
     if Date.parse(text) == @entered { return on.change(@entered) }
-    toasts.show("That isn't a date, so the due date wasn't changed.", kind: :warning)
+    warn("That isn't a date, so the due date wasn't changed.")
     @entered = due
   }
 

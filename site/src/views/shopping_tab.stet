@@ -12,6 +12,7 @@ import ../shopping_text { Line, as_csv, as_message }
 import ./item_link { ItemLink }
 import ./order_notes { NothingToBuy, Sum, Total, UnlistedWarning }
 import ../store
+import ../warnings { warn }
 import ../wording
 
 pub view ShoppingTab() {
@@ -106,6 +107,6 @@ action copy_list() {
   if await Clipboard.write(as_message(figures.lines, figures.unlisted)) {
     toasts.show("The list is copied.", kind: :success)
   } else {
-    toasts.show("This browser wouldn't copy the list.", kind: :warning)
+    warn("This browser wouldn't copy the list.")
   }
 }

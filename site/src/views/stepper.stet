@@ -1,6 +1,6 @@
 import icons { Icon }
-import widgets/toasts
 import ../rules/item { Count, max_count }
+import ../warnings { warn }
 
 // A count to type, or to move by one.
 pub view Stepper(label: Str, number: Count, on.change: Count) {
@@ -16,7 +16,7 @@ pub view Stepper(label: Str, number: Count, on.change: Count) {
 
   fn finish() {
     if @entered is some(next) { return on.change(next) }
-    toasts.show("Enter a whole number from 0 to {max_count.with_commas()}.", kind: :warning)
+    warn("Enter a whole number from 0 to {max_count.with_commas()}.")
     @entered = number
   }
 

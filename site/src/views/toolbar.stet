@@ -5,10 +5,10 @@ import json
 import uploads
 import widgets/dialog
 import widgets/menus { Menu, MenuItem }
-import widgets/toasts
 import ../rules/workshop_file { BadFile, read_workshop }
 import ../selection
 import ../store
+import ../warnings { warn }
 import ./start_over
 
 pub view Toolbar() {
@@ -56,7 +56,7 @@ fn save_to_file() {
   // A browser may hold names that a file can't.
   _ = read_workshop(text) catch problem {
     warning = "{describe(problem)}, so it won't open. Mend the name, and save again."
-    toasts.show(warning, kind: :warning, duration: 0s)
+    warn(warning, duration: 0s)
   }
 }
 

@@ -220,3 +220,11 @@ test "a workshop from before the book opens with one order, from the browser or 
   tab.reload()
   expect card_total(tab, "Lamp") == "5"
 }
+
+test "saving again doesn't repeat a warning that's still showing" {
+  tab = save_cart_of("Bolt", "BOLT")
+  test_tabs.wait(1m)
+  tab.click("Workshop")
+  tab.click("Save to a file")
+  expect tab.downloads().size == 2 and tab.count(css(".toast")) == 1
+}
