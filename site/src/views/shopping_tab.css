@@ -7,4 +7,7 @@
   .shopping :global(thead th *) { white-space: normal }
 }
 
+/* The table shows a group's arrow only under the pointer, as it does a column's. */
+.shopping :global(.table-sort[aria-expanded] svg) { opacity: 1 }
+
 .subtotal :global(small) { display: block; white-space: normal }
