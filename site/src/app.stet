@@ -24,8 +24,8 @@ claim before store.replace_with(_) {
   dialog.confirm returned true or read_workshop returned _ or store.is_untouched returned true
 }
 
-// Nor is anything sent but the numbers that they've just said yes to.
-claim before store.send_order(_, _, going) { last send_dialog.wait_for_yes returned some(going) }
+// Nor is anything sent but the numbers that they've said yes to.
+claim before store.send_order(_, _, going) { send_dialog.wait_for_yes returned some(going) }
 
 table Tab  | label: Str {
   outline  | "Outline"

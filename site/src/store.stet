@@ -134,7 +134,11 @@ pub fn delete_order(id: Id) {
 }
 
 // Stock is moved on the strength of what the owner has `seen`, so that has to be what's saved.
-fn move_stock(seen: Workshop, done: Str, move: pure fn(Workshop) -> Workshop fails Refusal | Unsendable) {
+fn move_stock(
+  seen: Workshop,
+  done: Str,
+  move: pure fn(Workshop) -> Workshop fails Refusal | Unsendable,
+) {
   save(saved => {
     if saved.workshop != seen { fail Refusal.changed_elsewhere }
     saved.workshop = move(saved.workshop)

@@ -1,7 +1,7 @@
 // Shares the stock out among the orders, in turn.
 import time { Date }
 import ./item { Count, Id, Item, max_count }
-import ./movements { after_sending, is_sent }
+import ./movements { after_sending, are_sent, is_all_of, is_lowered, is_sent, is_some_of }
 import ./order { Order, in_turn, is_ahead }
 import ./plan {
   Counts, Plan, TooMany, a_plan_only_grows, count, covers, is_plan_after, is_plan_for, left_after,
@@ -13,6 +13,7 @@ import ./workshop { Workshop }
 part book_lemmas
 part fairness
 part fairness_lemmas
+part partial_lemmas
 
 // What one order gets and lacks, and what all the orders before it need.
 pub data Share { order: Order, earlier: Counts, plan: Plan }

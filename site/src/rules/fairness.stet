@@ -22,14 +22,16 @@ pub proof fn later_orders_change_nothing(shop: Workshop, other: Workshop, size: 
   starts_agree(shop, other, serve(shop).shares, serve(other).shares, size)
 }
 
-// Once an order is sent, every other keeps its turn, its share and its shortage.
-pub proof fn sending_changes_no_other_share(shop: Workshop, sent: Size, after: Workshop) {
-  require sent < serve(shop).shares.size
-  require after_sending(
-    shop,
-    serve(shop).shares[sent].order.id,
-    serve(shop).shares[sent].order.wants,
-  ) returns rest and identical(rest, after)
+// Once the whole of an order is sent, every other keeps its turn, its share and its shortage.
+pub proof fn sending_changes_no_other_share(
+  shop: Workshop,
+  sent: Size,
+  going: Counts,
+  after: Workshop,
+) {
+  require sent < serve(shop).shares.size and is_all_of(serve(shop).shares[sent].order, going)
+  require after_sending(shop, serve(shop).shares[sent].order.id, going) returns rest
+    and identical(rest, after)
   claim every at in 0..min(serve(shop).shares.size - 1, serve(after).shares.size) {
     is_unchanged(shop.items, serve(shop).shares.without(sent)[at], serve(after).shares[at])
   }
@@ -38,27 +40,53 @@ pub proof fn sending_changes_no_other_share(shop: Workshop, sent: Size, after: W
   claim if serve(shop).total is not none { serve(after).shares.size == serve(shop).shares.size - 1 }
 
   (was, now) = (serve(shop).shares, serve(after).shares)
+  its_share_is_found(shop, serve(shop), sent)
   the_rest_keep_their_turns(shop, after, sent)
   the_rest_agree(shop, after, was, now, sent, min(was.size - 1, now.size))
   total = serve(shop).total else return
-  prove every wanted: Counts {
-    if is_plan_for(shop.items, wanted, total)
-        and every item in shop.items { count(wanted, item.id) == wanted_by(shop.orders, item.id) } {
-      can_count(after.items, in_turn(after.orders))
+  a_share_is_in_the_total(shop.items, was, sent, total)
+  the_rest_can_be_counted(
+    shop,
+    after,
+    total,
+    was[sent].order.wants,
+    was[sent].earlier,
+    was[sent].plan,
+  )
+  prove can_count(after.items, in_turn(after.orders)[..after.orders.size])
+}
+
+// The same holds once part of one is sent. That order keeps its turn too, and lacks what it did.
+pub proof fn sending_part_changes_no_other_share(
+  shop: Workshop,
+  sent: Size,
+  going: Counts,
+  after: Workshop,
+) {
+  require sent < serve(shop).shares.size and not is_all_of(serve(shop).shares[sent].order, going)
+  require after_sending(shop, serve(shop).shares[sent].order.id, going) returns rest
+    and identical(rest, after)
+  claim every at in 0..min(serve(shop).shares.size, serve(after).shares.size) {
+    if at == sent {
+      is_lowered(serve(shop).shares[at].order, serve(after).shares[at].order, going)
+        and lacks_the_same(shop.items, serve(shop).shares[at].plan, serve(after).shares[at].plan)
+    } else {
+      is_unchanged(shop.items, serve(shop).shares[at], serve(after).shares[at])
     }
-  } by {
-    the_rest_can_be_counted(
-      shop.items,
-      after.items,
-      in_turn(after.orders),
-      wanted,
-      total,
-      was,
-      sent,
-    )
   }
 
-  prove can_count(after.items, in_turn(after.orders)[..after.orders.size])
+  claim if serve(shop).total is not none { serve(after).shares.size == serve(shop).shares.size }
+
+  its_share_is_found(shop, serve(shop), sent)
+  all_keep_their_turns(shop, after, sent, going)
+  a_part_disturbs_nothing(shop, after, serve(shop), serve(after).shares, sent, going)
+}
+
+// Whether two plans are short of the same parts and empty assemblies, and by as many.
+spec fn lacks_the_same(items: [Item], a: Plan, b: Plan) -> Bool {
+  every item in items {
+    if item.contents.is_empty() { count(a.short, item.id) == count(b.short, item.id) }
+  }
 }
 
 spec fn is_unchanged(items: [Item], was: Share, now: Share) -> Bool {

@@ -140,47 +140,85 @@ proof fn its_share_is_left(items: [Item], shares: [Share], sent: Size, at: Size)
   }
 }
 
-// The plan for the other orders is the total, less the share that was sent.
-proof fn the_rest_can_be_counted(
-  items: [Item],
-  after: [Item],
-  rest: [Order],
-  wanted: Counts,
-  total: Plan,
-  shares: [Share],
-  sent: Size,
-) {
+proof fn its_share_is_found(shop: Workshop, served: Book, sent: Size) {
+  require sent < served.shares.size and follows_the_turn(served.shares, in_turn(shop.orders))
+  claim served.share_of(served.shares[sent].order.id) is some(share)
+    and identical(share, served.shares[sent])
+
+  prove every at in 0..sent { in_turn(shop.orders)[at].id != in_turn(shop.orders)[sent].id }
+}
+
+// Whether `piece` gets no more of anything than `whole` does, and is short of no more.
+spec fn is_part_of(items: [Item], piece: Plan, whole: Plan) -> Bool {
+  every item in items {
+    piece.from_shelf(item.id) <= whole.from_shelf(item.id)
+      and count(piece.short, item.id) <= count(whole.short, item.id)
+  }
+}
+
+proof fn a_share_is_in_the_total(items: [Item], shares: [Share], sent: Size, total: Plan) {
   require sent < shares.size and is_served(items, shares) and is_their_sum(items, shares, total)
-  require after.size == items.size
-    and every at, item in items { is_sent(item, after[at], shares[sent].plan) }
-  require is_plan_for(items, wanted, total) and every item in items {
-    wanted_by(rest, item.id) == count(wanted, item.id) - count(shares[sent].order.wants, item.id)
+  claim is_part_of(items, shares[sent].plan, total)
+
+  prove every item in items {
+    shares[sent].plan.from_shelf(item.id) <= held(shares, item.id)
   }
 
-  claim can_count(after, rest)
+  prove every id: Id { count(shares[sent].plan.short, id) <= lacked_by(shares, id) }
+}
 
-  gone = shares[sent]
+spec fn plan_less(whole: Plan, gone: Plan) -> Plan {
+  Plan { needed: less(whole.needed, gone.needed), short: less(whole.short, gone.short) }
+}
 
-  prove every item in items { gone.plan.from_shelf(item.id) <= held(shares, item.id) }
-  prove every id: Id {
-    count(gone.plan.short, id) <= lacked_by(shares, id) and wanted_by(rest, id) >= 0
+proof fn less_is_used(items: [Item], after: [Item], whole: Plan, gone: Plan) {
+  require is_part_of(items, gone, whole) and is_built_alike(items, after)
+  claim every id: Id {
+    used_up(after, plan_less(whole, gone).short, id)
+      == used_up(items, whole.short, id) - used_up(items, gone.short, id)
   }
 
-  fewer = less(wanted, gone.order.wants)
-  smaller = Plan {
-    needed: less(total.needed, gone.plan.needed),
-    short: less(total.short, gone.plan.short),
-  }
-
+  smaller = plan_less(whole, gone)
   prove every id: Id {
     used_up(after, smaller.short, id)
-      == used_up(items, total.short, id) - used_up(items, gone.plan.short, id)
+      == used_up(items, whole.short, id) - used_up(items, gone.short, id)
   } by {
-    use_adds_up(items, gone.plan.short, smaller.short, total.short, id)
+    use_adds_up(items, gone.short, smaller.short, whole.short, id)
+    stock_changes_no_use(items, after, smaller.short, id)
+  }
+}
+
+// The plan for what's still on order is the total, less the plan for what has `gone`.
+proof fn the_rest_can_be_counted(
+  shop: Workshop,
+  after: Workshop,
+  total: Plan,
+  going: Counts,
+  earlier: Counts,
+  gone: Plan,
+) {
+  require plans_them_all(shop.items, shop.orders, total) and is_part_of(shop.items, gone, total)
+  require is_plan_after(shop.items, earlier, going, gone)
+    and are_sent(shop.items, after.items, gone)
+  require every id: Id {
+    wanted_by(after.orders, id) == wanted_by(shop.orders, id) - count(going, id)
   }
 
-  prove is_plan_for(after, fewer, smaller)
-  prove plans_them_all(after, rest, smaller)
+  claim can_count(after.items, in_turn(after.orders))
+
+  less_is_used(shop.items, after.items, total, gone)
+  prove every id: Id {
+    wanted_by(in_turn(after.orders), id) == wanted_by(after.orders, id) >= 0
+  }
+
+  prove every wanted: Counts {
+    if is_plan_for(shop.items, wanted, total)
+        and every item in shop.items { count(wanted, item.id) == wanted_by(shop.orders, item.id) } {
+      is_plan_for(after.items, less(wanted, going), plan_less(total, gone))
+    }
+  }
+
+  prove plans_them_all(after.items, in_turn(after.orders), plan_less(total, gone))
 }
 
 // Unlike `growth`, this never adds to a Map, so a proof knows that it returns.

@@ -3,8 +3,10 @@ import ./book { Share, serve }
 import ./edit_terms { has_item }
 import ./item { Count, Id, Item, max_count }
 import ./order { Order }
-import ./plan { Counts, Plan, count, is_plan_after, plan_after, used_up }
-import ./supply { can_supply_after, holds_up }
+import ./plan {
+  Counts, Plan, a_plan_only_grows, count, is_plan_after, left_after, plan_after, used_up,
+}
+import ./supply { can_supply_after, holds_up, plan_decides_after }
 import ./workshop { Refusal, Workshop }
 
 pub data Delivery { part: Id, number: Size }
@@ -52,6 +54,10 @@ pub spec fn is_sent(was: Item, now: Item, plan: Plan) -> Bool {
     and identical(now, Item { ..was, stock: now.stock })
 }
 
+pub spec fn are_sent(before: [Item], after: [Item], plan: Plan) -> Bool {
+  after.size == before.size and every at, was in before { is_sent(was, after[at], plan) }
+}
+
 // Whether every piece that has gone was either `sent`, or went into one of those that were `built`.
 spec fn accounts_for(before: [Item], after: [Item], built: Counts, sent: Counts) -> Bool {
   after.size == before.size and every at, was in before {
@@ -70,7 +76,7 @@ pub spec fn is_lowered(was: Order, now: Order, sent: Counts) -> Bool {
 
 // Whether the order at one place has gone down, or has left if that's all of it, and no other has.
 pub spec fn is_sent_from(before: [Order], after: [Order], at: Int, sent: Counts) -> Bool {
-  if every id: Id { count(sent, id) == before[at].quantity(id) } {
+  if is_all_of(before[at], sent) {
     identical(after, before.without(at))
   } else {
     after.size == before.size and every place, was in before {
@@ -79,7 +85,11 @@ pub spec fn is_sent_from(before: [Order], after: [Order], at: Int, sent: Counts)
   }
 }
 
-spec fn is_some_of(order: Order, going: Counts) -> Bool {
+pub spec fn is_all_of(order: Order, going: Counts) -> Bool {
+  every id: Id { count(going, id) == order.quantity(id) }
+}
+
+pub spec fn is_some_of(order: Order, going: Counts) -> Bool {
   (every id: Id { count(going, id) <= order.quantity(id) }) and any id: Id { count(going, id) > 0 }
 }
 
@@ -90,6 +100,29 @@ pub type Unsendable = out_of_range(product: Id) | nothing | lacking(items: List<
 // leave.
 fn plan_sending(shop: Workshop, share: Share, going: Counts) -> Plan {
   proved require is_plan_after(shop.items, share.earlier, share.order.wants, share.plan)
+  claim succeeds
+    == (is_some_of(share.order, going) and can_supply_after(shop.items, share.earlier, going))
+  claim if succeeds {
+    is_plan_after(shop.items, share.earlier, going, result) and every item in shop.items {
+      not holds_up(item, result)
+        and if is_all_of(share.order, going) {
+          result.from_shelf(item.id) == share.plan.from_shelf(item.id)
+        }
+    }
+  }
+
+  // A refusal gives a true reason. It names just what's lacking, and the plan says by how much.
+  claim if fails :out_of_range(product) { count(going, product) > share.order.quantity(product) }
+  claim if fails :nothing {
+    every id: Id { count(going, id) == 0 }
+  }
+
+  claim if fails :lacking(items, plan) {
+    is_plan_after(shop.items, share.earlier, going, plan)
+      and identical(items, shop.items.filter(item => {
+        item.contents.is_empty() and count(plan.needed, item.id) > left_after(share.earlier, item)
+      }))
+  }
 
   for product, number in going {
     if number > share.order.quantity(product) { fail Unsendable.out_of_range(product) }
@@ -97,6 +130,16 @@ fn plan_sending(shop: Workshop, share: Share, going: Counts) -> Plan {
 
   if going.all((_, number) => number == 0) { fail Unsendable.nothing }
   plan = plan_after(shop, share.earlier, going) catch _ { panic("the whole order was counted") }
+  proof plan_decides_after(shop, share.earlier, going, plan)
+  proof a_plan_only_grows(shop, share.earlier, going, plan, share.plan)
+  prove if is_all_of(share.order, going) {
+    every item in shop.items {
+      count(share.plan.needed, item.id) <= count(plan.needed, item.id)
+    }
+  } by {
+    a_plan_only_grows(shop, share.earlier, share.order.wants, share.plan, plan)
+  }
+
   lacking = shop.items.filter(item => holds_up(item, plan))
   if not lacking.is_empty() { fail Unsendable.lacking(lacking, plan) }
   plan
@@ -117,9 +160,13 @@ pub fn after_sending(shop: Workshop, id: Id, going: Counts) -> Workshop {
   claim if succeeds and serve(shop).share_of(id) is some(share) {
     any plan: Plan {
       is_plan_after(shop.items, share.earlier, going, plan)
-        and result.items.size == shop.items.size
-        and every at, was in shop.items { is_sent(was, result.items[at], plan) }
+        and are_sent(shop.items, result.items, plan)
     }
+  }
+
+  // A whole order takes just its share.
+  claim if succeeds and serve(shop).share_of(id) is some(share) and is_all_of(share.order, going) {
+    are_sent(shop.items, result.items, share.plan)
   }
 
   claim if succeeds {
@@ -136,24 +183,53 @@ pub fn after_sending(shop: Workshop, id: Id, going: Counts) -> Workshop {
   served = serve(shop)
   share = served.share_of(id) else fail Refusal.not_counted
   plan = plan_sending(shop, share, going)
-
   var after = copy shop
-  for at, item in shop.items {
-    invariant identical(after.orders, shop.orders)
-    invariant every done in 0..at { is_sent(shop.items[done], after.items[done], plan) }
-    invariant every rest in at..shop.items.size { identical(after.items[rest], shop.items[rest]) }
-
-    after.change(item.id, :stock(item.stock - plan.from_shelf(item.id)))
-  }
-
-  if share.order.wants.all((product, number) => number == count(going, product)) {
-    after.delete_order(id)
-    return after
-  }
-
-  for product, number in share.order.wants {
-    after.change_order(id, :quantity(product, number - count(going, product)))
-  }
-
+  take_off_shelves(edit after, plan)
+  prove accounts_for(shop.items, after.items, plan.short, going)
+  take_off_order(edit after, share.order, going)
   after
+}
+
+fn take_off_shelves(edit shop: Workshop, plan: Plan) {
+  proved require every item in shop.items { 0 <= plan.from_shelf(item.id) <= item.stock }
+  claim succeeds
+    and identical(shop.orders, old shop.orders)
+    and are_sent(old shop.items, shop.items, plan)
+
+  items = copy shop.items
+  for at, item in items {
+    invariant identical(shop.orders, old shop.orders) and shop.items.size == items.size
+    invariant every done in 0..at { is_sent(items[done], shop.items[done], plan) }
+    invariant every rest in at..items.size { identical(shop.items[rest], items[rest]) }
+
+    shop.change(item.id, :stock(item.stock - plan.from_shelf(item.id)))
+  }
+}
+
+fn take_off_order(edit shop: Workshop, order: Order, going: Counts) {
+  proved require is_some_of(order, going) and any listed in shop.orders { identical(listed, order) }
+  claim succeeds and identical(shop.items, old shop.items)
+  claim every at, was in old shop.orders {
+    if was.id == order.id { is_sent_from(old shop.orders, shop.orders, at, going) }
+  }
+
+  if order.wants.all((product, number) => number == count(going, product)) {
+    return shop.delete_order(order.id)
+  }
+
+  for product, number in order.wants {
+    invariant identical(shop.items, old shop.items) and shop.orders.size == old shop.orders.size
+    invariant every at, was in old shop.orders {
+      if was.id == order.id {
+        identical(shop.orders[at], Order { ..was, wants: shop.orders[at].wants }) and every id: Id {
+          shop.orders[at].quantity(id)
+            == was.quantity(id) - if _rest.has(id) { 0 } else { count(going, id) }
+        }
+      } else {
+        identical(shop.orders[at], was)
+      }
+    }
+
+    shop.change_order(order.id, :quantity(product, number - count(going, product)))
+  }
 }
