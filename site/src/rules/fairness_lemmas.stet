@@ -144,8 +144,6 @@ proof fn its_share_is_found(shop: Workshop, served: Book, sent: Size) {
   require sent < served.shares.size and follows_the_turn(served.shares, in_turn(shop.orders))
   claim served.share_of(served.shares[sent].order.id) is some(share)
     and identical(share, served.shares[sent])
-
-  prove every at in 0..sent { in_turn(shop.orders)[at].id != in_turn(shop.orders)[sent].id }
 }
 
 // Whether `piece` gets no more of anything than `whole` does, and is short of no more.
@@ -163,8 +161,6 @@ proof fn a_share_is_in_the_total(items: [Item], shares: [Share], sent: Size, tot
   prove every item in items {
     shares[sent].plan.from_shelf(item.id) <= held(shares, item.id)
   }
-
-  prove every id: Id { count(shares[sent].plan.short, id) <= lacked_by(shares, id) }
 }
 
 spec fn plan_less(whole: Plan, gone: Plan) -> Plan {
@@ -184,7 +180,6 @@ proof fn less_is_used(items: [Item], after: [Item], whole: Plan, gone: Plan) {
       == used_up(items, whole.short, id) - used_up(items, gone.short, id)
   } by {
     use_adds_up(items, gone.short, smaller.short, whole.short, id)
-    stock_changes_no_use(items, after, smaller.short, id)
   }
 }
 

@@ -218,7 +218,6 @@ fn take_off_order(edit shop: Workshop, order: Order, going: Counts) {
   }
 
   for product, number in order.wants {
-    invariant identical(shop.items, old shop.items) and shop.orders.size == old shop.orders.size
     invariant every at, was in old shop.orders {
       if was.id == order.id {
         identical(shop.orders[at], Order { ..was, wants: shop.orders[at].wants }) and every id: Id {

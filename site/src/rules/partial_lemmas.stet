@@ -56,11 +56,6 @@ proof fn the_turn_is_the_same(
   }
 
   prove is_in_turn(after.orders, expected)
-  prove every a: Order {
-    every b: Order {
-      not (is_ahead(after.orders, a, b) and is_ahead(after.orders, b, a))
-    }
-  }
 
   same_members_sorted(now, expected, (a, b) => is_ahead(after.orders, a, b))
 }
@@ -117,7 +112,6 @@ proof fn a_part_disturbs_nothing(
     }
   } by {
     a_plan_only_grows(shop, was[sent].earlier, going, gone, was[sent].plan)
-    prove is_part_of(shop.items, gone, was[sent].plan)
     plan_decides_after(shop, was[sent].earlier, going, gone)
     all_agree(shop, after, was, now, sent, going, gone, min(was.size, now.size))
     if served.total is some(total) {
@@ -197,6 +191,8 @@ proof fn what_stays_has_the_rest(
 
   rest = plan_less(was.plan, gone)
   less_is_used(shop.items, after.items, was.plan, gone)
+
+  // The rest of the share is a plan for what stays, and an order has only one plan.
   prove is_plan_after(after.items, now.earlier, now.order.wants, rest)
   plans_agree(after, after.items, Share { ..now, plan: rest }, now, after.items.size)
 }
