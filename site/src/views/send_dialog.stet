@@ -39,8 +39,9 @@ pub action send(id: Id) {
 
 // Returns the numbers that the owner says yes to, or none if they cancel.
 pub fn wait_for_yes() -> Counts? {
+  @confirmed = none
   await until @confirmed is not none or @question is none
-  @confirmed.take()
+  @confirmed
 }
 
 pub view SendDialog() {

@@ -180,3 +180,21 @@ test "a refusal is in sight under twenty products on a phone" {
   (box, room) = (tab.bounding_box(css("dialog .lacks")), tab.bounding_box(css("dialog")))
   expect box.y >= room.y and box.y + box.height <= room.y + room.height
 }
+
+test "a double click on the yes sends once, and doesn't answer the next question" {
+  tab = open_orders(short_hotel())
+  enter_for_hotel(tab, "1")
+  tab.double_click("Yes, it's sent")
+  tab.click("Send Hotel…")
+  expect tab.is_visible(css("dialog")) and wants(tab)[0] == "Lamp × 5, Sconce × 2"
+}
+
+test "part of a long book's first order goes, and no order lacks more" {
+  set_time_limit(2m)
+  tab = open_orders(large.busy_catalog(100))
+  lacks = tab.texts(css(".lacks"))
+  tab.click("Send Customer 0…")
+  tab.type("Product 7 going", "1")
+  tab.click("Yes, it's sent")
+  expect wants(tab)[0] == "Product 0 × 1, Product 14 × 1" and tab.texts(css(".lacks")) == lacks
+}
