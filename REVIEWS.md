@@ -30,3 +30,31 @@ The owner has settled these two as built. They're here because they can still lo
 
 4. Opening a file asks for no yes. One that holds just `{"items":[]}` empties the workshop, and after a reload there's no Undo.
 5. If saved data can't be read, the next edit, even "Keep this one", ends the warning. The old text is kept, but the page can't show it.
+
+## 8 January 2027, again, at 2d02225
+
+I looked where the review above didn't, again in the built page in Chromium. The code hasn't changed since, and I didn't try its two bugs again.
+
+On 139 generated workshops I took about 1,900 random steps: counting, nesting, renaming, deleting, changing a kind, deliveries, Undo, Redo and reloads. After each, I compared what was saved, the outline's rows, the buildable numbers, the shelves and the suppliers' subtotals with a separate model, and now and then the CSV and the copied list. They all agreed.
+
+I also tried odd prices and quantities, odd names in the CSV, ticking a range in a sorted or folded list, printing 400 parts, tabbing and scrolling through a long count, the limit of 200 Undos, a killed browser, a tab that's frozen, closed or gone back to, files with other encodings, versions and huge ids, and long names on narrow screens. A phone was only emulated.
+
+### Bugs
+
+**3. While a shelf is counted with "one more", the list jumps, so presses are lost or go to another part.**
+
+- Input: make a workshop with one product, a Stool, of 1 Frame, 1 Leg set and 1 Seat. The shelves hold 10 Frames, 12 Leg sets and 20 Seats. Open Shelves in a 1366 × 768 window, with the page at its top. Press Frame's + six times, 0.6 s apart, without moving the pointer.
+- Right: 16 Frames and 12 Leg sets. The pointer was put on Frame's button and never moved, and README.md offers these buttons for counting.
+- Seen: at the second press, the Stool's card gets shorter and the list moves up 21 px. With the pointer 8 to 12 px below the middle of the 26 px button, it saves **14 Frames and 14 Leg sets**. With it on the middle, the last four presses do nothing, and it saves 12 Frames, as it does on a phone. There's no warning, and the wrong counts are there after a reload.
+- Presses 0.25 s or 0.8 s apart did the same. It didn't happen with the card scrolled out of sight, or in the example workshop.
+
+**4. On a phone, Shelves hides the end of a long name, so different parts look the same.**
+
+- Input: have parts named "Socket head cap screw M4 x 12", "Socket head cap screw M4 x 16" and "Socket head cap screw M4 x 20". Open Shelves on a screen that's 390 px wide.
+- Right: each name can be read, as it can on the Shopping list, where long ones wrap. The owner has to know which part they're counting.
+- Seen: the count's box is drawn over the name, and all three rows read "Socket head cap screw M4", with no sign that there's more. A longer name comes out again on the far side of the box, and runs through its unit. The whole name shows if the part is opened in the editor.
+
+### For the owner to decide
+
+6. **Should names that look just the same be one item?** In the example, add "M4 screw" to the Desk lamp with two spaces in it, or with a no-break space, as pasted text may have. Enter makes a second part with no stock, which is drawn just like the first. The lamp can then no longer be built, and the shopping list has "M4 screw" twice.
+7. **Should the page say when it takes a typed name for one in another case?** With a part named "R 1 MΩ", typing "R 1 mΩ" into an assembly and pressing Enter adds the megohm resistor in place of the milliohm one, with no message. README.md gives this rule.
