@@ -85,6 +85,17 @@ pub fn short_hotel() -> Workshop {
   shop
 }
 
+// With 12 Frames, two parts run out together, so the Stool's card has one bar fewer.
+pub fn stools(frames: Count) -> Workshop {
+  var shop = Workshop()
+  stool = shop.add("Stool", :product)
+  for name in ["Frame", "Leg set", "Seat"] { shop.add_inside(stool, name, :part, 1) }
+  set_stock(edit shop, "Frame", frames)
+  set_stock(edit shop, "Leg set", 12)
+  set_stock(edit shop, "Seat", 20)
+  shop
+}
+
 pub type Few = Int where 0 <= it <= 2
 pub type Pick = Int where 0 <= it <= 6
 pub type Shelf = Int where 0 <= it <= 40
