@@ -11,6 +11,9 @@
 
 html, body { background: var(--paper) }
 
+/* A scroll bar that came and went would move buttons from under the pointer. */
+html, aside, dialog:has(.editor) { scrollbar-gutter: stable }
+
 /* Each source has one color, wherever it appears. */
 .from-shelf { --ink: var(--success); --tint: var(--success-soft); --mark: var(--success-mark) }
 .to-build { --ink: var(--primary-text); --tint: var(--selected); --mark: var(--chart-1) }

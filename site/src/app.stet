@@ -5,6 +5,7 @@ import widgets/tabs
 import widgets/toasts
 import widgets/tooltips
 import ./rules/workshop_file { read_workshop }
+import ./steady
 import ./store
 import ./typing
 import ./views/notices { Notices }
@@ -61,7 +62,7 @@ view Page() {
     <main>
       <Notices/>
       <Products/>
-      <div class="bench">
+      <div class="bench" on.mount={steady.let_go_at_other_clicks()}>
         <Lists/>
         <Side shows_summary={@shown_tab != :shopping}/>
       </div>

@@ -1,4 +1,4 @@
-.editor { display: grid; grid-template-columns: minmax(0, 1fr); gap: 0.85rem }
+.editor { display: grid; grid-template-columns: minmax(0, 1fr); align-content: start; gap: 0.85rem }
 .editor > :global(section) { padding-top: 0.85rem; border-top: 1px solid var(--border) }
 
 header { display: flex; align-items: center; gap: 0.5rem }

@@ -3,6 +3,8 @@ aside {
   top: 1rem;
   flex: none;
   width: max(22rem, (100% - 2rem) / 3);
-  max-height: calc(100dvh - 2rem);
+
+  /* With room for the page's bottom margin, the end of the lists never pushes it up. */
+  max-height: calc(100dvh - 4rem);
   overflow-y: auto;
 }

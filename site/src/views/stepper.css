@@ -1,27 +1,28 @@
+/* Its width doesn't follow the number, so another digit moves neither button. */
 .stepper {
-  display: inline-flex;
+  display: inline-grid;
+  grid-template-columns: auto 7ch auto;
   flex: none;
   align-items: center;
   border: 1px solid var(--input);
   border-radius: var(--radius);
   background: var(--card);
+  font-variant-numeric: tabular-nums;
+  font-weight: 600;
 }
 
 input {
-  width: auto;
-  min-width: 2.75rem;
+  width: 100%;
+  min-width: 0;
   min-height: 0;
   height: 1.9rem;
-  padding: 0 0.2rem;
+  padding: 0;
   border: 0;
   background: none;
   box-shadow: none;
-  field-sizing: content;
-  font-variant-numeric: tabular-nums;
-  font-weight: 600;
+  font-variant-numeric: inherit;
+  font-weight: inherit;
   text-align: center;
 }
 
-@supports not (field-sizing: content) {
-  input { width: 4rem }
-}
+.long { font-size: 0.75em }

@@ -1,5 +1,7 @@
+import browser
 import icons { Icon }
 import ../rules/item { Count, max_count }
+import ../steady
 import ../warnings { warn }
 
 // A count to type, or to move by one.
@@ -24,7 +26,7 @@ pub view Stepper(label: Str, number: Count, on.change: Count) {
     if Count.of(number + distance) is some(next) { on.change(next) }
   }
 
-  <span class="stepper">
+  <span class="stepper" on.mount={element.on_pointerenter(_ => steady.hold(element))}>
     <button
       type="button"
       class="ghost icon small"
@@ -35,7 +37,13 @@ pub view Stepper(label: Str, number: Count, on.change: Count) {
     >
       <Icon name={icons.minus}/>
     </button>
-    <input inputmode="numeric" aria-label={label} value={edit @entered} on.change={finish()}/>
+    <input
+      class.long={@entered is some(count) and count > 999_999}
+      inputmode="numeric"
+      aria-label={label}
+      value={edit @entered}
+      on.change={finish()}
+    />
     <button
       type="button"
       class="ghost icon small"
