@@ -85,6 +85,13 @@ pub fn short_hotel() -> Workshop {
   shop
 }
 
+// The same, with Fair due three weeks after Hotel.
+pub fn hotel_then_fair() -> Workshop {
+  var shop = short_hotel()
+  shop.change_order(order_id(shop, "Fair"), :due(day("2099-04-01")))
+  shop
+}
+
 // With 12 Frames, two parts run out together, so the Stool's card has one bar fewer.
 pub fn stools(frames: Count) -> Workshop {
   var shop = Workshop()

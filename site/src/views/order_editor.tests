@@ -1,6 +1,6 @@
-import test_tabs { css, open_tab, role, wait }
+import test_tabs { BrowserTab, css, open_tab, role, wait }
 import ../reading { enter, order_lines, save_elsewhere, saved_text }
-import ../rules/shops { four_orders }
+import ../rules/shops { four_orders, hotel_then_fair }
 import ./orders_tab { four_lines, open_orders }
 
 with test_tabs
@@ -89,6 +89,66 @@ test "typing 30 February doesn't save the 3 February that it passed through" {
   tab.click("Name")
   expect tab.texts(css(".due"))[0] == "Due 1 March 2099" and tab.is_disabled("Undo")
   expect tab.has_text(css(".toast"), "That isn't a date") and tab.value("Due date") == "2099-03-01"
+}
+
+fn edit_hotel() -> BrowserTab {
+  tab = open_orders(hotel_then_fair())
+  tab.click("Edit Hotel")
+  tab
+}
+
+// Empties the month, the day and the year, and goes back to the month.
+fn empty_the_date(tab: BrowserTab) {
+  tab.focus("Due date")
+  for key in ["backspace", "right", "backspace", "right", "backspace", "left", "left"] {
+    tab.press(key)
+  }
+}
+
+fn press_each(tab: BrowserTab, keys: Str) {
+  for key in keys.chars { tab.press("{key}") }
+}
+
+type WayOut = enter | other_field | close | reload
+
+fn leave(tab: BrowserTab, way: WayOut) {
+  match way {
+    :enter => tab.press("enter")
+    :other_field => tab.click("Name")
+    :close => tab.click("Close the editor")
+    :reload => {
+      tab.reload()
+      tab.click("Orders")
+    }
+  }
+}
+
+test "a date that's emptied and then mistyped is refused, and the old one stays" {
+  set_time_limit(2m)
+  tab = edit_hotel()
+  lines = order_lines(tab)
+  expect lines[1] == "Fair | Short | Lacks: Screw × 8, Shade × 1"
+  empty_the_date(tab)
+  press_each(tab, each("02/30/2099", "04/15"))
+  way = each(WayOut.all)
+  leave(tab, way)
+  expect tab.texts(css(".due")) == ["Due 10 March 2099", "Due 1 April 2099"]
+  expect order_lines(tab) == lines and tab.is_disabled("Undo")
+  expect way == :reload or tab.has_text(css(".toast"), "That isn't a date")
+}
+
+test "a date that's emptied and retyped is one edit, and one that's left empty is removed" {
+  tab = edit_hotel()
+  empty_the_date(tab)
+  press_each(tab, "04/15/2099")
+  tab.press("enter")
+  expect order_lines(tab)[0] == "Fair | Ready"
+  tab.click("Undo")
+  expect tab.value("Due date") == "2099-03-10" and tab.is_disabled("Undo")
+  empty_the_date(tab)
+  tab.press("enter")
+  expect tab.texts(css(".order h3, .due")) == ["Fair", "Due 1 April 2099", "Hotel", "No due date"]
+  expect tab.count(css(".toast")) == 0 and tab.count(role(:alert)) == 0
 }
 
 test "a bad quantity is refused with what's allowed" {
