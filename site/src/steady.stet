@@ -22,7 +22,9 @@ fn let_go() {
   (@stepper, @gap) = (none, 0.0)
   for box in document.query_selector_all(".bench, .editor, dialog") {
     style = box.as<HTMLElement>()?.style else continue
-    for property in ["margin-top", "min-height", "max-height"] { style.set_property(property, none) }
+    for property in ["margin-top", "min-height", "max-height"] {
+      style.set_property(property, none)
+    }
   }
 }
 
@@ -43,7 +45,10 @@ task make_up_for_each_edit {
 // A box that shrinks takes back its scrolling, and a sheet grows from the bottom of the window.
 fn keep_room(held: HTMLElement, bench: HTMLElement) {
   if around(held, "dialog") is some(sheet) { sheet.style.max_height = "{height_of(sheet)}px" }
-  if around(held, ".editor") is some(editor) { editor.style.min_height = "{height_of(editor)}px" }
+  if around(held, ".editor") is some(editor) {
+    editor.style.min_height = "{max(height_of(editor), F64(editor.scroll_height))}px"
+  }
+
   bench.style.min_height = "{height_of(bench)}px"
 }
 
