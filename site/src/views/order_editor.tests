@@ -1,6 +1,9 @@
+import json
+import random
 import test_tabs { BrowserTab, css, open_tab, role, wait }
+import time { Date }
 import ../reading { enter, order_lines, save_elsewhere, saved_text }
-import ../rules/shops { four_orders, hotel_then_fair }
+import ../rules/shops { four_orders, hotel_then_fair, order_id }
 import ./orders_tab { four_lines, open_orders }
 
 with test_tabs
@@ -77,7 +80,7 @@ test "half a date doesn't cost an order its turn" {
   tab.click("Edit Cafe")
   tab.press_in("Due date", "backspace")
   tab.click("Name")
-  expect order_lines(tab) == four_lines and tab.has_text(role(:alert), "Due date: ")
+  expect order_lines(tab) == four_lines and tab.has_text(css(".toast"), "That isn't a date")
 }
 
 test "typing 30 February doesn't save the 3 February that it passed through" {
@@ -149,6 +152,80 @@ test "a date that's emptied and retyped is one edit, and one that's left empty i
   tab.press("enter")
   expect tab.texts(css(".order h3, .due")) == ["Fair", "Due 1 April 2099", "Hotel", "No due date"]
   expect tab.count(css(".toast")) == 0 and tab.count(role(:alert)) == 0
+}
+
+// What may be typed in each part of the field.
+table MonthEntry | keys: Str {
+  april          | "04"
+  february       | "02"
+  blank          | ""
+}
+
+table DayEntry | keys: Str {
+  fifteenth    | "15"
+  thirtieth    | "30"
+  blank        | ""
+}
+
+table YearEntry | keys: Str {
+  whole         | "2098"
+  two_digits    | "98"
+  three_digits  | "209"
+  blank         | ""
+}
+
+test "a due date changes just if the field is left with a whole, real date, or wholly empty" {
+  set_time_limit(2m)
+  (month, day, year) = (each(MonthEntry.all), each(DayEntry.all), each(YearEntry.all))
+
+  // Every entry is tried. Trying each in every setting would take many minutes, so that's drawn.
+  var dice = random.new(u64(Int(month) * 100 + Int(day) * 10 + Int(year)))
+  (was_dated, is_emptied_first) = (dice.below(3) > 0, dice.below(2) == 0)
+  way = WayOut.all[dice.below(WayOut.all.size)]
+  var shop = hotel_then_fair()
+  hotel = order_id(shop, "Hotel")
+  if not was_dated { shop.change_order(hotel, :due(none)) }
+  tab = open_orders(shop)
+  tab.click("Edit Hotel")
+  if is_emptied_first { empty_the_date(tab) } else { tab.focus("Due date") }
+  for keys in [month.keys, day.keys] {
+    if keys.is_empty() {
+      for key in ["backspace", "right"] { tab.press(key) }
+    }
+
+    press_each(tab, keys)
+  }
+
+  if year == :blank { tab.press("backspace") } else { press_each(tab, year.keys) }
+  leave(tab, way)
+
+  typed = Date.parse("{year.keys}-{month.keys}-{day.keys}")
+  is_refused = typed is none and (month, day, year) != (:blank, :blank, :blank)
+  if not is_refused { shop.change_order(hotel, :due(typed)) }
+  expect saved_text(tab).contains(json.encode(shop))
+  if way == :reload { return }
+  expect tab.texts(css(".toast")).any(it => it.contains("That isn't a date")) == is_refused
+  if way == :close { tab.click("Edit Hotel") }
+  expect Date.parse(tab.value("Due date")) == shop.find_order(hotel)?.due
+  expect tab.count(css("input[type=date]:invalid")) == 0
+}
+
+test "a lone 0, or a short year, isn't taken for a date or for an empty field" {
+  tab = edit_hotel()
+  empty_the_date(tab)
+  press_each(tab, each("0", "04/15/99"))
+  tab.press("enter")
+  expect tab.value("Due date") == "2099-03-10" and tab.is_disabled("Undo")
+  expect tab.has_text(css(".toast"), "That isn't a date") and tab.count(css(":invalid")) == 0
+}
+
+test "a reload doesn't save a date that the typing passed through" {
+  tab = edit_hotel()
+  before = saved_text(tab)
+  tab.focus("Due date")
+  press_each(tab, each("043098", "0230"))
+  tab.reload()
+  expect saved_text(tab) == before
 }
 
 test "a bad quantity is refused with what's allowed" {
