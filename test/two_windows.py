@@ -43,6 +43,31 @@ def each_press_is_kept_or_its_window_says_not(browser):
         assert (window.count(name) < presses) == is_told, (name, window.count(name), is_told)
 
 
-for test in [each_press_is_kept_or_its_window_says_not]:
+def a_press_is_told_of_when_its_window_has_closed(browser):
+    slow, quick = open_two(browser)
+    finish = press_and_stall_and_press(slow, "Arm")
+    time.sleep(1)
+    quick.run(f"{one_more('Shade')}.click()")
+    quick.close()
+    finish()
+    slow.rest()
+    assert (slow.count("Arm") + slow.count("Shade") < 3) == slow.says("wasn't kept")
+
+
+def presses_in_turn_are_all_kept(browser):
+    windows = open_two(browser)
+    for window in windows * 3:
+        window.run(f"{one_more('Arm')}.click()")
+        for each in windows:
+            each.rest()
+    for window in windows:
+        assert window.count("Arm") == 6 and not window.says("wasn't kept")
+
+
+for test in [
+    each_press_is_kept_or_its_window_says_not,
+    a_press_is_told_of_when_its_window_has_closed,
+    presses_in_turn_are_all_kept,
+]:
     with chromium.start(os.environ["SITE"]) as browser:
         test(browser)

@@ -1,0 +1,123 @@
+import test_tabs { BrowserTab, css, open_tab, wait }
+import ./reading { enter, save_elsewhere, saved_text }
+import ./rules/shops { short_hotel }
+import ./views/orders_tab { open_orders }
+
+with test_tabs
+
+// One for each way that the page has of saving.
+type Edit = count | order | sending | starting_over | undoing
+
+fn make(tab: BrowserTab, kind: Edit) {
+  match kind {
+    :count => {
+      tab.click("Shelves")
+      tab.click("Shade on the shelf, one more")
+    }
+    :order => {
+      tab.click("Edit Fair")
+      enter(tab, "Name", "Show")
+    }
+    :sending => {
+      tab.click("Send Hotel…")
+      tab.type("Lamp going", "1")
+      tab.click("Yes, it's sent")
+    }
+    :starting_over => for button in ["Workshop", "Start an empty one…", "Replace"] {
+      tab.click(button)
+    }
+    :undoing => tab.click("Undo")
+  }
+}
+
+fn open_another() -> BrowserTab {
+  tab = open_tab("/")
+  tab.click("Shelves")
+  tab
+}
+
+// Has a window count a Screw as a busy one would, from what was saved when it was last idle.
+fn count_while_busy(tab: BrowserTab, last_seen: Str) {
+  tab.store(:unsent, "nested-parts-list", last_seen, is_heard: false)
+  tab.click("Screw on the shelf, one more")
+}
+
+fn tells_of_loss(tab: BrowserTab, whose: Str = "") -> Bool {
+  tab.texts(css(".toast")).any(it => it.contains("wasn't kept") and it.contains(whose))
+}
+
+test "whatever the edit, its window says that it wasn't kept just if it was saved over" {
+  set_time_limit(2m)
+  (kind, is_saved_over) = (each(Edit.all), each(true, false))
+  (tab, other) = (open_orders(short_hotel()), open_another())
+  if kind == :undoing { make(tab, :order) }
+  before = saved_text(tab)
+  make(tab, kind)
+  count_while_busy(other, if is_saved_over { before } else { saved_text(tab) })
+  tab.set_frame_rate(1)
+  other.set_frame_rate(1)
+  wait(10s)
+  expect tells_of_loss(tab, "this window") == is_saved_over
+  expect not tells_of_loss(other, "in this window") and (is_saved_over or not tells_of_loss(other))
+}
+
+test "an edit that's saved over after its window has gone is still told of, once" {
+  (tab, other) = (open_orders(short_hotel()), open_another())
+  before = saved_text(tab)
+  make(tab, :count)
+  tab.close()
+  count_while_busy(other, before)
+  expect tells_of_loss(other, "another window")
+  other.reload()
+  expect not tells_of_loss(other)
+}
+
+test "an edit that's saved over as the last window closes is told of in the next" {
+  (tab, other) = (open_orders(short_hotel()), open_another())
+  other.click("Screw on the shelf, one more")
+  before = saved_text(tab)
+  make(tab, :count)
+  other.close()
+  tab.store(:unsent, "nested-parts-list", before, is_heard: false)
+  tab.close()
+  expect tells_of_loss(open_another(), "another window")
+}
+
+test "a window that edits again before it hears of a loss still tells of it" {
+  tab = open_orders(short_hotel())
+  before = saved_text(tab)
+  make(tab, :count)
+  tab.store(:unsent, "nested-parts-list", before, is_heard: false)
+  make(tab, :count)
+  expect tab.value("Shade on the shelf") == "5" and tells_of_loss(tab, "this window")
+}
+
+test "a window that couldn't save doesn't later save over another's edit, even by Undo" {
+  (tab, other) = (open_orders(short_hotel()), open_another())
+  tab.set_storage_full(true)
+  make(tab, :count)
+  tab.set_storage_full(false)
+  other.click("Screw on the shelf, one more")
+  make(tab, each(Edit.count, Edit.undoing))
+  expect other.value("Screw on the shelf") == "21"
+  expect not tells_of_loss(tab) and not tells_of_loss(other)
+}
+
+test "a press adds to a count that another window has changed, though this one hasn't heard" {
+  tab = open_orders(short_hotel())
+  tab.click("Edit Hotel")
+  tab.click("Shelves")
+  save_elsewhere(tab, `"stock":20`, `"stock":50`, is_heard: false)
+  tab.click("Screw on the shelf, one more")
+  save_elsewhere(tab, "[[1,6]", "[[1,9]", is_heard: false)
+  tab.click("Lamp ordered, one fewer")
+  expect tab.value("Screw on the shelf") == "51" and tab.value("Lamp ordered") == "8"
+}
+
+test "a press that would take another window's count below 0 is refused" {
+  tab = open_orders(short_hotel())
+  tab.click("Shelves")
+  save_elsewhere(tab, `"stock":20`, `"stock":0`, is_heard: false)
+  tab.click("Screw on the shelf, one fewer")
+  expect tab.value("Screw on the shelf") == "0" and tab.has_text(css(".toast"), "Another tab has")
+}
