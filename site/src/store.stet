@@ -4,15 +4,17 @@ import storage
 import extra/undo
 import widgets/toasts
 import ./example
+import ./lost_edits
 import ./rules/edit_terms { are_well_named, have_names }
-import ./rules/item { Change, Id, Kind, Quantity }
+import ./rules/item { Change, Count, Id, Kind, Quantity }
 import ./rules/movements { Delivery, Unsendable, after_receiving, after_sending }
 import ./rules/order { OrderChange }
 import ./rules/plan { Counts }
+import ./rules/stamps { Stamp, stamped }
 import ./rules/workshop { Refusal, Workshop }
 import ./warnings { warn }
 
-data Saved { workshop: Workshop, is_example: Bool = false }
+data Saved { workshop: Workshop, is_example: Bool = false, stamps: List<Stamp> = [] }
 Saved is Json { is_saved = true }
 
 fn the_example() -> Saved {
@@ -22,12 +24,24 @@ fn the_example() -> Saved {
 var history = undo.History<Saved>.new(max_steps: 200)
 
 // When another tab saves, the history goes, or Undo would erase that tab's work.
-live slot = storage.slot(
-  "nested-parts-list",
-  the_example(),
-  area: :unsent,
-  on.outside_change: @history.clear(),
-)
+live slot = storage.slot("nested-parts-list", the_example(), area: :unsent, on.outside_change: {
+  @history.clear()
+  look_for_losses()
+})
+
+live receipts = storage.watch(lost_edits.receipt_prefix, on.outside_change: catch_up())
+
+task look_on_opening { catch_up() }
+
+fn catch_up() {
+  @slot.read_again()
+  look_for_losses()
+}
+
+// After a failed save, the slot has this window's workshop and not the one that's saved.
+fn look_for_losses() {
+  if not @slot.has_failed { lost_edits.look_for_losses(@slot.value.stamps) }
+}
 
 pub live shop = @slot.value.workshop
 pub live is_example = @slot.value.is_example
@@ -45,22 +59,35 @@ pub fn is_untouched() -> Bool {
 pub fn undo_edit() {
   @slot.read_again()
   var saved = copy @slot.value
-  if @history.undo(edit saved) { @slot.set(saved) }
+  if @history.undo(edit saved) { write(it => it = copy saved) }
 }
 
 pub fn redo_edit() {
   @slot.read_again()
   var saved = copy @slot.value
-  if @history.redo(edit saved) { @slot.set(saved) }
+  if @history.redo(edit saved) { write(it => it = copy saved) }
+}
+
+// Every save goes through here, and is stamped. It also returns what was saved before.
+fn write<R: Owned, E>(make_change: pure fn(edit Saved) -> R fails E) -> ignorable (Saved, R)
+    fails E {
+  @slot.read_again()
+  window = copy lost_edits.this_window
+  (before, answer) = @slot.change(saved => {
+    was = copy saved
+    made = make_change(edit saved)
+    saved.stamps = copy was.stamps
+    if saved != was { saved.stamps = stamped(was.stamps, window) }
+    (was, made)
+  })
+
+  if not @slot.has_failed { lost_edits.note_save(@slot.value.stamps) }
+  (before, answer)
 }
 
 // Every edit goes through here, and is one step to undo. One that's refused changes nothing.
 fn save<R: Owned, E>(make_change: pure fn(edit Saved) -> R fails E) -> R fails E {
-  (before, answer) = @slot.change(saved => {
-    was = copy saved
-    (was, make_change(edit saved))
-  })
-
+  (before, answer) = write(make_change)
   if before != @slot.value { @history.record(before) }
   answer
 }
@@ -95,6 +122,29 @@ pub fn change(id: Id, detail: Change) {
   edit_shop(it => it.change(id, detail)) catch refusal { return explain(refusal) }
   if detail is :kind(kind) and kind != :product and orders > 0 {
     warn_of_orders("{@shop.item(id).name} is no longer a product", orders)
+  }
+}
+
+// A press of + or − moves the count that's saved, which may not be the one that was drawn.
+fn moved(count: Count, distance: Int) -> Count {
+  Count.of(count + distance) else fail Refusal.changed_elsewhere
+}
+
+pub fn step_stock(id: Id, distance: Int) {
+  edit_shop(it => {
+    stock = it.find(id)?.stock else fail Refusal.gone
+    it.change(id, :stock(moved(stock, distance)))
+  }) catch refusal {
+    explain(refusal)
+  }
+}
+
+pub fn step_order(id: Id, product: Id, distance: Int) {
+  edit_shop(it => {
+    wanted = it.find_order(id)?.quantity(product) else fail Refusal.order_gone
+    it.change_order(id, :quantity(product, moved(wanted, distance)))
+  }) catch refusal {
+    explain(refusal)
   }
 }
 

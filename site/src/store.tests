@@ -36,10 +36,11 @@ fn open_another() -> BrowserTab {
   tab
 }
 
-// Has a window count a Screw as a busy one would, from what was saved when it was last idle.
-fn count_while_busy(tab: BrowserTab, last_seen: Str) {
+// Has a window add a product as a busy one would, to what was saved when it was last idle.
+fn add_while_busy(tab: BrowserTab, last_seen: Str) {
   tab.store(:unsent, "nested-parts-list", last_seen, is_heard: false)
-  tab.click("Screw on the shelf, one more")
+  tab.click("New product")
+  enter(tab, "Product name", "Torch")
 }
 
 fn tells_of_loss(tab: BrowserTab, whose: Str = "") -> Bool {
@@ -53,7 +54,7 @@ test "whatever the edit, its window says that it wasn't kept just if it was save
   if kind == :undoing { make(tab, :order) }
   before = saved_text(tab)
   make(tab, kind)
-  count_while_busy(other, if is_saved_over { before } else { saved_text(tab) })
+  add_while_busy(other, if is_saved_over { before } else { saved_text(tab) })
   tab.set_frame_rate(1)
   other.set_frame_rate(1)
   wait(10s)
@@ -63,10 +64,11 @@ test "whatever the edit, its window says that it wasn't kept just if it was save
 
 test "an edit that's saved over after its window has gone is still told of, once" {
   (tab, other) = (open_orders(short_hotel()), open_another())
+  other.click("Screw on the shelf, one more")
   before = saved_text(tab)
   make(tab, :count)
   tab.close()
-  count_while_busy(other, before)
+  add_while_busy(other, before)
   expect tells_of_loss(other, "another window")
   other.reload()
   expect not tells_of_loss(other)
@@ -81,6 +83,15 @@ test "an edit that's saved over as the last window closes is told of in the next
   tab.store(:unsent, "nested-parts-list", before, is_heard: false)
   tab.close()
   expect tells_of_loss(open_another(), "another window")
+}
+
+test "a save that can't be read isn't blamed on another window" {
+  tab = open_orders(short_hotel())
+  make(tab, :count)
+  tab.store(:unsent, "nested-parts-list", "damaged", is_heard: false)
+  tab.reload()
+  tab.click("Keep this one")
+  expect not tells_of_loss(tab)
 }
 
 test "a window that edits again before it hears of a loss still tells of it" {

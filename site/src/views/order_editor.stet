@@ -115,6 +115,7 @@ view Quantities(order: Order) {
           label="{product.name} ordered"
           number={order.quantity(product.id)}
           on.change={store.change_order(order.id, :quantity(product.id, value))}
+          on.step={store.step_order(order.id, product.id, value)}
         />
       </div>
     }

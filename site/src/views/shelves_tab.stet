@@ -63,6 +63,7 @@ view Cell(item: Item, field: Str) {
         label="{item.name} on the shelf"
         number={item.stock}
         on.change={store.change(item.id, :stock(value))}
+        on.step={store.step_stock(item.id, value)}
       />
       {item.unit}
     </span>

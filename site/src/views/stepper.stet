@@ -5,7 +5,7 @@ import ../steady
 import ../warnings { warn }
 
 // A count to type, or to move by one.
-pub view Stepper(label: Str, number: Count, on.change: Count) {
+pub view Stepper(label: Str, number: Count, on.change: Count, on.step: Int) {
   // It's none for text that isn't a count, of which the field's own notice says only "This isn't
   // valid."
   var entered: Count? = number
@@ -22,10 +22,6 @@ pub view Stepper(label: Str, number: Count, on.change: Count) {
     @entered = number
   }
 
-  fn step(distance: Int) {
-    if Count.of(number + distance) is some(next) { on.change(next) }
-  }
-
   <span class="stepper" on.mount={element.on_pointerenter(_ => steady.hold(element))}>
     <button
       type="button"
@@ -33,7 +29,7 @@ pub view Stepper(label: Str, number: Count, on.change: Count) {
       aria-label="{label}, one fewer"
       tabindex="-1"
       disabled={number == 0}
-      on.click={step(-1)}
+      on.click={on.step(-1)}
     >
       <Icon name={icons.minus}/>
     </button>
@@ -50,7 +46,7 @@ pub view Stepper(label: Str, number: Count, on.change: Count) {
       aria-label="{label}, one more"
       tabindex="-1"
       disabled={number == max_count}
-      on.click={step(1)}
+      on.click={on.step(1)}
     >
       <Icon name={icons.plus}/>
     </button>
