@@ -1,5 +1,6 @@
 import json
 import test_tabs { BrowserTab, css, wait }
+import ../reading { saved_text }
 import ../rules/shops { hotel_then_fair, id_of }
 import ../rules/workshop_file { read_workshop }
 import ./orders_tab { open_orders, shelves }
@@ -46,4 +47,78 @@ test "the page says that it can't save until it can, and a file has what's shown
   tab.reload()
   expect shelves(tab) == ["0", "0", "2", "16"]
   expect tab.texts(css(".wants"))[0] == "Lamp × 3, Sconce × 2"
+}
+
+fn filed_text(tab: BrowserTab) -> Text {
+  tab.click("Workshop")
+  tab.click("Save to a file")
+  tab.downloads().last()?.text() else panic("nothing was downloaded")
+}
+
+type Step = count | send | undo | redo
+
+fn take_step(tab: BrowserTab, step: Step) {
+  match step {
+    :count => for button in ["Shelves", "Screw on the shelf, one more", "Orders"] {
+      tab.click(button)
+    }
+    :send => send_a_lamp(tab)
+    :undo => tab.click("Undo")
+    :redo => tab.click("Redo")
+  }
+}
+
+test "whatever is done, the page says that it isn't saved just when what's shown isn't" {
+  set_time_limit(2m)
+  tab = open_orders(hotel_then_fair())
+  for step in [Step.count, :count, :undo] { take_step(tab, step) }
+  first = each(Step.all)
+  for (step, is_full) in [(first, true), (Step.count, true), (Step.undo, false)] {
+    tab.set_storage_full(is_full)
+    take_step(tab, step)
+    dismiss_all(tab)
+    is_saved = saved_text(tab).contains(filed_text(tab))
+    expect is_saved or says_unsaved(tab)
+    expect is_full or (is_saved and not says_unsaved(tab))
+  }
+}
+
+type Spot = end_of_the_page | editor | send_dialog
+
+test "wherever the owner is working, the notice is in sight and offers the file" {
+  set_time_limit(2m)
+  tab = open_orders(hotel_then_fair())
+  (width, height) = each((320, 500), (1366, 500))
+  tab.resize(width, height)
+  tab.set_storage_full(true)
+  send_a_lamp(tab)
+  match each(Spot.all) {
+    :end_of_the_page => tab.scroll_by("Edit Fair", 0.0, 2000.0)
+    :editor => tab.click("Edit Fair")
+    :send_dialog => tab.click("Send Hotel…")
+  }
+
+  notice = css("[role=alert]", showing: "couldn't be saved")
+  box = tab.bounding_box(notice)
+  expect box.y >= 0.0 and box.y + box.height <= F64(height) and box.x + box.width <= F64(width)
+  expect tab.has_text(notice, "Save to a file") and not tab.overflows_horizontally(notice)
+  expect tab.bounding_boxes(css(".toast")).all(toast => not toast.overlaps(box))
+  tab.click("Save to a file now")
+  expect tab.downloads().size == 1 and says_unsaved(tab)
+}
+
+test "the notice doesn't come between the pointer and a + at the foot of the window" {
+  tab = open_orders(hotel_then_fair())
+  tab.click("Shelves")
+  button = "Arm on the shelf, one more"
+  tab.resize(1366, tab.bounding_box(button).y.to_int_clamped(0, 2000) + 30)
+  tab.set_storage_full(true)
+  tab.point_at(button, 13.0, 13.0)
+  for _ in 0..3 {
+    tab.pointer_down()
+    tab.pointer_up()
+    wait(300ms)
+  }
+
+  expect tab.value("Arm on the shelf") == "6" and says_unsaved(tab)
 }
