@@ -7,12 +7,24 @@
   --font-size: 15px;
   --background: var(--card);
   --paper: light-dark(#f4f1ea, #131211);
+  --unsaved-height: 0rem;
+}
+
+/* The notice that saving has failed lies along the foot of the window, so all else makes room. */
+:root:has(.unsaved) {
+  --unsaved-height: 3.75rem;
+  scroll-padding-bottom: var(--unsaved-height);
+
+  .toasts { --toasts-inset: auto 1rem calc(0.5rem + var(--unsaved-height)) auto }
+  #notices { translate: 0 calc(-1 * var(--unsaved-height)) }
+  dialog:has(.editor) { padding-bottom: calc(1rem + var(--unsaved-height)) }
+  dialog:not(:has(.editor)) { bottom: var(--unsaved-height); max-height: calc(100dvh - 2rem - var(--unsaved-height)) }
 }
 
 html, body { background: var(--paper) }
 
 /* A scroll bar that came and went would move buttons from under the pointer. */
-html, aside, dialog:has(.editor) { scrollbar-gutter: stable }
+html, :is(aside, dialog):has(.editor) { scrollbar-gutter: stable }
 
 /* Each source has one color, wherever it appears. */
 .from-shelf { --ink: var(--success); --tint: var(--success-soft); --mark: var(--success-mark) }

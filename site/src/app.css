@@ -16,7 +16,7 @@
 h1 { display: flex; flex: 1; margin: 0; align-items: center; gap: 0.6rem; font-size: 1.1rem; white-space: nowrap }
 h1 :global(svg) { color: #f2c14e }
 
-main { display: grid; grid-template-columns: minmax(0, 1fr); gap: 1rem; padding: 1rem var(--gutter) 3rem }
+main { display: grid; grid-template-columns: minmax(0, 1fr); gap: 1rem; padding: 1rem var(--gutter) calc(3rem + var(--unsaved-height)) }
 
 .bench { display: flex; align-items: start; gap: 1rem }
 .lists { flex: 1; padding-top: 0.4rem }

@@ -17,6 +17,7 @@ import ./views/shelves_tab { ShelvesTab }
 import ./views/shopping_tab { ShoppingTab }
 import ./views/side { Side }
 import ./views/toolbar { Toolbar }
+import ./views/unsaved { UnsavedNotice }
 
 // The owner's workshop is only replaced if they've said yes, or have chosen a file in its place.
 claim before store.load_example() { dialog.confirm returned true }
@@ -67,6 +68,7 @@ view Page() {
         <Side shows_summary={@shown_tab != :shopping}/>
       </div>
     </main>
+    <UnsavedNotice/>
     <toasts.ToastList/>
     <tooltips.Tooltips/>
   </div>

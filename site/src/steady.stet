@@ -10,6 +10,8 @@ var gap = 0.0
 
 pub fn hold(aimed_at: HTMLElement) { @stepper = aimed_at }
 
+pub fn stepper_top() -> F64? { @stepper.map(top_of) }
+
 // It waits for a whole click, since letting go at the press would move what's being pressed.
 pub fn let_go_at_other_clicks() {
   window.on_resize(_ => let_go())

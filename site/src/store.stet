@@ -23,15 +23,23 @@ fn the_example() -> Saved {
 
 var history = undo.History<Saved>.new(max_steps: 200)
 
-// When another tab saves, the history goes, or Undo would erase that tab's work.
-live slot = storage.slot("nested-parts-list", the_example(), area: :unsent, on.outside_change: {
-  @history.clear()
-  look_for_losses()
-})
+live slot = storage.slot(
+  "nested-parts-list",
+  the_example(),
+  area: :unsent,
+  shows_notice: false,
+  on.outside_change: take_in_outside_change(),
+)
 
 live receipts = storage.watch(lost_edits.receipt_prefix, on.outside_change: catch_up())
 
 task look_on_opening { catch_up() }
+
+// When another tab saves, the history goes, or Undo would erase that tab's work.
+fn take_in_outside_change() {
+  @history.clear()
+  look_for_losses()
+}
 
 fn catch_up() {
   @slot.read_again()
@@ -46,6 +54,7 @@ fn look_for_losses() {
 pub live shop = @slot.value.workshop
 pub live is_example = @slot.value.is_example
 pub live is_unreadable = @slot.is_unreadable
+pub live is_unsaved = @slot.has_failed
 pub live can_undo = @history.can_undo()
 pub live can_redo = @history.can_redo()
 

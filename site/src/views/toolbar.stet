@@ -49,7 +49,7 @@ view WorkshopMenu() {
   <dialog.ConfirmDialog/>
 }
 
-fn save_to_file() {
+pub fn save_to_file() {
   text = json.encode(store.shop)
   Files.download(File([text], "workshop.json"))
 

@@ -1,4 +1,3 @@
-import json
 import test_tabs { BrowserTab, css, wait }
 import ../reading { saved_text }
 import ../rules/shops { hotel_then_fair, id_of }
@@ -105,6 +104,17 @@ test "wherever the owner is working, the notice is in sight and offers the file"
   expect tab.bounding_boxes(css(".toast")).all(toast => not toast.overlaps(box))
   tab.click("Save to a file now")
   expect tab.downloads().size == 1 and says_unsaved(tab)
+}
+
+test "a field's own notice doesn't cover it" {
+  tab = open_orders(hotel_then_fair())
+  tab.resize(320, 640)
+  tab.set_storage_full(true)
+  for button in ["Shelves", "Screw", "Stock, one more"] { tab.click(button) }
+  tab.type("Pack size", "0")
+  tab.press("tab")
+  field_notice = tab.bounding_box(css("[role=alert]", showing: "Pack size"))
+  expect not field_notice.overlaps(tab.bounding_box(css(".unsaved")))
 }
 
 test "the notice doesn't come between the pointer and a + at the foot of the window" {
