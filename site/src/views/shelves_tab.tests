@@ -1,5 +1,8 @@
 import test_tabs { BrowserTab, css, open_tab }
+import ../large
 import ../reading { enter, summary_lines }
+import ../rules/shops { id_of }
+import ../rules/workshop { Workshop }
 
 with test_tabs
 
@@ -33,4 +36,28 @@ test "the shortage that a card names is exactly what one more takes" {
   expect tab.texts(css(".buildable strong"))[0] == "6"
   tab.click("Tension spring on the shelf, one more")
   expect tab.texts(css(".buildable strong"))[0] == "7"
+}
+
+test "on a phone, a long name can be read to its end beside its count and unit" {
+  var shop = Workshop()
+  kit = shop.add("Kit", :product)
+  for name in [
+    "Socket head cap screw M4 x 12",
+    "Socket head cap screw M4 x 16",
+    "Socket head cap screw M4 x 20",
+    "Stainless countersunk socket head machine screw M4 x 25",
+    "Hexagonhead".repeat(6).first_bytes(60),
+  ] {
+    shop.add_inside(kit, name, :part, 1)
+    shop.change(id_of(shop, name), :unit("pcs"))
+  }
+
+  tab = large.open_with(shop)
+  tab.resize(each(320, 390), 1600)
+  tab.click("Shelves")
+  (names, counts) = (tab.bounding_boxes(css(".item .item-link")), tab.bounding_boxes(css(".stock")))
+  expect names.size == 6 and names.all(name => counts.all(count => not name.overlaps(count)))
+  expect not tab.overflows_horizontally(
+    css("html, .shelves, .shelves *:not(input, thead, thead *)")
+  )
 }
