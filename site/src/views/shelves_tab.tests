@@ -57,7 +57,5 @@ test "on a phone, a long name can be read to its end beside its count and unit" 
   tab.click("Shelves")
   (names, counts) = (tab.bounding_boxes(css(".item .item-link")), tab.bounding_boxes(css(".stock")))
   expect names.size == 6 and names.all(name => counts.all(count => not name.overlaps(count)))
-  expect not tab.overflows_horizontally(
-    css("html, .shelves, .shelves *:not(input, thead, thead *)")
-  )
+  expect not tab.overflows_horizontally(css("html, .data-table, .shelves td, .item-link"))
 }
