@@ -7,3 +7,10 @@ input { flex: none; width: 6rem; font-variant-numeric: tabular-nums; text-align:
 .wanted { min-width: 3.25rem; font-weight: normal }
 
 .alert { display: grid; gap: 0.25rem }
+
+/* On the narrowest phones, a name needs a line of its own. */
+@media (max-width: 23rem) {
+  label { flex-wrap: wrap; row-gap: 0.15rem }
+  .product-name { flex-basis: 100% }
+  .wanted { flex: 1 }
+}

@@ -1,5 +1,7 @@
-.item, .stock { display: inline-flex; align-items: center; gap: 0.5rem; vertical-align: middle }
+.item, .stock { display: inline-flex; align-items: center; gap: 0 0.5rem; vertical-align: middle }
 .item :global(svg) { flex: none; color: var(--muted-foreground) }
+.stock { flex-wrap: wrap }
+.unit { white-space: normal; overflow-wrap: anywhere }
 
-/* It overhangs its cell, and has to be above what's there to take a press on its edge. */
-.stock { position: relative; margin-block: -0.3rem }
+/* A stepper is taller than a line of text, and shouldn't make its row taller. */
+.shelves :global(td.card-top) { padding-block: 0.15rem }

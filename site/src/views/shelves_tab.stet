@@ -65,7 +65,7 @@ view Cell(item: Item, field: Str) {
         on.change={store.change(item.id, :stock(value))}
         on.step={store.step_stock(item.id, value)}
       />
-      {item.unit}
+      if not item.unit.is_empty() { <span class="unit">{item.unit}</span> }
     </span>
     else => if figures.whole_plan is some(plan) {
       <PlanCell item={item} plan={plan} field={field}/>
