@@ -24,7 +24,8 @@
 html, body { background: var(--paper) }
 
 /* A scroll bar that came and went would move buttons from under the pointer. */
-html, :is(aside, dialog):has(.editor) { scrollbar-gutter: stable }
+html { overflow-y: scroll }
+:is(aside, dialog):has(.editor) { scrollbar-gutter: stable }
 
 /* Each source has one color, wherever it appears. */
 .from-shelf { --ink: var(--success); --tint: var(--success-soft); --mark: var(--success-mark) }

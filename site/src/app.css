@@ -22,6 +22,11 @@ main { display: grid; grid-template-columns: minmax(0, 1fr); gap: 1rem; padding:
 .lists { flex: 1; padding-top: 0.4rem }
 .lists :global([role=tabpanel]) { padding-top: 0.75rem }
 
+/* This leaves Shelves just room to be a table in a window of 1280 px that has a scroll bar. */
+@media (min-width: 60rem) {
+  .lists { padding-inline: 1rem }
+}
+
 @media (max-width: 40rem) {
   .page { --gutter: 0.6rem }
 }
