@@ -1,5 +1,7 @@
 # Reviews
 
+Bugs 1 to 4 below are fixed, and questions 2 and 3 are settled by README.md's "Saving". The owner has let the other questions stand as built.
+
 ## 8 January 2027, at fb00459
 
 I drove the built page in Chromium, in real time, with mouse, keys and emulated touch. On 40 generated workshops I made 200 tries at sending (72 sent, 128 refused), and compared the shelves, turn, shortages, refusals, packs and cards with a separate model. They all agreed.

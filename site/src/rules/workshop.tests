@@ -96,3 +96,9 @@ test "items can be added after a file has used the largest id" {
   bolt = shop.add("Bolt", :part)
   expect (nut, bolt) == (0, 2) and names(shop) == ["A", "B", "Nut", "Bolt"]
 }
+
+test "names that differ in case are one item, and those that differ in inner spaces are two" {
+  var shop = Workshop()
+  for name in ["R 1 MΩ", "R  1 MΩ", "R\u{a0}1 MΩ"] { _ = shop.add(name, :part) }
+  expect shop.items.size == 3 and shop.named("R 1 mΩ")?.name == "R 1 MΩ"
+}
