@@ -31,6 +31,7 @@ live slot = storage.slot(
   on.outside_change: take_in_outside_change(),
 )
 
+// A receipt comes after its save, and may be the first sign that this window saved over that.
 live receipts = storage.watch(lost_edits.receipt_prefix, on.outside_change: catch_up())
 
 task look_on_opening { catch_up() }
@@ -77,7 +78,8 @@ pub fn redo_edit() {
   if @history.redo(edit saved) { write(it => it = copy saved) }
 }
 
-// Every save goes through here, and is stamped. It also returns what was saved before.
+// Every save goes through here, and is stamped. It also returns what was saved before. It reads
+// first, so that a loss is found before this window's new stamp can hide it.
 fn write<R: Owned, E>(make_change: pure fn(edit Saved) -> R fails E) -> ignorable (Saved, R)
     fails E {
   @slot.read_again()

@@ -43,7 +43,12 @@ view Basics(item: Item) {
   </div>
   <div class="on-shelf">
     if item.kind == :part { "In stock" } else { "Finished and in stock" }
-    <Stepper label="Stock" number={item.stock} on.change={store.change(item.id, :stock(value))} on.step={store.step_stock(item.id, value)}/>
+    <Stepper
+      label="Stock"
+      number={item.stock}
+      on.change={store.change(item.id, :stock(value))}
+      on.step={store.step_stock(item.id, value)}
+    />
   </div>
 }
 
