@@ -1,9 +1,9 @@
 import test_tabs { css, open_tab, role, wait }
-import ./large { open_one_order }
-import ./reading {
-  card_total, edit_order, enter, open_row, order, outline_rows, save_elsewhere, saved_text,
-  summary_lines,
-}
+import ./testing/large
+import ./testing/opening { open_one_order, open_with }
+import ./testing/reading { card_total, outline_rows, summary_lines }
+import ./testing/steps { edit_first_order, enter, open_row, set_first_order }
+import ./testing/stored { save_elsewhere, saved_text }
 
 with test_tabs
 
@@ -21,8 +21,8 @@ test "a deleted assembly leaves every product, and Undo brings it back" {
 
 test "the keys undo and redo one edit at a time, and a refused edit isn't one" {
   tab = open_one_order()
-  order(tab, "Desk lamp", "20")
-  order(tab, "Desk lamp", "30")
+  set_first_order(tab, "Desk lamp", "20")
+  set_first_order(tab, "Desk lamp", "30")
   open_row(tab, "Desk lamp")
   enter(tab, "Name", "")
   tab.click("Close the editor")
@@ -46,9 +46,9 @@ test "an item that's added after an Undo doesn't take over the editor" {
 
 test "two tabs keep each other's edits, and Undo can't erase the other's" {
   (first, second) = (open_one_order(), open_tab("/"))
-  edit_order(first)
+  edit_first_order(first)
   first.type("Desk lamp ordered", "20")
-  order(second, "Wall light", "9")
+  set_first_order(second, "Wall light", "9")
   first.press("enter")
   wait(1s)
   for tab in [first, second] {
@@ -77,7 +77,7 @@ test "no list is wider than the screen, with or without the editor" {
 
 test "a workshop of 500 items is counted" {
   set_time_limit(2m)
-  tab = large.open_with(large.catalog())
+  tab = open_with(large.catalog())
 
   // Product 1 takes 2 each of parts 20 to 24, and 4 each of parts 25 to 44.
   expect tab.texts(css(".buildable strong"))[1] == "6"
@@ -85,14 +85,14 @@ test "a workshop of 500 items is counted" {
 
   // A long outline only draws the rows that are near the screen.
   tab.resize(1360, 1600)
-  edit_order(tab)
+  edit_first_order(tab)
   tab.click("Product 0 ordered, one more")
   expect outline_rows(tab)[2] == "Part 0 × 2 | 22 | 0 | buy 22"
 }
 
 test "a long book is cut off in the outline, and its last order is still counted" {
   set_time_limit(2m)
-  tab = large.open_with(large.busy_catalog(100))
+  tab = open_with(large.busy_catalog(100))
   expect tab.has_text(css(".outline"), "Only the first 5,000 rows are shown.")
   tab.click("Orders")
   expect tab.count(css(".order")) == 101
@@ -103,7 +103,7 @@ test "a long book is cut off in the outline, and its last order is still counted
 
 test "an outline of millions of rows is cut off, and its shopping list is still exact" {
   set_time_limit(2m)
-  tab = large.open_with(large.doubling())
+  tab = open_with(large.doubling())
   expect tab.has_text(css(".outline"), "Only the first 5,000 rows are shown.")
   expect summary_lines(tab) == ["Bolt 33,554,432"]
   tab.click("Orders")
@@ -121,14 +121,14 @@ test "random clicking and typing never breaks the page" {
 test "the owner is told when the browser has no room to save" {
   tab = open_one_order()
   tab.set_storage_full(true)
-  order(tab, "Desk lamp", "20")
+  set_first_order(tab, "Desk lamp", "20")
   expect tab.has_text(role(:alert), "Your changes couldn't be saved on this device.")
   expect outline_rows(tab)[0] == "Desk lamp | 20 | 2 | build 18"
 }
 
 test "Undo keeps another tab's work that this one hasn't heard of" {
   tab = open_one_order()
-  order(tab, "Desk lamp", "20")
+  set_first_order(tab, "Desk lamp", "20")
   save_elsewhere(tab, "Wall light", "Sconce", is_heard: false)
   tab.click("Undo")
   expect tab.texts(css(".product h3")) == ["Desk lamp", "Sconce", "Triple pendant"]
@@ -138,7 +138,7 @@ test "Undo keeps another tab's work that this one hasn't heard of" {
 test "no button saves over work that this tab hasn't heard of" {
   set_time_limit(2m)
   tab = open_one_order()
-  for number in ["20", "21"] { order(tab, "Desk lamp", number) }
+  for number in ["20", "21"] { set_first_order(tab, "Desk lamp", number) }
   tab.click("Undo")
   open_row(tab, "Swing arm × 2")
   save_elsewhere(tab, "Wall light", "Sconce", is_heard: false)
@@ -158,9 +158,9 @@ test "no button saves over work that this tab hasn't heard of" {
 
 test "edits that there's no room to save can still be undone one at a time, and added to" {
   tab = open_one_order()
-  if each(true, false) { order(tab, "Desk lamp", "19") }
+  if each(true, false) { set_first_order(tab, "Desk lamp", "19") }
   tab.set_storage_full(true)
-  for number in ["20", "21"] { order(tab, "Desk lamp", number) }
+  for number in ["20", "21"] { set_first_order(tab, "Desk lamp", number) }
   tab.click("Undo")
   expect card_total(tab, "Desk lamp") == "20"
   tab.click("Start my own")

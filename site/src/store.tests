@@ -1,7 +1,8 @@
-import test_tabs { BrowserTab, css, open_tab, wait }
-import ./reading { enter, save_elsewhere, saved_text }
+import test_tabs { BrowserTab, css, wait }
 import ./rules/shops { short_hotel }
-import ./views/orders_tab { open_orders }
+import ./testing/opening { open_orders, open_shelves }
+import ./testing/steps { enter }
+import ./testing/stored { save_elsewhere, saved_text, store_text }
 
 with test_tabs
 
@@ -30,15 +31,9 @@ fn make(tab: BrowserTab, kind: Edit) {
   }
 }
 
-fn open_another() -> BrowserTab {
-  tab = open_tab("/")
-  tab.click("Shelves")
-  tab
-}
-
 // Has a window add a product as a busy one would, to what was saved when it was last idle.
 fn add_while_busy(tab: BrowserTab, last_seen: Str) {
-  tab.store(:unsent, "nested-parts-list", last_seen, is_heard: false)
+  store_text(tab, last_seen, is_heard: false)
   tab.click("New product")
   enter(tab, "Product name", "Torch")
 }
@@ -50,7 +45,7 @@ fn tells_of_loss(tab: BrowserTab, whose: Str = "") -> Bool {
 test "whatever the edit, its window says that it wasn't kept just if it was saved over" {
   set_time_limit(2m)
   (kind, is_saved_over) = (each(Edit.all), each(true, false))
-  (tab, other) = (open_orders(short_hotel()), open_another())
+  (tab, other) = (open_orders(short_hotel()), open_shelves())
   if kind == :undoing { make(tab, :order) }
   before = saved_text(tab)
   make(tab, kind)
@@ -63,7 +58,7 @@ test "whatever the edit, its window says that it wasn't kept just if it was save
 }
 
 test "an edit that's saved over after its window has gone is still told of, once" {
-  (tab, other) = (open_orders(short_hotel()), open_another())
+  (tab, other) = (open_orders(short_hotel()), open_shelves())
   other.click("Screw on the shelf, one more")
   before = saved_text(tab)
   make(tab, :count)
@@ -75,20 +70,20 @@ test "an edit that's saved over after its window has gone is still told of, once
 }
 
 test "an edit that's saved over as the last window closes is told of in the next" {
-  (tab, other) = (open_orders(short_hotel()), open_another())
+  (tab, other) = (open_orders(short_hotel()), open_shelves())
   other.click("Screw on the shelf, one more")
   before = saved_text(tab)
   make(tab, :count)
   other.close()
-  tab.store(:unsent, "nested-parts-list", before, is_heard: false)
+  store_text(tab, before, is_heard: false)
   tab.close()
-  expect tells_of_loss(open_another(), "another window")
+  expect tells_of_loss(open_shelves(), "another window")
 }
 
 test "a save that can't be read isn't blamed on another window" {
   tab = open_orders(short_hotel())
   make(tab, :count)
-  tab.store(:unsent, "nested-parts-list", "damaged", is_heard: false)
+  store_text(tab, "damaged", is_heard: false)
   tab.reload()
   tab.click("Keep this one")
   expect not tells_of_loss(tab)
@@ -98,13 +93,13 @@ test "a window that edits again before it hears of a loss still tells of it" {
   tab = open_orders(short_hotel())
   before = saved_text(tab)
   make(tab, :count)
-  tab.store(:unsent, "nested-parts-list", before, is_heard: false)
+  store_text(tab, before, is_heard: false)
   make(tab, :count)
   expect tab.value("Shade on the shelf") == "5" and tells_of_loss(tab, "this window")
 }
 
 test "a window that couldn't save doesn't later save over another's edit, even by Undo" {
-  (tab, other) = (open_orders(short_hotel()), open_another())
+  (tab, other) = (open_orders(short_hotel()), open_shelves())
   tab.set_storage_full(true)
   make(tab, :count)
   tab.set_storage_full(false)

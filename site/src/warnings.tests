@@ -1,5 +1,5 @@
 import test_tabs { BrowserTab, css, open_tab, role, wait }
-import ./reading { enter }
+import ./testing/steps { enter }
 
 with test_tabs
 

@@ -1,6 +1,8 @@
 import test_tabs { BrowserTab, css, open_tab }
-import ../large { open_one_order }
-import ../reading { enter, open_row, order, outline_rows }
+import ../rules/workshop { Workshop }
+import ../testing/opening { open_one_order, open_with }
+import ../testing/reading { outline_rows }
+import ../testing/steps { enter, open_row, set_first_order }
 
 with test_tabs
 
@@ -15,7 +17,7 @@ test "a new product is made from a reused assembly, a new one and a new part" {
   tab.click("New product")
   enter(tab, "Product name", "Floor lamp")
   expect tab.has_text(css("[aria-label='Floor lamp']"), "Nothing is listed inside it yet")
-  order(tab, "Floor lamp", "2")
+  set_first_order(tab, "Floor lamp", "2")
   tab.click(css(".product .item-link", text: "Floor lamp"))
   pick(tab, "3", "lead", "Power lead")
   pick(tab, "2", "Tripod", "New assembly “Tripod”")
@@ -76,10 +78,10 @@ test "a product needs a name of its own, and Cancel adds nothing" {
 
 test "the shopping list doesn't call itself complete while an assembly is empty" {
   tab = open_one_order()
-  for name in ["Desk lamp", "Wall light", "Triple pendant"] { order(tab, "{name}", "0") }
+  for name in ["Desk lamp", "Wall light", "Triple pendant"] { set_first_order(tab, "{name}", "0") }
   tab.click("New product")
   enter(tab, "Product name", "Lantern")
-  order(tab, "Lantern", "1")
+  set_first_order(tab, "Lantern", "1")
   tab.click("Shopping list")
   expect tab.texts(css(".shopping"))
     == ["This list isn't complete, since nothing is listed inside: Lantern."]
@@ -98,7 +100,7 @@ fn edit_a_bench() -> BrowserTab {
   _ = shop.add("Bench", :product)
   for n in reverse 1..=40 { _ = shop.add("M{n} screw", :part) }
   _ = shop.add("Screw", :part)
-  tab = large.open_with(shop)
+  tab = open_with(shop)
   tab.click(css(".product .item-link"))
   tab
 }

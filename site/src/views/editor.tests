@@ -1,6 +1,8 @@
 import test_tabs { css, open_tab }
-import ../large { open_one_order }
-import ../reading { card_total, enter, open_row, order, outline_rows, saved_text, summary_lines }
+import ../testing/opening { open_one_order }
+import ../testing/reading { card_total, outline_rows, summary_lines }
+import ../testing/steps { enter, open_row, set_first_order }
+import ../testing/stored { saved_text }
 
 with test_tabs
 
@@ -85,7 +87,7 @@ test "an assembly has its own buildable number, and can be sold as a spare" {
   open_row(tab, "Swing arm × 2")
   expect tab.texts(css(".editor .buildable strong")) == ["8"]
   tab.type("Kind", "Product")
-  order(tab, "Swing arm", "3")
+  set_first_order(tab, "Swing arm", "3")
   tab.click(css(".product .item-link", text: "Swing arm"))
   expect tab.texts(css(".shares li"))
     == ["Order gets 3 of 3", "Order › Desk lamp gets 2 of 20", "Order › Wall light gets 0 of 6"]
@@ -134,7 +136,7 @@ test "the editor's fields warn just when they change the order" {
   (field, text) = each(("Kind", "Assembly"), ("Kind", "Part"), ("Name", "Lamp"), ("Stock", "3"))
   ordered = each("0", "7")
   tab = open_one_order()
-  order(tab, "Desk lamp", ordered)
+  set_first_order(tab, "Desk lamp", ordered)
   open_row(tab, "Desk lamp")
   tab.type(field, text)
   tab.press("tab")

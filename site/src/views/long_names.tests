@@ -1,9 +1,9 @@
 // Wherever a count is entered, all of its name can be read.
 import test_tabs { BrowserTab, css, open_blank_tab }
-import ../large
 import ../rules/item { max_count }
 import ../rules/shops { id_of, set_order, set_stock }
 import ../rules/workshop { Workshop }
+import ../testing/opening { open_with }
 
 with test_tabs
 
@@ -52,7 +52,7 @@ fn go_to(tab: BrowserTab, place: Place) {
 
 test "at any width, no name or count is cut off, covered or out to the side" {
   set_time_limit(3m)
-  large.open_with(wordy()).close()
+  open_with(wordy()).close()
   tab = open_blank_tab()
   if each(true, false) { tab.add_touch_screen() }
   tab.resize(1366, 2400)

@@ -2,9 +2,11 @@ import json
 import random
 import test_tabs { BrowserTab, css, open_tab, role, wait }
 import time { Date }
-import ../reading { enter, order_lines, save_elsewhere, saved_text }
 import ../rules/shops { four_orders, hotel_then_fair, order_id }
-import ./orders_tab { four_lines, open_orders }
+import ../testing/opening { open_orders }
+import ../testing/reading { four_lines, order_lines, wants }
+import ../testing/steps { enter }
+import ../testing/stored { save_elsewhere, saved_text }
 
 with test_tabs
 
@@ -235,7 +237,7 @@ test "a bad quantity is refused with what's allowed" {
   tab.type("Lamp ordered", each("-3", "2.5", "lots", "", "1000000000"))
   tab.press(each("enter", "tab"))
   expect tab.is_visible("Enter a whole number from 0 to 999,999,999.")
-  expect tab.texts(css(".wants"))[0] == "Lamp × 3" and tab.value("Lamp ordered") == "3"
+  expect wants(tab)[0] == "Lamp × 3" and tab.value("Lamp ordered") == "3"
 }
 
 test "a name of only spaces is refused" {

@@ -1,29 +1,18 @@
 import test_tabs { BrowserTab, css, open_blank_tab, open_tab, wait }
 import time
-import ../large
-import ../reading { enter, order_lines, save_elsewhere, saved_text }
 import ../rules/shops { four_orders, id_of, order_id }
 import ../rules/workshop { Workshop }
+import ../testing/opening { open_orders, open_with }
+import ../testing/reading { four_lines, order_lines, shelves, wants }
+import ../testing/steps { enter }
+import ../testing/stored { save_elsewhere, saved_text }
 
 with test_tabs
-
-pub fn open_orders(shop: Workshop) -> BrowserTab {
-  tab = large.open_with(shop)
-  tab.click("Orders")
-  tab
-}
-
-pub const four_lines: List<Text> = [
-  "Cafe | Ready",
-  "Hotel | Ready",
-  "School | Short | Lacks: Screw × 8, Shade × 1",
-  "Fair | Short | Lacks: Screw × 8, Shade × 1",
-]
 
 test "the orders are listed in turn, and each is ready or says what it lacks" {
   tab = open_orders(four_orders())
   expect order_lines(tab) == four_lines
-  expect tab.texts(css(".wants")) == ["Lamp × 3", "Lamp × 2", "Lamp × 1", "Lamp × 1"]
+  expect wants(tab) == ["Lamp × 3", "Lamp × 2", "Lamp × 1", "Lamp × 1"]
   expect tab.texts(css(".due"))
     == ["Due 1 March 2099", "Due 10 March 2099", "Due 10 March 2099", "No due date"]
 }
@@ -63,7 +52,7 @@ test "an order is late by the owner's own calendar, which an open page follows" 
   // These zones are 24 hours apart, so one of them is never on the same day as UTC.
   var shop = four_orders()
   shop.change_order(order_id(shop, "Cafe"), :due(time.date(Clock.now() - 10h)))
-  large.open_with(shop).close()
+  open_with(shop).close()
   (zone, line) =
     each(("Pacific/Honolulu", "Cafe | Ready"), ("Pacific/Kiritimati", "Cafe | Late Ready"))
   tab = open_blank_tab()
@@ -73,13 +62,6 @@ test "an order is late by the owner's own calendar, which an open page follows" 
   expect order_lines(tab)[0] == line
   if zone == "Pacific/Honolulu" { wait(24h) }
   expect order_lines(tab)[0] == "Cafe | Late Ready"
-}
-
-pub fn shelves(tab: BrowserTab) -> List<Text> {
-  tab.click("Shelves")
-  stock = ["Lamp", "Arm", "Shade", "Screw"].map(name => tab.value("{name} on the shelf"))
-  tab.click("Orders")
-  stock
 }
 
 test "an order is sent out of turn after a yes, and one Undo brings it back" {
@@ -116,7 +98,7 @@ test "an order isn't sent if another tab has made it too large meanwhile" {
   enter(second, "Lamp ordered", "6")
   first.click("Yes, it's sent")
   expect first.has_text(css(".toast"), "Another tab has changed the workshop")
-  expect first.texts(css(".wants"))[0] == "Lamp × 6" and shelves(first) == ["1", "3", "4", "20"]
+  expect wants(first)[0] == "Lamp × 6" and shelves(first) == ["1", "3", "4", "20"]
 }
 
 test "a yes to one order doesn't send the next, which another tab has entered meanwhile" {

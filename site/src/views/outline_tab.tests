@@ -1,7 +1,9 @@
 import test_tabs { css }
-import ../large { open_one_order }
-import ../reading { enter, open_row, outline_rows }
 import ../rules/shops { four_orders }
+import ../testing/large
+import ../testing/opening { open_one_order, open_with }
+import ../testing/reading { outline_rows }
+import ../testing/steps { enter, open_row }
 
 with test_tabs
 
@@ -66,14 +68,14 @@ test "a closed branch stays closed through an edit, and the rows below it keep t
 }
 
 test "on a phone, a row that's twelve deep shows all of the number to buy" {
-  tab = large.open_with(large.chain(12))
+  tab = open_with(large.chain(12))
   tab.resize(360, 900)
   (tree, tag) = (tab.bounding_box(css("[role=tree]")), tab.bounding_box(css(".tag.to-buy")))
   expect tag.x + tag.width <= tree.x + tree.width
 }
 
 test "however deep a row is, its name and its figures each have room" {
-  tab = large.open_with(large.chain(19))
+  tab = open_with(large.chain(19))
   tab.resize(each(360, 600, 1000, 1300), 1400)
   tree = tab.bounding_box(css("[role=tree]"))
   boxes = tab.bounding_boxes(css(".branch:has(.times) :is(.words, .times, .needed, .tag)"))
@@ -89,7 +91,7 @@ test "the orders unfold in turn, and a product that's on no order follows" {
   torch = shop.add("Torch", :product)
   shop.add_inside(torch, "Shade", :part, 1)
   _ = shop.add_order("Inn")
-  tab = large.open_with(shop)
+  tab = open_with(shop)
   tab.resize(1280, 1400)
   expect tab.texts(css("[aria-level='1'] :is(.words, .badges)")) == [
     "Cafe", "Ready", "Hotel", "Ready", "School", "Short", "Fair", "Short", "Inn", "Wants nothing",
@@ -119,7 +121,7 @@ test "the orders unfold in turn, and a product that's on no order follows" {
 }
 
 test "an order's row opens it in the editor, and folds only its own branches" {
-  tab = large.open_with(four_orders())
+  tab = open_with(four_orders())
   tab.click(css(".order-heading .words", text: "Cafe"))
   expect tab.value("Lamp ordered") == "3"
   tab.press("left")

@@ -1,9 +1,10 @@
 import test_tabs { BrowserTab, css, open_tab }
-import ../large { open_one_order }
-import ../reading { card_total, edit_order, enter, order_lines, outline_rows, save_elsewhere }
 import ../rules/shops { four_orders }
 import ../rules/workshop { Workshop }
-import ./orders_tab { four_lines, open_orders }
+import ../testing/opening { open_one_order, open_orders, open_with }
+import ../testing/reading { card_total, four_lines, order_lines, outline_rows }
+import ../testing/steps { edit_first_order, enter }
+import ../testing/stored { save_elsewhere }
 
 with test_tabs
 
@@ -31,7 +32,7 @@ test "the chart shows how far the scarcest parts go" {
 
 test "the order can be typed or stepped, and is there after a reload" {
   tab = open_one_order()
-  edit_order(tab)
+  edit_first_order(tab)
   tab.type("Desk lamp ordered", "3")
   tab.click("Desk lamp ordered, one more")
   tab.click("Desk lamp ordered, one more")
@@ -46,7 +47,7 @@ test "the order can be typed or stepped, and is there after a reload" {
 
 test "an order that isn't a whole number changes nothing" {
   tab = open_one_order()
-  edit_order(tab)
+  edit_first_order(tab)
   for mistake in ["-1", "2.5", "lots", "", "1000000000"] {
     tab.type("Desk lamp ordered", mistake)
     tab.press("tab")
@@ -56,7 +57,7 @@ test "an order that isn't a whole number changes nothing" {
 
 test "an order that's too large to count is explained, and can be corrected" {
   tab = open_one_order()
-  edit_order(tab)
+  edit_first_order(tab)
   tab.type("Desk lamp ordered", "999999999")
   tab.press("enter")
   expect tab.has_text(css("main"), "a billion times or more") and outline_rows(tab).is_empty()
@@ -78,7 +79,7 @@ fn stool_of(parts: [Str]) -> BrowserTab {
   var shop = Workshop()
   stool = shop.add("Stool", :product)
   for part in parts { shop.add_inside(stool, part, :part, 1) }
-  large.open_with(shop)
+  open_with(shop)
 }
 
 test "the parts that a card only counts can be read without a mouse" {

@@ -1,9 +1,10 @@
 import test_tabs { BrowserTab, css, open_blank_tab, open_tab }
-import ../large
-import ../reading { card_total, order_lines, saved_text }
 import ../rules/item { max_count }
 import ../rules/shops { four_orders, id_of, order_id, short_hotel }
-import ./orders_tab { open_orders, shelves }
+import ../testing/large
+import ../testing/opening { open_orders, open_with }
+import ../testing/reading { card_total, order_lines, shelves, wants }
+import ../testing/stored { saved_text }
 
 with test_tabs
 
@@ -18,11 +19,8 @@ fn send_hotel(tab: BrowserTab, lamps: Str, sconces: Str = "0") {
   tab.click("Yes, it's sent")
 }
 
-fn wants(tab: BrowserTab) -> List<Text> { tab.texts(css(".wants")) }
-
 fn refusal(tab: BrowserTab) -> List<Text> { tab.texts(css("dialog .alert p")) }
 
-// The shelves are listed as Lamps, Arms, Shades and Screws.
 test "one lamp comes off its own shelf, and the order keeps its date" {
   tab = open_orders(short_hotel())
   send_hotel(tab, "1")
@@ -154,7 +152,7 @@ test "typing replaces a number, and Enter moves on until it reaches the yes" {
 }
 
 test "part of a ready order is sent by touch on a phone" {
-  large.open_with(four_orders()).close()
+  open_with(four_orders()).close()
   tab = open_blank_tab()
   tab.add_touch_screen()
   tab.resize(320, 600)

@@ -1,16 +1,11 @@
-import test_tabs { BrowserTab, css, open_tab }
-import ../large
-import ../reading { enter, summary_lines }
+import test_tabs { css }
 import ../rules/shops { id_of }
 import ../rules/workshop { Workshop }
+import ../testing/opening { open_shelves, open_with }
+import ../testing/reading { summary_lines }
+import ../testing/steps { enter }
 
 with test_tabs
-
-fn open_shelves() -> BrowserTab {
-  tab = open_tab("/")
-  tab.click("Shelves")
-  tab
-}
 
 test "each item shows its need across the whole order, and what's not promised" {
   tab = open_shelves()
@@ -52,7 +47,7 @@ test "on a phone, a long name can be read to its end beside its count and unit" 
     shop.change(id_of(shop, name), :unit("pcs"))
   }
 
-  tab = large.open_with(shop)
+  tab = open_with(shop)
   tab.resize(each(320, 390), 1600)
   tab.click("Shelves")
   (names, counts) = (tab.bounding_boxes(css(".item .item-link")), tab.bounding_boxes(css(".stock")))

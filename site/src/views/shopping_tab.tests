@@ -1,17 +1,17 @@
 import test_tabs { BrowserTab, css, open_tab }
-import ../large { open_one_order }
-import ../reading {
-  edit_order, enter, open_row, order_lines, order, save_elsewhere, saved_text, summary_lines,
-}
 import ../rules/shops { four_orders, set_order, set_stock }
 import ../rules/workshop { Workshop }
+import ../testing/opening { open_one_order, open_with }
+import ../testing/reading { order_lines, summary_lines }
+import ../testing/steps { edit_first_order, enter, open_row, set_first_order }
+import ../testing/stored { save_elsewhere, saved_text }
 
 with test_tabs
 
 // Orders only desk lamps.
 fn order_desk_lamps(number: Int) -> BrowserTab {
   tab = open_one_order()
-  edit_order(tab)
+  edit_first_order(tab)
   enter(tab, "Desk lamp ordered", "{number}")
   enter(tab, "Wall light ordered", "0")
   enter(tab, "Triple pendant ordered", "0")
@@ -38,9 +38,9 @@ test "the list rounds the whole order's shortages to packs, and prices them" {
 test "the summary is empty until the order passes what's finished and buildable" {
   tab = order_desk_lamps(0)
   expect tab.has_text(css(".summary"), "Nothing is ordered.")
-  order(tab, "Desk lamp", "8")
+  set_first_order(tab, "Desk lamp", "8")
   expect tab.has_text(css(".summary"), "There's nothing to buy.")
-  order(tab, "Desk lamp", "9")
+  set_first_order(tab, "Desk lamp", "9")
   expect summary_lines(tab) == ["Tension spring 1 pack of 20"]
   expect tab.texts(css(".total")) == ["Total 9.60"]
 }
@@ -72,7 +72,7 @@ test "a line that's been delivered isn't ticked when it comes back" {
   tab.click("Shopping list")
   tab.click("Select Tension spring")
   tab.click("Put ticked parts on the shelves")
-  order(tab, "Desk lamp", "14")
+  set_first_order(tab, "Desk lamp", "14")
   expect tab.texts(css(".buy"))[0] == "1 pack of 20" and not tab.is_checked("Select Tension spring")
 }
 
@@ -95,7 +95,7 @@ test "a delivery only goes into the workshop that the owner was looking at" {
   (was, now) = each(("[16,5]", "[16,4]"), (`"stock":16`, `"stock":56`), (`,35]`, `,30]`))
 
   tab = order_desk_lamps(5)
-  order(tab, "Wall light", "8")
+  set_first_order(tab, "Wall light", "8")
   tab.click("Shopping list")
   tab.click("Select Tension spring")
   save_elsewhere(tab, was, now, is_heard: false)
@@ -118,7 +118,7 @@ test "a tick for two packs doesn't put seven on the shelf once the order has gro
   tab = open_one_order()
   tab.click("Shopping list")
   tab.click("Select Tension spring")
-  order(tab, "Desk lamp", "40")
+  set_first_order(tab, "Desk lamp", "40")
   expect tab.texts(css(".buy")).has("7 packs of 20")
   expect tab.is_disabled("Put ticked parts on the shelves")
 }
@@ -138,7 +138,7 @@ test "a tick lasts just as long as its line asks for the same thing" {
   tab.click("Select Tension spring")
   tab.click(css(".part .item-link", text: "Tension spring"))
   tab.click("Outline")
-  if field.ends_with("ordered") { edit_order(tab) }
+  if field.ends_with("ordered") { edit_first_order(tab) }
   enter(tab, field, text)
   tab.click("Shopping list")
   expect tab.is_enabled("Put ticked parts on the shelves") == is_same
@@ -165,7 +165,7 @@ test "a tick goes with its line, even while another list is showing" {
   tab.click("Shopping list")
   tab.click("Select Tension spring")
   tab.click("Outline")
-  for number in ["0", "9"] { order(tab, "Desk lamp", number) }
+  for number in ["0", "9"] { set_first_order(tab, "Desk lamp", number) }
   tab.click("Shopping list")
   expect not tab.is_checked("Select Tension spring")
 }
@@ -174,7 +174,7 @@ test "a copied list says so if an empty assembly leaves it incomplete" {
   tab = order_desk_lamps(9)
   tab.click("New product")
   enter(tab, "Product name", "Lantern")
-  order(tab, "Lantern", "1")
+  set_first_order(tab, "Lantern", "1")
   tab.click("Shopping list")
   tab.click("Copy")
   expect tab.copied()
@@ -220,7 +220,7 @@ test "the total and a subtotal each give the whole cost, or say why not" {
     if n < priced { shop.change(jewel, :pack_price(9_999_999.00)) }
   }
 
-  tab = large.open_with(shop)
+  tab = open_with(shop)
   tab.click("Shopping list")
   expect tab.texts(css(".total, .subtotal")) == ["Total {cost}", cost]
 }
@@ -232,7 +232,7 @@ fn shopping_rows(tab: BrowserTab) -> List<Text> {
 }
 
 test "one list serves the whole book, and sending an order leaves it as it was" {
-  tab = large.open_with(four_orders())
+  tab = open_with(four_orders())
   rows: List<Text> = [
     "Screw | 1 pack of 50 | 10 March 2099 | 36 | 20 | 16 | 34 | no price",
     "Shade | 1 pack of 4 | 10 March 2099 | 6 | 4 | 2 | 2 | no price",
@@ -248,7 +248,7 @@ test "one list serves the whole book, and sending an order leaves it as it was" 
 test "each line is needed by the first order that lacks it, unless that's undated" {
   var shop = four_orders()
   set_stock(edit shop, "Shade", 5)
-  tab = large.open_with(shop)
+  tab = open_with(shop)
   expect shopping_rows(tab)[1] == "Shade | 1 pack of 4 |  | 6 | 5 | 1 | 3 | no price"
   tab.click("Copy")
   expect tab.copied()
@@ -256,8 +256,8 @@ test "each line is needed by the first order that lacks it, unless that's undate
 }
 
 test "buying the list makes every order ready" {
-  tab = large.open_with(four_orders())
-  order(tab, "Lamp", "6")
+  tab = open_with(four_orders())
+  set_first_order(tab, "Lamp", "6")
   tab.click("Shopping list")
   tab.click("Download CSV")
   expect tab.downloads()[0].text().lines() == [

@@ -1,9 +1,9 @@
 import json
 import test_tabs { BrowserTab, css, wait }
-import ../large
-import ../reading { saved_text }
 import ../rules/shops { id_of, set_order, set_stock, stools }
 import ../rules/workshop { Workshop }
+import ../testing/opening { open_with }
+import ../testing/stored { saved_text }
 
 with test_tabs
 
@@ -27,7 +27,7 @@ fn stool_parts(tab: BrowserTab) -> List<Text> {
 
 test "six presses on one spot count six Frames, and the card follows" {
   set_time_limit(3m)
-  tab = large.open_with(stools(10))
+  tab = open_with(stools(10))
   (width, height) = each((1366, 768), (390, 844))
   tab.resize(width, height)
   tab.set_frame_rate(10)
@@ -40,7 +40,7 @@ test "six presses on one spot count six Frames, and the card follows" {
 }
 
 test "six presses on one spot in the editor count six Frames" {
-  tab = large.open_with(stools(10))
+  tab = open_with(stools(10))
   tab.resize(1366, 768)
   tab.click("Shelves")
   tab.click("Frame")
@@ -92,7 +92,7 @@ test "wherever a count has + and −, a press moves that count by one, and neith
   set_time_limit(5m)
   (screen, place, is_from_the_end) = (each(Screen.all), each(Place.all), each(false, true))
   var shop = close_run()
-  tab = large.open_with(shop)
+  tab = open_with(shop)
   tab.resize(screen.width, screen.height)
   match place {
     :shelves => tab.click("Shelves")
@@ -128,7 +128,7 @@ test "wherever a count has + and −, a press moves that count by one, and neith
 }
 
 test "a press counts when it also ends some typing that changes the card" {
-  tab = large.open_with(stools(10))
+  tab = open_with(stools(10))
   tab.resize(1366, 768)
   tab.click("Shelves")
   tab.type("Frame on the shelf", "12")

@@ -1,12 +1,11 @@
+import json
 import test_tabs { BrowserTab, css, open_tab }
-import ../large { open_one_order }
-import ../reading {
-  card_total, enter, open_row, order, order_lines, outline_rows, save_elsewhere, saved_text,
-  summary_lines,
-}
 import ../rules/shops { four_orders }
 import ../rules/workshop_file { old_file }
-import ./orders_tab { four_lines, open_orders }
+import ../testing/opening { open_one_order, open_orders }
+import ../testing/reading { card_total, four_lines, order_lines, outline_rows, summary_lines }
+import ../testing/steps { enter, open_row, set_first_order }
+import ../testing/stored { save_elsewhere, saved_text, store_text, store_workshop, unread_text }
 
 with test_tabs
 
@@ -26,7 +25,7 @@ test "starting afresh leaves helpful empty lists, and can be undone" {
 
 test "the example can be kept, with its edits" {
   tab = open_tab("/")
-  order(tab, "Desk lamp", "10")
+  set_first_order(tab, "Desk lamp", "10")
   tab.click("Keep this one")
   tab.reload()
   expect card_total(tab, "Desk lamp") == "15" and not tab.is_visible("Start my own")
@@ -34,7 +33,7 @@ test "the example can be kept, with its edits" {
 
 test "a workshop is saved to a file, and opened in another browser" {
   tab = open_one_order()
-  order(tab, "Desk lamp", "7")
+  set_first_order(tab, "Desk lamp", "7")
   tab.click("Workshop")
   tab.click("Save to a file")
 
@@ -86,7 +85,7 @@ test "a file with a shared or a blank name is refused, and opens once that's men
 
 test "a browser that has already saved a shared name keeps its workshop, and can rename one" {
   tab = open_tab("/")
-  tab.store(:unsent, "nested-parts-list", `{"workshop":` + cart_of("Bolt", "BOLT") + `}`)
+  store_workshop(tab, cart_of("Bolt", "BOLT"))
   tab.reload()
   open_row(tab, "Bolt × 1")
   enter(tab, "Name", "bolt")
@@ -112,11 +111,11 @@ test "the menu asks before it replaces a workshop" {
 
 test "damaged storage is reported, and its text is kept" {
   tab = open_tab("/")
-  tab.store(:unsent, "nested-parts-list", "damaged")
+  store_text(tab, "damaged")
   tab.reload()
   expect tab.has_text(css("main"), "can't be read")
   tab.click("Start my own")
-  expect tab.stored(:unsent, "nested-parts-list.unread") == "damaged"
+  expect unread_text(tab) == "damaged"
 }
 
 test "Start my own asks first, once the example holds the owner's work" {
@@ -136,7 +135,7 @@ test "Start my own asks first, once the example holds the owner's work" {
 
 test "Start my own asks too if the work is another tab's, and hasn't been heard of" {
   tab = open_tab("/")
-  for number in ["8", "7"] { order(tab, "Desk lamp", number) }
+  for number in ["8", "7"] { set_first_order(tab, "Desk lamp", number) }
   save_elsewhere(tab, "Wall light", "Sconce", is_heard: false)
   tab.click("Start my own")
   expect tab.is_visible("Replace this workshop?")
@@ -154,7 +153,7 @@ test "another program's file doesn't empty the workshop" {
 
 fn save_cart_of(first: Str, second: Str) -> BrowserTab {
   tab = open_tab("/")
-  tab.store(:unsent, "nested-parts-list", `{"workshop":` + cart_of(first, second) + `}`)
+  store_workshop(tab, cart_of(first, second))
   tab.click("Workshop")
   tab.click("Save to a file")
   tab
@@ -204,7 +203,7 @@ test "a file with a damaged order changes nothing" {
 test "a workshop from before the book opens with one order, from the browser or from a file" {
   tab = open_one_order()
   if each(true, false) {
-    tab.store(:unsent, "nested-parts-list", `{"workshop":` + old_file + `,"is_example":false}`)
+    store_text(tab, `{"workshop":` + old_file + `,"is_example":false}`)
   } else {
     open_file(tab, old_file)
   }
@@ -216,7 +215,7 @@ test "a workshop from before the book opens with one order, from the browser or 
   expect summary_lines(tab) == ["Screw 1 pack of 50", "Shade 1 pack of 4"]
 
   // Once it's saved again, the old order isn't added a second time.
-  order(tab, "Lamp", "5")
+  set_first_order(tab, "Lamp", "5")
   tab.reload()
   expect card_total(tab, "Lamp") == "5"
 }

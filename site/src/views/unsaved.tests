@@ -1,8 +1,9 @@
 import test_tabs { BrowserTab, css, wait }
-import ../reading { saved_text }
 import ../rules/shops { hotel_then_fair, id_of }
 import ../rules/workshop_file { read_workshop }
-import ./orders_tab { open_orders, shelves }
+import ../testing/opening { open_orders }
+import ../testing/reading { shelves, wants }
+import ../testing/stored { saved_text }
 
 with test_tabs
 
@@ -33,7 +34,7 @@ test "the page says that it can't save until it can, and a file has what's shown
   expect says_unsaved(tab)
   wait(1m)
   send_a_lamp(tab)
-  expect says_unsaved(tab) and tab.texts(css(".wants"))[0] == "Lamp × 4, Sconce × 2"
+  expect says_unsaved(tab) and wants(tab)[0] == "Lamp × 4, Sconce × 2"
 
   tab.click("Workshop")
   tab.click("Save to a file")
@@ -45,7 +46,7 @@ test "the page says that it can't save until it can, and a file has what's shown
   expect not says_unsaved(tab)
   tab.reload()
   expect shelves(tab) == ["0", "0", "2", "16"]
-  expect tab.texts(css(".wants"))[0] == "Lamp × 3, Sconce × 2"
+  expect wants(tab)[0] == "Lamp × 3, Sconce × 2"
 }
 
 fn filed_text(tab: BrowserTab) -> Text {

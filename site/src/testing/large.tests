@@ -1,10 +1,7 @@
-// Workshops that are far larger or deeper than the example, and ways to open the page on one.
-import json
-import test_tabs { BrowserTab, open_tab }
-import ./example
-import ./rules/item { Id }
-import ./rules/shops { set_order }
-import ./rules/workshop { Workshop }
+// Workshops that are far larger or deeper than the example.
+import ../rules/item { Id }
+import ../rules/shops { set_order }
+import ../rules/workshop { Workshop }
 
 // It has 20 products, each made of 5 of 80 assemblies, each made of 10 of 400 parts.
 pub fn catalog() -> Workshop {
@@ -43,29 +40,6 @@ pub fn doubling() -> Workshop {
 
   set_order(edit shop, "Level 25", 1)
   shop
-}
-
-pub fn open_with(shop: Workshop) -> BrowserTab {
-  tab = open_tab("/")
-  tab.store(:unsent, "nested-parts-list", "\{\"workshop\":{json.encode(shop)}}")
-  tab.reload()
-  tab
-}
-
-// Opens the example with all that's ordered on one order, where its products compete for stock.
-pub fn open_one_order() -> BrowserTab {
-  var shop = example.lamp_workshop()
-  for id in shop.orders.map(order => order.id) { shop.delete_order(id) }
-  set_order(edit shop, "Desk lamp", 12)
-  set_order(edit shop, "Wall light", 6)
-  set_order(edit shop, "Triple pendant", 5)
-  tab = open_tab("/")
-  tab.store(
-    :unsent,
-    "nested-parts-list",
-    `{"is_example":true,"workshop":` + json.encode(shop) + "}",
-  )
-  tab
 }
 
 // One product is ordered, and each level holds two of the next.
