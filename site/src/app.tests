@@ -2,7 +2,7 @@ import test_tabs { css, open_tab, role, wait }
 import ./testing/large
 import ./testing/opening { open_one_order, open_with }
 import ./testing/reading { card_total, outline_rows, summary_lines }
-import ./testing/steps { edit_first_order, enter, open_row, set_first_order }
+import ./testing/steps { deliver, edit_first_order, enter, new_product, open_row, set_first_order }
 import ./testing/stored { save_elsewhere, saved_text }
 
 with test_tabs
@@ -34,13 +34,11 @@ test "the keys undo and redo one edit at a time, and a refused edit isn't one" {
 
 test "an item that's added after an Undo doesn't take over the editor" {
   tab = open_tab("/")
-  tab.click("New product")
-  enter(tab, "Product name", "Lantern")
+  new_product(tab, "Lantern")
   expect tab.is_visible(css(".editor"))
   tab.click("Undo")
   other = open_tab("/")
-  other.click("New product")
-  enter(other, "Product name", "Torch")
+  new_product(other, "Torch")
   expect tab.count(css(".product")) == 4 and not tab.is_visible(css(".editor"))
 }
 
@@ -165,8 +163,6 @@ test "edits that there's no room to save can still be undone one at a time, and 
   expect card_total(tab, "Desk lamp") == "20"
   tab.click("Start my own")
   tab.click("Cancel")
-  tab.click("Shopping list")
-  tab.click("Select Tension spring")
-  tab.click("Put ticked parts on the shelves")
+  deliver(tab, ["Tension spring"])
   expect card_total(tab, "Desk lamp") == "20" and not tab.texts(css(".part")).has("Tension spring")
 }

@@ -1,7 +1,7 @@
 import test_tabs { BrowserTab, css, wait }
 import ./rules/shops { short_hotel }
 import ./testing/opening { open_orders, open_shelves }
-import ./testing/steps { enter }
+import ./testing/steps { enter, new_product, pick_from_menu, send }
 import ./testing/stored { save_elsewhere, saved_text, store_text }
 
 with test_tabs
@@ -19,13 +19,10 @@ fn make(tab: BrowserTab, kind: Edit) {
       tab.click("Edit Fair")
       enter(tab, "Name", "Show")
     }
-    :sending => {
-      tab.click("Send Hotel…")
-      tab.type("Lamp going", "1")
-      tab.click("Yes, it's sent")
-    }
-    :starting_over => for button in ["Workshop", "Start an empty one…", "Replace"] {
-      tab.click(button)
+    :sending => send(tab, "Hotel", going: [("Lamp", "1")])
+    :starting_over => {
+      pick_from_menu(tab, "Start an empty one…")
+      tab.click("Replace")
     }
     :undoing => tab.click("Undo")
   }
@@ -34,8 +31,7 @@ fn make(tab: BrowserTab, kind: Edit) {
 // Has a window add a product as a busy one would, to what was saved when it was last idle.
 fn add_while_busy(tab: BrowserTab, last_seen: Str) {
   store_text(tab, last_seen, is_heard: false)
-  tab.click("New product")
-  enter(tab, "Product name", "Torch")
+  new_product(tab, "Torch")
 }
 
 fn tells_of_loss(tab: BrowserTab, whose: Str = "") -> Bool {

@@ -2,7 +2,7 @@ import test_tabs { BrowserTab, css, open_tab }
 import ../rules/workshop { Workshop }
 import ../testing/opening { open_one_order, open_with }
 import ../testing/reading { outline_rows }
-import ../testing/steps { enter, open_row, set_first_order }
+import ../testing/steps { enter, new_product, open_row, set_first_order }
 
 with test_tabs
 
@@ -14,8 +14,7 @@ fn pick(tab: BrowserTab, quantity: Str, typed: Str, choice: Str) {
 
 test "a new product is made from a reused assembly, a new one and a new part" {
   tab = open_one_order()
-  tab.click("New product")
-  enter(tab, "Product name", "Floor lamp")
+  new_product(tab, "Floor lamp")
   expect tab.has_text(css("[aria-label='Floor lamp']"), "Nothing is listed inside it yet")
   set_first_order(tab, "Floor lamp", "2")
   tab.click(css(".product .item-link", text: "Floor lamp"))
@@ -68,8 +67,7 @@ test "a loop isn't offered, and mistakes in the form change nothing" {
 
 test "a product needs a name of its own, and Cancel adds nothing" {
   tab = open_tab("/")
-  tab.click("New product")
-  enter(tab, "Product name", "desk lamp")
+  new_product(tab, "desk lamp")
   expect tab.is_visible("Something else already has that name.")
   tab.type("Product name", "Lantern")
   tab.click("Cancel")
@@ -79,8 +77,7 @@ test "a product needs a name of its own, and Cancel adds nothing" {
 test "the shopping list doesn't call itself complete while an assembly is empty" {
   tab = open_one_order()
   for name in ["Desk lamp", "Wall light", "Triple pendant"] { set_first_order(tab, "{name}", "0") }
-  tab.click("New product")
-  enter(tab, "Product name", "Lantern")
+  new_product(tab, "Lantern")
   set_first_order(tab, "Lantern", "1")
   tab.click("Shopping list")
   expect tab.texts(css(".shopping"))

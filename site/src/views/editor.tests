@@ -1,7 +1,7 @@
 import test_tabs { css, open_tab }
 import ../testing/opening { open_one_order }
 import ../testing/reading { card_total, outline_rows, summary_lines }
-import ../testing/steps { enter, open_row, set_first_order }
+import ../testing/steps { enter, open_row, press_here, set_first_order }
 import ../testing/stored { saved_text }
 
 with test_tabs
@@ -69,8 +69,7 @@ test "on a phone the editor is a sheet, and a tap outside keeps what was typed" 
   expect tab.is_visible(css("dialog .editor"))
   tab.type("Stock", "7")
   tab.point_at(css("dialog"), 20.0, -20.0)
-  tab.pointer_down()
-  tab.pointer_up()
+  press_here(tab)
   expect not tab.is_visible(css(".editor"))
   expect tab.texts(css(".finished"))[0] == "7 already built"
 }

@@ -3,7 +3,7 @@ import ../rules/shops { four_orders }
 import ../rules/workshop { Workshop }
 import ../testing/opening { open_one_order, open_orders, open_with }
 import ../testing/reading { card_total, four_lines, order_lines, outline_rows }
-import ../testing/steps { edit_first_order, enter }
+import ../testing/steps { edit_first_order, enter, new_product }
 import ../testing/stored { save_elsewhere }
 
 with test_tabs
@@ -69,8 +69,7 @@ test "an order that's too large to count is explained, and can be corrected" {
 test "when many parts run out together, the card names three and counts the rest" {
   tab = open_tab("/")
   tab.click("Start my own")
-  tab.click("New product")
-  enter(tab, "Product name", "Stool")
+  new_product(tab, "Stool")
   for part in ["Seat", "Leg", "Rung", "Wedge", "Pad"] { enter(tab, "What to add", part) }
   expect tab.texts(css(".product .first-out")) == ["Runs out first: Seat, Leg, Rung and 2 more"]
 }
@@ -111,8 +110,7 @@ test "a card has the total of all the orders, and counts as if it had the shelve
 
 test "a new product joins no order, and goes without a warning" {
   tab = open_orders(four_orders())
-  tab.click("New product")
-  enter(tab, "Product name", "Torch")
+  new_product(tab, "Torch")
   expect card_total(tab, "Torch") == "0" and order_lines(tab) == four_lines
   tab.click("Delete everywhere")
   expect tab.texts(css(".toast")) == ["Torch is deleted. Undo brings it back. ×"]

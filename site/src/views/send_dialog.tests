@@ -4,26 +4,16 @@ import ../rules/shops { four_orders, id_of, order_id, short_hotel }
 import ../testing/large
 import ../testing/opening { open_orders, open_with }
 import ../testing/reading { card_total, order_lines, shelves, wants }
+import ../testing/steps { deliver, say_yes, send, start_sending }
 import ../testing/stored { saved_text }
 
 with test_tabs
-
-fn enter_for_hotel(tab: BrowserTab, lamps: Str, sconces: Str = "0") {
-  tab.click("Send Hotel…")
-  tab.type("Lamp going", lamps)
-  tab.type("Sconce going", sconces)
-}
-
-fn send_hotel(tab: BrowserTab, lamps: Str, sconces: Str = "0") {
-  enter_for_hotel(tab, lamps, sconces)
-  tab.click("Yes, it's sent")
-}
 
 fn refusal(tab: BrowserTab) -> List<Text> { tab.texts(css("dialog .alert p")) }
 
 test "one lamp comes off its own shelf, and the order keeps its date" {
   tab = open_orders(short_hotel())
-  send_hotel(tab, "1")
+  send(tab, "Hotel", going: [("Lamp", "1"), ("Sconce", "0")])
   expect shelves(tab) == ["0", "3", "4", "20"]
   expect wants(tab) == ["Lamp × 5, Sconce × 2", "Lamp × 1"]
   expect tab.texts(css(".due"))[0] == "Due 10 March 2099" and card_total(tab, "Lamp") == "6"
@@ -33,7 +23,7 @@ test "three lamps leave the shortages as they were, and one Undo brings them bac
   tab = open_orders(short_hotel())
   lines = order_lines(tab)
   expect lines[0] == "Hotel | Short | Lacks: Screw × 16, Shade × 3"
-  send_hotel(tab, "3")
+  send(tab, "Hotel", going: [("Lamp", "3"), ("Sconce", "0")])
   expect shelves(tab) == ["0", "0", "2", "16"] and wants(tab)[0] == "Lamp × 3, Sconce × 2"
   expect order_lines(tab) == lines
   tab.click("Shopping list")
@@ -45,7 +35,7 @@ test "three lamps leave the shortages as they were, and one Undo brings them bac
 
 test "two products go at once, and that outlasts a reload" {
   tab = open_orders(short_hotel())
-  send_hotel(tab, "2", "2")
+  send(tab, "Hotel", going: [("Lamp", "2"), ("Sconce", "2")])
   expect shelves(tab) == ["0", "0", "1", "16"] and wants(tab)[0] == "Lamp × 4"
   tab.reload()
   expect shelves(tab) == ["0", "0", "1", "16"] and wants(tab)[0] == "Lamp × 4"
@@ -54,13 +44,13 @@ test "two products go at once, and that outlasts a reload" {
 test "six lamps are refused with what they lack, and five then go" {
   tab = open_orders(short_hotel())
   before = saved_text(tab)
-  send_hotel(tab, "6")
+  send(tab, "Hotel", going: [("Lamp", "6"), ("Sconce", "0")])
   expect refusal(tab)
     == ["There isn't the stock to make these, so nothing was sent.", "Lacks: Screw × 8, Shade × 1"]
   expect saved_text(tab) == before
   tab.type("Lamp going", "5")
   expect refusal(tab).is_empty()
-  tab.click("Yes, it's sent")
+  say_yes(tab)
   expect shelves(tab) == ["0", "0", "0", "0"] and wants(tab)[0] == "Lamp × 1, Sconce × 2"
 }
 
@@ -68,17 +58,17 @@ test "a wrong number, none of anything and a cancel all change nothing" {
   set_time_limit(2m)
   tab = open_orders(short_hotel())
   before = saved_text(tab)
-  enter_for_hotel(tab, "0", "1")
+  start_sending(tab, "Hotel", going: [("Lamp", "0"), ("Sconce", "1")])
   for wrong in ["7", "-1", "1.5", "lots", "", "1000000000"] {
     tab.type("Lamp going", wrong)
-    tab.click("Yes, it's sent")
+    say_yes(tab)
     expect refusal(tab) == ["For Lamp, enter a whole number from 0 to 6."]
     expect tab.value("Lamp going") == wrong and not tab.screen().contains("isn't valid")
   }
 
   tab.type("Lamp going", "0")
   tab.type("Sconce going", "0")
-  tab.click("Yes, it's sent")
+  say_yes(tab)
   expect refusal(tab) == ["Enter at least 1 of something to send."]
   tab.type("Lamp going", "1")
   tab.click("Cancel")
@@ -87,15 +77,13 @@ test "a wrong number, none of anything and a cancel all change nothing" {
 
 test "an order that goes in two parts leaves the book, and takes what it would have whole" {
   tab = open_orders(short_hotel())
-  tab.click("Shopping list")
-  for part in ["Shade", "Screw"] { tab.click("Select {part}") }
-  tab.click("Put ticked parts on the shelves")
+  deliver(tab, ["Shade", "Screw"])
   tab.click("Orders")
-  send_hotel(tab, "0", "2")
+  send(tab, "Hotel", going: [("Lamp", "0"), ("Sconce", "2")])
   expect shelves(tab) == ["1", "1", "6", "70"]
-  tab.click("Send Hotel…")
+  start_sending(tab, "Hotel")
   expect tab.value("Lamp going") == "6" and tab.count(css("dialog input")) == 1
-  tab.click("Yes, it's sent")
+  say_yes(tab)
   expect order_lines(tab) == ["Fair | Ready"] and shelves(tab) == ["0", "0", "1", "34"]
 }
 
@@ -103,8 +91,11 @@ test "a part that two tabs both say yes to comes off once" {
   set_time_limit(2m)
   (first, second) = (open_orders(short_hotel()), open_tab("/"))
   second.click("Orders")
-  for tab in [first, second] { enter_for_hotel(tab, "3") }
-  for tab in [first, second] { tab.click("Yes, it's sent") }
+  for tab in [first, second] {
+    start_sending(tab, "Hotel", going: [("Lamp", "3"), ("Sconce", "0")])
+  }
+
+  for tab in [first, second] { say_yes(tab) }
   expect second.has_text(css(".toast"), "Another tab has changed the workshop")
   for tab in [first, second] {
     expect shelves(tab) == ["0", "0", "2", "16"] and wants(tab)[0] == "Lamp × 3, Sconce × 2"
@@ -113,9 +104,7 @@ test "a part that two tabs both say yes to comes off once" {
 
 test "a later order can't send what an earlier one holds" {
   tab = open_orders(short_hotel())
-  tab.click("Send Fair…")
-  tab.type("Lamp going", "1")
-  tab.click("Yes, it's sent")
+  send(tab, "Fair", going: [("Lamp", "1")])
   expect refusal(tab) == [
     "There isn't the stock to make these, so nothing was sent. Earlier orders keep their shares.",
     "Lacks: Screw × 8, Shade × 1",
@@ -126,7 +115,7 @@ test "a refusal names an empty assembly too" {
   var shop = short_hotel()
   shop.take_out(id_of(shop, "Arm"), id_of(shop, "Screw"))
   tab = open_orders(shop)
-  send_hotel(tab, "3")
+  send(tab, "Hotel", going: [("Lamp", "3"), ("Sconce", "0")])
   expect refusal(tab)[1..] == ["Held up, since nothing is listed inside: Arm × 1"]
 }
 
@@ -141,9 +130,9 @@ test "an order that isn't counted, or wants nothing, can't be sent" {
 
 test "typing replaces a number, and Enter moves on until it reaches the yes" {
   tab = open_orders(short_hotel())
-  tab.click("Send Hotel…")
+  start_sending(tab, "Hotel")
   for key in ["2", "escape"] { tab.press(key) }
-  tab.click("Send Hotel…")
+  start_sending(tab, "Hotel")
   expect tab.value("Lamp going") == "0"
   for key in ["1", "enter", "2", "enter"] { tab.press(key) }
   expect tab.is_focused("Yes, it's sent") and wants(tab)[0] == "Lamp × 6, Sconce × 2"
@@ -171,9 +160,7 @@ test "a refusal is in sight under twenty products on a phone" {
   set_time_limit(2m)
   tab = open_orders(large.catalog())
   tab.resize(360, 640)
-  tab.click("Send Order…")
-  tab.type("Product 0 going", "1")
-  tab.click("Yes, it's sent")
+  send(tab, "Order", going: [("Product 0", "1")])
   expect refusal(tab)[1..] == ["Lacks: Part 0 × 2, Part 1 × 1"]
   (box, room) = (tab.bounding_box(css("dialog .lacks")), tab.bounding_box(css("dialog")))
   expect box.y >= room.y and box.y + box.height <= room.y + room.height
@@ -181,9 +168,9 @@ test "a refusal is in sight under twenty products on a phone" {
 
 test "a double click on the yes sends once, and doesn't answer the next question" {
   tab = open_orders(short_hotel())
-  enter_for_hotel(tab, "1")
+  start_sending(tab, "Hotel", going: [("Lamp", "1"), ("Sconce", "0")])
   tab.double_click("Yes, it's sent")
-  tab.click("Send Hotel…")
+  start_sending(tab, "Hotel")
   expect tab.is_visible(css("dialog")) and wants(tab)[0] == "Lamp × 5, Sconce × 2"
 }
 
@@ -191,8 +178,6 @@ test "part of a long book's first order goes, and no order lacks more" {
   set_time_limit(2m)
   tab = open_orders(large.busy_catalog(100))
   lacks = tab.texts(css(".lacks"))
-  tab.click("Send Customer 0…")
-  tab.type("Product 7 going", "1")
-  tab.click("Yes, it's sent")
+  send(tab, "Customer 0", going: [("Product 7", "1")])
   expect wants(tab)[0] == "Product 0 × 1, Product 14 × 1" and tab.texts(css(".lacks")) == lacks
 }

@@ -3,7 +3,9 @@ import ../rules/shops { four_orders, set_order, set_stock }
 import ../rules/workshop { Workshop }
 import ../testing/opening { open_one_order, open_with }
 import ../testing/reading { order_lines, summary_lines }
-import ../testing/steps { edit_first_order, enter, open_row, set_first_order }
+import ../testing/steps {
+  deliver, edit_first_order, enter, new_product, open_row, send, set_first_order,
+}
 import ../testing/stored { save_elsewhere, saved_text }
 
 with test_tabs
@@ -69,9 +71,7 @@ test "ticked parts go on the shelves in whole packs, once" {
 
 test "a line that's been delivered isn't ticked when it comes back" {
   tab = order_desk_lamps(9)
-  tab.click("Shopping list")
-  tab.click("Select Tension spring")
-  tab.click("Put ticked parts on the shelves")
+  deliver(tab, ["Tension spring"])
   set_first_order(tab, "Desk lamp", "14")
   expect tab.texts(css(".buy"))[0] == "1 pack of 20" and not tab.is_checked("Select Tension spring")
 }
@@ -172,8 +172,7 @@ test "a tick goes with its line, even while another list is showing" {
 
 test "a copied list says so if an empty assembly leaves it incomplete" {
   tab = order_desk_lamps(9)
-  tab.click("New product")
-  enter(tab, "Product name", "Lantern")
+  new_product(tab, "Lantern")
   set_first_order(tab, "Lantern", "1")
   tab.click("Shopping list")
   tab.click("Copy")
@@ -239,8 +238,7 @@ test "one list serves the whole book, and sending an order leaves it as it was" 
   ]
   expect shopping_rows(tab) == rows
   tab.click("Orders")
-  tab.click("Send Hotel…")
-  tab.click("Yes, it's sent")
+  send(tab, "Hotel")
   expect shopping_rows(tab)
     == [rows[0].replace("36 | 20", "20 | 4"), rows[1].replace("6 | 4", "4 | 2")]
 }
@@ -265,9 +263,7 @@ test "buying the list makes every order ready" {
     "Any supplier,Screw,,40,50,1,,2099-03-01",
     "Any supplier,Shade,,5,4,2,,2099-03-01",
   ]
-  for target in ["Select Screw", "Select Shade", "Put ticked parts on the shelves", "Orders"] {
-    tab.click(target)
-  }
-
+  deliver(tab, ["Screw", "Shade"])
+  tab.click("Orders")
   expect order_lines(tab) == ["Cafe | Ready", "Hotel | Ready", "School | Ready", "Fair | Ready"]
 }

@@ -3,15 +3,10 @@ import test_tabs { BrowserTab, css, wait }
 import ../rules/shops { id_of, set_order, set_stock, stools }
 import ../rules/workshop { Workshop }
 import ../testing/opening { open_with }
+import ../testing/steps { press_here }
 import ../testing/stored { saved_text }
 
 with test_tabs
-
-// Presses wherever the pointer is, whatever has come to be under it.
-fn press_here(tab: BrowserTab) {
-  tab.pointer_down()
-  tab.pointer_up()
-}
 
 fn press_six_times(tab: BrowserTab, button: Str, down: F64) {
   tab.point_at(button, 13.0, down)

@@ -1,10 +1,13 @@
 import json
-import test_tabs { BrowserTab, css, open_tab }
+import test_tabs { BrowserTab, css, open_tab, wait }
 import ../rules/shops { four_orders }
 import ../rules/workshop_file { old_file }
 import ../testing/opening { open_one_order, open_orders }
 import ../testing/reading { card_total, four_lines, order_lines, outline_rows, summary_lines }
-import ../testing/steps { enter, open_row, set_first_order }
+import ../testing/steps {
+  download_workshop, enter, give_file, new_product, open_file, open_row, pick_from_menu,
+  set_first_order,
+}
 import ../testing/stored { save_elsewhere, saved_text, store_text, store_workshop, unread_text }
 
 with test_tabs
@@ -34,23 +37,14 @@ test "the example can be kept, with its edits" {
 test "a workshop is saved to a file, and opened in another browser" {
   tab = open_one_order()
   set_first_order(tab, "Desk lamp", "7")
-  tab.click("Workshop")
-  tab.click("Save to a file")
-
   other = open_tab("/", browser: "laptop")
-  other.click("Workshop")
-  other.click("Open a file…")
-  other.add_file("lamps.json", "application/json", tab.downloads()[0].body)
-  other.drop_files(css(".drop-zone"), ["lamps.json"])
+  open_file(other, download_workshop(tab), is_dropped: true)
   expect card_total(other, "Desk lamp") == "7" and outline_rows(other) == outline_rows(tab)
 }
 
 test "a file that isn't a workshop changes nothing" {
   tab = open_tab("/")
-  tab.click("Workshop")
-  tab.click("Open a file…")
-  tab.add_file("other.json", "application/json", `{"birds":[]}`.bytes)
-  tab.drop_files(css(".drop-zone"), ["other.json"])
+  open_file(tab, `{"birds":[]}`, is_dropped: true)
   expect tab.has_text(css("dialog"), "That isn't a workshop")
   tab.click("Cancel")
   expect tab.count(css(".product")) == 3
@@ -66,20 +60,17 @@ fn cart_of(first: Str, second: Str) -> Text {
 
 test "a file with a shared or a blank name is refused, and opens once that's mended" {
   tab = open_tab("/")
-  tab.click("Workshop")
-  tab.click("Open a file…")
+  pick_from_menu(tab, "Open a file…")
   for (name, why) in [
     ("Bolt", "Two items in that file are named “Bolt”"),
     ("", "An item in that file has no name"),
   ] {
-    tab.add_file("cart{name}.json", "application/json", cart_of("Bolt", name).bytes)
-    tab.drop_files(css(".drop-zone"), ["cart{name}.json"])
+    give_file(tab, cart_of("Bolt", name), is_dropped: true)
     expect tab.texts(css("dialog .alert")) == ["{why}, so nothing was changed."]
     expect tab.count(css(".product")) == 3
   }
 
-  tab.add_file("mended.json", "application/json", cart_of("Bolt", "Nut").bytes)
-  tab.drop_files(css(".drop-zone"), ["mended.json"])
+  give_file(tab, cart_of("Bolt", "Nut"), is_dropped: true)
   expect summary_lines(tab) == ["Bolt 1", "Nut 1"]
 }
 
@@ -97,13 +88,11 @@ test "a browser that has already saved a shared name keeps its workshop, and can
 
 test "the menu asks before it replaces a workshop" {
   tab = open_tab("/")
-  tab.click("Workshop")
-  tab.click("Start an empty one…")
+  pick_from_menu(tab, "Start an empty one…")
   tab.click("Cancel")
   expect tab.count(css(".product")) == 3
   for (choice, products) in [("Start an empty one…", 0), ("Load the example…", 3)] {
-    tab.click("Workshop")
-    tab.click(choice)
+    pick_from_menu(tab, choice)
     tab.click("Replace")
     expect tab.count(css(".product")) == products
   }
@@ -120,8 +109,7 @@ test "damaged storage is reported, and its text is kept" {
 
 test "Start my own asks first, once the example holds the owner's work" {
   tab = open_tab("/")
-  tab.click("New product")
-  enter(tab, "Product name", "Stool")
+  new_product(tab, "Stool")
   tab.reload()
   tab.click("Start my own")
   expect tab.count(css(".product")) == 4
@@ -143,10 +131,7 @@ test "Start my own asks too if the work is another tab's, and hasn't been heard 
 
 test "another program's file doesn't empty the workshop" {
   tab = open_tab("/")
-  tab.click("Workshop")
-  tab.click("Open a file…")
-  tab.add_file("basket.json", "application/json", `{"customer":"Ada","items":[]}`.bytes)
-  tab.type("Choose a file", "basket.json")
+  open_file(tab, `{"customer":"Ada","items":[]}`)
   expect tab.count(css(".product")) == 3
   expect tab.has_text(css("dialog"), "That isn't a workshop")
 }
@@ -154,8 +139,7 @@ test "another program's file doesn't empty the workshop" {
 fn save_cart_of(first: Str, second: Str) -> BrowserTab {
   tab = open_tab("/")
   store_workshop(tab, cart_of(first, second))
-  tab.click("Workshop")
-  tab.click("Save to a file")
+  download_workshop(tab)
   tab
 }
 
@@ -169,25 +153,13 @@ test "saving a workshop that has a shared name warns that the file won't open" {
 test "a saved file opens in another browser, unless there was a warning" {
   tab = save_cart_of("Bolt", each("Nut", "Écrou", " bolt", "", " "))
   other = open_tab("/", browser: "laptop")
-  other.click("Workshop")
-  other.click("Open a file…")
-  other.add_file("cart.json", "application/json", tab.downloads()[0].body)
-  other.type("Choose a file", "cart.json")
+  open_file(other, tab.downloads()[0].text())
   expect (other.texts(css(".product h3")) == ["Cart"]) == (tab.count(css(".toast")) == 0)
-}
-
-fn open_file(tab: BrowserTab, text: Str) {
-  tab.click("Workshop")
-  tab.click("Open a file…")
-  tab.add_file("workshop.json", "application/json", text.bytes)
-  tab.type("Choose a file", "workshop.json")
 }
 
 test "the book is saved to a file, and opened in another browser" {
   (tab, other) = (open_orders(four_orders()), open_tab("/", browser: "laptop"))
-  tab.click("Workshop")
-  tab.click("Save to a file")
-  open_file(other, tab.downloads()[0].text())
+  open_file(other, download_workshop(tab))
   other.click("Orders")
   expect order_lines(other) == four_lines and saved_text(other).contains(json.encode(four_orders()))
 }
@@ -222,8 +194,7 @@ test "a workshop from before the book opens with one order, from the browser or 
 
 test "saving again doesn't repeat a warning that's still showing" {
   tab = save_cart_of("Bolt", "BOLT")
-  test_tabs.wait(1m)
-  tab.click("Workshop")
-  tab.click("Save to a file")
+  wait(1m)
+  download_workshop(tab)
   expect tab.downloads().size == 2 and tab.count(css(".toast")) == 1
 }

@@ -3,15 +3,10 @@ import ../rules/shops { hotel_then_fair, id_of }
 import ../rules/workshop_file { read_workshop }
 import ../testing/opening { open_orders }
 import ../testing/reading { shelves, wants }
+import ../testing/steps { download_workshop, press_here, send, start_sending }
 import ../testing/stored { saved_text }
 
 with test_tabs
-
-fn send_a_lamp(tab: BrowserTab) {
-  tab.click("Send Hotel…")
-  tab.type("Lamp going", "1")
-  tab.click("Yes, it's sent")
-}
 
 fn dismiss_all(tab: BrowserTab) {
   for button in [css("button", text: "Dismiss"), css(".toast:last-of-type button")] {
@@ -29,30 +24,22 @@ test "the page says that it can't save until it can, and a file has what's shown
   tab.resize(390, 600)
   tab.set_frame_rate(1)
   tab.set_storage_full(true)
-  send_a_lamp(tab)
+  send(tab, "Hotel", going: [("Lamp", "1")])
   dismiss_all(tab)
   expect says_unsaved(tab)
   wait(1m)
-  send_a_lamp(tab)
+  send(tab, "Hotel", going: [("Lamp", "1")])
   expect says_unsaved(tab) and wants(tab)[0] == "Lamp × 4, Sconce × 2"
 
-  tab.click("Workshop")
-  tab.click("Save to a file")
-  filed = read_workshop(tab.downloads()[0].text())
+  filed = read_workshop(download_workshop(tab))
   expect says_unsaved(tab) and filed.orders[0].quantity(id_of(filed, "Lamp")) == 4
 
   tab.set_storage_full(false)
-  send_a_lamp(tab)
+  send(tab, "Hotel", going: [("Lamp", "1")])
   expect not says_unsaved(tab)
   tab.reload()
   expect shelves(tab) == ["0", "0", "2", "16"]
   expect wants(tab)[0] == "Lamp × 3, Sconce × 2"
-}
-
-fn filed_text(tab: BrowserTab) -> Text {
-  tab.click("Workshop")
-  tab.click("Save to a file")
-  tab.downloads().last()?.text() else panic("nothing was downloaded")
 }
 
 type Step = count | send | undo | redo
@@ -62,7 +49,7 @@ fn take_step(tab: BrowserTab, step: Step) {
     :count => for button in ["Shelves", "Screw on the shelf, one more", "Orders"] {
       tab.click(button)
     }
-    :send => send_a_lamp(tab)
+    :send => send(tab, "Hotel", going: [("Lamp", "1")])
     :undo => tab.click("Undo")
     :redo => tab.click("Redo")
   }
@@ -77,7 +64,7 @@ test "whatever is done, the page says that it isn't saved just when what's shown
     tab.set_storage_full(is_full)
     take_step(tab, step)
     dismiss_all(tab)
-    is_saved = saved_text(tab).contains(filed_text(tab))
+    is_saved = saved_text(tab).contains(download_workshop(tab))
     expect is_saved or says_unsaved(tab)
     expect is_full or (is_saved and not says_unsaved(tab))
   }
@@ -91,11 +78,11 @@ test "wherever the owner is working, the notice is in sight and offers the file"
   (width, height) = each((320, 500), (1366, 500))
   tab.resize(width, height)
   tab.set_storage_full(true)
-  send_a_lamp(tab)
+  send(tab, "Hotel", going: [("Lamp", "1")])
   match each(Spot.all) {
     :end_of_the_page => tab.scroll_by("Edit Fair", 0.0, 2000.0)
     :editor => tab.click("Edit Fair")
-    :send_dialog => tab.click("Send Hotel…")
+    :send_dialog => start_sending(tab, "Hotel")
   }
 
   notice = css("[role=alert]", showing: "couldn't be saved")
@@ -126,8 +113,7 @@ test "the notice doesn't come between the pointer and a + at the foot of the win
   tab.set_storage_full(true)
   tab.point_at(button, 13.0, 13.0)
   for _ in 0..3 {
-    tab.pointer_down()
-    tab.pointer_up()
+    press_here(tab)
     wait(300ms)
   }
 
