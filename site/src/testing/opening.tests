@@ -4,6 +4,7 @@ import test_tabs { BrowserTab, open_tab }
 import ../example
 import ../rules/shops { set_order }
 import ../rules/workshop { Workshop }
+import ./steps { edit_first_order, enter }
 import ./stored { store_text, store_workshop }
 
 pub fn open_with(shop: Workshop) -> BrowserTab {
@@ -35,5 +36,16 @@ pub fn open_one_order() -> BrowserTab {
   set_order(edit shop, "Triple pendant", 5)
   tab = open_tab("/")
   store_text(tab, `{"is_example":true,"workshop":` + json.encode(shop) + "}")
+  tab
+}
+
+// The same, with only desk lamps on that order.
+pub fn open_desk_lamps(number: Int) -> BrowserTab {
+  tab = open_one_order()
+  edit_first_order(tab)
+  enter(tab, "Desk lamp ordered", "{number}")
+  enter(tab, "Wall light ordered", "0")
+  enter(tab, "Triple pendant ordered", "0")
+  tab.click("Close the editor")
   tab
 }

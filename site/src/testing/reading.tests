@@ -40,3 +40,8 @@ pub fn shelves(tab: BrowserTab) -> List<Text> {
   tab.click("Orders")
   stock
 }
+
+// Whether a warning says that an edit was saved over, and has the words `whose` in it.
+pub fn tells_of_loss(tab: BrowserTab, whose: Str = "") -> Bool {
+  tab.texts(css(".toast")).any(it => it.contains("wasn't kept") and it.contains(whose))
+}

@@ -74,16 +74,6 @@ test "a product needs a name of its own, and Cancel adds nothing" {
   expect tab.count(css(".product")) == 3
 }
 
-test "the shopping list doesn't call itself complete while an assembly is empty" {
-  tab = open_one_order()
-  for name in ["Desk lamp", "Wall light", "Triple pendant"] { set_first_order(tab, "{name}", "0") }
-  new_product(tab, "Lantern")
-  set_first_order(tab, "Lantern", "1")
-  tab.click("Shopping list")
-  expect tab.texts(css(".shopping"))
-    == ["This list isn't complete, since nothing is listed inside: Lantern."]
-}
-
 test "a double click takes out one line, though the next slides under the pointer" {
   tab = open_one_order()
   open_row(tab, "Swing arm × 2")

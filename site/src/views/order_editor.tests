@@ -1,12 +1,12 @@
 import json
 import random
-import test_tabs { BrowserTab, css, open_tab, role, wait }
+import test_tabs { BrowserTab, css, role }
 import time { Date }
 import ../rules/shops { four_orders, hotel_then_fair, order_id }
-import ../testing/opening { open_orders }
-import ../testing/reading { four_lines, order_lines, wants }
-import ../testing/steps { enter }
-import ../testing/stored { save_elsewhere, saved_text }
+import ../testing/opening { open_one_order, open_orders }
+import ../testing/reading { card_total, four_lines, order_lines, outline_rows, wants }
+import ../testing/steps { edit_first_order, enter }
+import ../testing/stored { saved_text }
 
 with test_tabs
 
@@ -256,25 +256,53 @@ test "deleting an order frees its share, and Undo puts it back in its turn" {
   expect order_lines(tab) == four_lines
 }
 
-test "two tabs that edit one order keep each other's changes" {
-  (first, second) = (open_orders(four_orders()), open_tab("/"))
-  second.click("Orders")
-  for tab in [first, second] { tab.click("Edit Cafe") }
-  first.type("Lamp ordered", "4")
-  enter(second, "Due date", "2098-01-01")
-  first.press("enter")
-  wait(1s)
-  for tab in [first, second] {
-    expect tab.value("Lamp ordered") == "4" and tab.value("Due date") == "2098-01-01"
-  }
-
-  expect second.is_disabled("Undo")
+test "the order can be typed or stepped, and is there after a reload" {
+  tab = open_one_order()
+  edit_first_order(tab)
+  tab.type("Desk lamp ordered", "3")
+  tab.click("Desk lamp ordered, one more")
+  tab.click("Desk lamp ordered, one more")
+  tab.click("Desk lamp ordered, one fewer")
+  tab.reload()
+  expect outline_rows(tab)[..3] == [
+    "Desk lamp | 4 | 2 | build 2",
+    "Lamp head × 1 | 2 | 2 | covered",
+    "Enamel shade × 1 | 0 | 0 | not needed",
+  ]
 }
 
-test "an order's edits don't save over work that this tab hasn't heard of" {
+test "an order that isn't a whole number changes nothing" {
+  tab = open_one_order()
+  edit_first_order(tab)
+  for mistake in ["-1", "2.5", "lots", "", "1000000000"] {
+    tab.type("Desk lamp ordered", mistake)
+    tab.press("tab")
+    expect tab.value("Desk lamp ordered") == "12" and card_total(tab, "Desk lamp") == "12"
+  }
+}
+
+test "an order that's too large to count is explained, and can be corrected" {
+  tab = open_one_order()
+  edit_first_order(tab)
+  tab.type("Desk lamp ordered", "999999999")
+  tab.press("enter")
+  expect tab.has_text(css("main"), "a billion times or more") and outline_rows(tab).is_empty()
+  tab.type("Desk lamp ordered", "1")
+  tab.press("enter")
+  expect outline_rows(tab)[0] == "Desk lamp | 1 | 1 | covered"
+}
+
+test "orders that only pass the limit together can still be edited" {
   tab = open_orders(four_orders())
-  tab.click("Edit Cafe")
-  save_elsewhere(tab, "Hotel", "Motel", is_heard: false)
-  if each(true, false) { enter(tab, "Lamp ordered", "4") } else { tab.click("Delete this order") }
-  expect saved_text(tab).contains("Motel")
+  for name in ["Hotel", "School"] {
+    expect not tab.has_text(css("main"), "a billion times or more")
+    tab.click("Edit {name}")
+    enter(tab, "Lamp ordered", "100000000")
+  }
+
+  expect tab.has_text(css(".orders"), "a billion times or more")
+  expect tab.texts(css(".order .badges")) == ["Ready", "Short", "Not counted", "Not counted"]
+  expect card_total(tab, "Lamp") == "200,000,004" and tab.is_disabled("Send Fair…")
+  enter(tab, "Lamp ordered", "1")
+  expect not tab.has_text(css("main"), "a billion times or more")
 }

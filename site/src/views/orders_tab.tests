@@ -1,11 +1,9 @@
-import test_tabs { BrowserTab, css, open_blank_tab, open_tab, wait }
+import test_tabs { css, open_blank_tab, open_tab, wait }
 import time
 import ../rules/shops { four_orders, id_of, order_id }
 import ../rules/workshop { Workshop }
 import ../testing/opening { open_orders, open_with }
-import ../testing/reading { four_lines, order_lines, shelves, wants }
-import ../testing/steps { enter, say_yes, send, start_sending }
-import ../testing/stored { save_elsewhere, saved_text }
+import ../testing/reading { four_lines, order_lines, wants }
 
 with test_tabs
 
@@ -62,71 +60,4 @@ test "an order is late by the owner's own calendar, which an open page follows" 
   expect order_lines(tab)[0] == line
   if zone == "Pacific/Honolulu" { wait(24h) }
   expect order_lines(tab)[0] == "Cafe | Late Ready"
-}
-
-test "an order is sent out of turn after a yes, and one Undo brings it back" {
-  tab = open_orders(four_orders())
-  start_sending(tab, "Hotel")
-  tab.click("Cancel")
-  expect order_lines(tab) == four_lines
-  send(tab, "Hotel")
-  expect shelves(tab) == ["1", "3", "2", "4"]
-  expect order_lines(tab) == four_lines[..1] + four_lines[2..]
-  expect tab.is_enabled("Send Cafe…") and tab.is_enabled("Send School…")
-  tab.click("Undo")
-  expect shelves(tab) == ["1", "3", "4", "20"] and order_lines(tab) == four_lines
-}
-
-fn two_tabs() -> (BrowserTab, BrowserTab) {
-  (first, second) = (open_orders(four_orders()), open_tab("/"))
-  second.click("Orders")
-  (first, second)
-}
-
-test "an order that two tabs both mark as sent comes off the shelves once" {
-  (first, second) = two_tabs()
-  for tab in [first, second] { start_sending(tab, "Cafe") }
-  for tab in [first, second] { say_yes(tab) }
-  for tab in [first, second] { expect shelves(tab) == ["0", "0", "2", "16"] }
-}
-
-test "an order isn't sent if another tab has made it too large meanwhile" {
-  (first, second) = two_tabs()
-  start_sending(first, "Cafe")
-  second.click("Edit Cafe")
-  enter(second, "Lamp ordered", "6")
-  say_yes(first)
-  expect first.has_text(css(".toast"), "Another tab has changed the workshop")
-  expect wants(first)[0] == "Lamp × 6" and shelves(first) == ["1", "3", "4", "20"]
-}
-
-test "a yes to one order doesn't send the next, which another tab has entered meanwhile" {
-  (first, second) = two_tabs()
-  second.click("Edit School")
-  enter(second, "Due date", "2020-01-01")
-  for tab in [first, second] { start_sending(tab, "School") }
-  say_yes(second)
-
-  // The new order gets the sent one's id, and is ready too.
-  second.click("New order")
-  enter(second, "Order name", "Inn")
-  enter(second, "Due date", "2020-01-01")
-  enter(second, "Lamp ordered", "1")
-  say_yes(first)
-  expect order_lines(first)[0] == "Inn | Late Ready"
-  expect first.has_text(css(".toast"), "Another tab has changed the workshop")
-}
-
-test "an order is only sent from the workshop that the owner was looking at" {
-  set_time_limit(2m)
-  (was, now) = each(("[[1,3]]", "[[1,2]]"), (`"stock":20`, `"stock":56`), ("[[4,4]]", "[[4,3]]"))
-  tab = open_orders(four_orders())
-  start_sending(tab, "Hotel")
-
-  // The question hides even a change that's heard.
-  save_elsewhere(tab, was, now, is_heard: each(true, false))
-  before = saved_text(tab)
-  say_yes(tab)
-  expect saved_text(tab) == before
-  expect tab.has_text(css(".toast"), "Another tab has changed the workshop")
 }

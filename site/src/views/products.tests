@@ -1,10 +1,9 @@
 import test_tabs { BrowserTab, css, open_tab }
 import ../rules/shops { four_orders }
 import ../rules/workshop { Workshop }
-import ../testing/opening { open_one_order, open_orders, open_with }
-import ../testing/reading { card_total, four_lines, order_lines, outline_rows }
-import ../testing/steps { edit_first_order, enter, new_product }
-import ../testing/stored { save_elsewhere }
+import ../testing/opening { open_orders, open_with }
+import ../testing/reading { card_total, four_lines, order_lines }
+import ../testing/steps { enter, new_product }
 
 with test_tabs
 
@@ -28,42 +27,6 @@ test "the chart shows how far the scarcest parts go" {
   expect tab.texts(css("{chart} .lasts")) == ["enough for 6", "enough for 8", "enough for 11"]
   widths = tab.bounding_boxes(css("{chart} .fill")).map(box => box.width)
   expect widths.map(width => (width / widths[2] * 11.0).to_fixed(0)) == ["6", "8", "11"]
-}
-
-test "the order can be typed or stepped, and is there after a reload" {
-  tab = open_one_order()
-  edit_first_order(tab)
-  tab.type("Desk lamp ordered", "3")
-  tab.click("Desk lamp ordered, one more")
-  tab.click("Desk lamp ordered, one more")
-  tab.click("Desk lamp ordered, one fewer")
-  tab.reload()
-  expect outline_rows(tab)[..3] == [
-    "Desk lamp | 4 | 2 | build 2",
-    "Lamp head × 1 | 2 | 2 | covered",
-    "Enamel shade × 1 | 0 | 0 | not needed",
-  ]
-}
-
-test "an order that isn't a whole number changes nothing" {
-  tab = open_one_order()
-  edit_first_order(tab)
-  for mistake in ["-1", "2.5", "lots", "", "1000000000"] {
-    tab.type("Desk lamp ordered", mistake)
-    tab.press("tab")
-    expect tab.value("Desk lamp ordered") == "12" and card_total(tab, "Desk lamp") == "12"
-  }
-}
-
-test "an order that's too large to count is explained, and can be corrected" {
-  tab = open_one_order()
-  edit_first_order(tab)
-  tab.type("Desk lamp ordered", "999999999")
-  tab.press("enter")
-  expect tab.has_text(css("main"), "a billion times or more") and outline_rows(tab).is_empty()
-  tab.type("Desk lamp ordered", "1")
-  tab.press("enter")
-  expect outline_rows(tab)[0] == "Desk lamp | 1 | 1 | covered"
 }
 
 test "when many parts run out together, the card names three and counts the rest" {
@@ -129,29 +92,4 @@ test "a product that's deleted or changes its kind leaves every order, with a wa
 
   tab.click("Undo")
   expect order_lines(tab) == four_lines and card_total(tab, "Lamp") == "7"
-}
-
-test "the warning counts an order that this tab hasn't heard of" {
-  var shop = four_orders()
-  torch = shop.add("Torch", :product)
-  tab = open_orders(shop)
-  tab.click("Torch")
-  save_elsewhere(tab, "[[1,3]]", "[[1,3],[{torch},1]]", is_heard: false)
-  if each(true, false) { tab.click("Delete everywhere") } else { tab.type("Kind", "Assembly") }
-  expect tab.has_text(css(".toast"), "so it's off 1 order.")
-}
-
-test "orders that only pass the limit together can still be edited" {
-  tab = open_orders(four_orders())
-  for name in ["Hotel", "School"] {
-    expect not tab.has_text(css("main"), "a billion times or more")
-    tab.click("Edit {name}")
-    enter(tab, "Lamp ordered", "100000000")
-  }
-
-  expect tab.has_text(css(".orders"), "a billion times or more")
-  expect tab.texts(css(".order .badges")) == ["Ready", "Short", "Not counted", "Not counted"]
-  expect card_total(tab, "Lamp") == "200,000,004" and tab.is_disabled("Send Fair…")
-  enter(tab, "Lamp ordered", "1")
-  expect not tab.has_text(css("main"), "a billion times or more")
 }

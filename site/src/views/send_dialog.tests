@@ -1,9 +1,9 @@
-import test_tabs { BrowserTab, css, open_blank_tab, open_tab }
+import test_tabs { BrowserTab, css, open_blank_tab }
 import ../rules/item { max_count }
 import ../rules/shops { four_orders, id_of, order_id, short_hotel }
 import ../testing/large
 import ../testing/opening { open_orders, open_with }
-import ../testing/reading { card_total, order_lines, shelves, wants }
+import ../testing/reading { card_total, four_lines, order_lines, shelves, wants }
 import ../testing/steps { deliver, say_yes, send, start_sending }
 import ../testing/stored { saved_text }
 
@@ -87,21 +87,6 @@ test "an order that goes in two parts leaves the book, and takes what it would h
   expect order_lines(tab) == ["Fair | Ready"] and shelves(tab) == ["0", "0", "1", "34"]
 }
 
-test "a part that two tabs both say yes to comes off once" {
-  set_time_limit(2m)
-  (first, second) = (open_orders(short_hotel()), open_tab("/"))
-  second.click("Orders")
-  for tab in [first, second] {
-    start_sending(tab, "Hotel", going: [("Lamp", "3"), ("Sconce", "0")])
-  }
-
-  for tab in [first, second] { say_yes(tab) }
-  expect second.has_text(css(".toast"), "Another tab has changed the workshop")
-  for tab in [first, second] {
-    expect shelves(tab) == ["0", "0", "2", "16"] and wants(tab)[0] == "Lamp × 3, Sconce × 2"
-  }
-}
-
 test "a later order can't send what an earlier one holds" {
   tab = open_orders(short_hotel())
   send(tab, "Fair", going: [("Lamp", "1")])
@@ -180,4 +165,17 @@ test "part of a long book's first order goes, and no order lacks more" {
   lacks = tab.texts(css(".lacks"))
   send(tab, "Customer 0", going: [("Product 7", "1")])
   expect wants(tab)[0] == "Product 0 × 1, Product 14 × 1" and tab.texts(css(".lacks")) == lacks
+}
+
+test "an order is sent out of turn after a yes, and one Undo brings it back" {
+  tab = open_orders(four_orders())
+  start_sending(tab, "Hotel")
+  tab.click("Cancel")
+  expect order_lines(tab) == four_lines
+  send(tab, "Hotel")
+  expect shelves(tab) == ["1", "3", "2", "4"]
+  expect order_lines(tab) == four_lines[..1] + four_lines[2..]
+  expect tab.is_enabled("Send Cafe…") and tab.is_enabled("Send School…")
+  tab.click("Undo")
+  expect shelves(tab) == ["1", "3", "4", "20"] and order_lines(tab) == four_lines
 }

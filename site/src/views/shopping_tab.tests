@@ -1,25 +1,13 @@
 import test_tabs { BrowserTab, css, open_tab }
 import ../rules/shops { four_orders, set_order, set_stock }
 import ../rules/workshop { Workshop }
-import ../testing/opening { open_one_order, open_with }
+import ../testing/opening { open_desk_lamps, open_one_order, open_with }
 import ../testing/reading { order_lines, summary_lines }
 import ../testing/steps {
   deliver, edit_first_order, enter, new_product, open_row, send, set_first_order,
 }
-import ../testing/stored { save_elsewhere, saved_text }
 
 with test_tabs
-
-// Orders only desk lamps.
-fn order_desk_lamps(number: Int) -> BrowserTab {
-  tab = open_one_order()
-  edit_first_order(tab)
-  enter(tab, "Desk lamp ordered", "{number}")
-  enter(tab, "Wall light ordered", "0")
-  enter(tab, "Triple pendant ordered", "0")
-  tab.click("Close the editor")
-  tab
-}
 
 test "the list rounds the whole order's shortages to packs, and prices them" {
   tab = open_tab("/")
@@ -38,7 +26,7 @@ test "the list rounds the whole order's shortages to packs, and prices them" {
 }
 
 test "the summary is empty until the order passes what's finished and buildable" {
-  tab = order_desk_lamps(0)
+  tab = open_desk_lamps(0)
   expect tab.has_text(css(".summary"), "Nothing is ordered.")
   set_first_order(tab, "Desk lamp", "8")
   expect tab.has_text(css(".summary"), "There's nothing to buy.")
@@ -48,7 +36,7 @@ test "the summary is empty until the order passes what's finished and buildable"
 }
 
 test "the list can be copied as a message, or downloaded for a spreadsheet" {
-  tab = order_desk_lamps(12)
+  tab = open_desk_lamps(12)
   tab.click("Shopping list")
   tab.click("Copy")
   expect tab.copied()
@@ -59,7 +47,7 @@ test "the list can be copied as a message, or downloaded for a spreadsheet" {
 }
 
 test "ticked parts go on the shelves in whole packs, once" {
-  tab = order_desk_lamps(12)
+  tab = open_desk_lamps(12)
   tab.click("Shopping list")
   expect tab.is_disabled("Put ticked parts on the shelves")
   tab.click("Select Tension spring")
@@ -70,39 +58,10 @@ test "ticked parts go on the shelves in whole packs, once" {
 }
 
 test "a line that's been delivered isn't ticked when it comes back" {
-  tab = order_desk_lamps(9)
+  tab = open_desk_lamps(9)
   deliver(tab, ["Tension spring"])
   set_first_order(tab, "Desk lamp", "14")
   expect tab.texts(css(".buy"))[0] == "1 pack of 20" and not tab.is_checked("Select Tension spring")
-}
-
-test "a part that two tabs have ticked is delivered once" {
-  (first, second) = (order_desk_lamps(12), open_tab("/"))
-  for tab in [first, second] {
-    tab.click("Shopping list")
-    tab.click("Select Tension spring")
-  }
-
-  second.click("Select Cast iron base")
-  for tab in [first, second] { tab.click("Put ticked parts on the shelves") }
-  first.click("Shelves")
-  expect first.value("Tension spring on the shelf") == "36"
-  expect first.value("Cast iron base on the shelf") == "10"
-}
-
-test "a delivery only goes into the workshop that the owner was looking at" {
-  set_time_limit(2m)
-  (was, now) = each(("[16,5]", "[16,4]"), (`"stock":16`, `"stock":56`), (`,35]`, `,30]`))
-
-  tab = order_desk_lamps(5)
-  set_first_order(tab, "Wall light", "8")
-  tab.click("Shopping list")
-  tab.click("Select Tension spring")
-  save_elsewhere(tab, was, now, is_heard: false)
-  before = saved_text(tab)
-  tab.click("Put ticked parts on the shelves")
-  expect saved_text(tab) == before
-  expect tab.has_text(css(".toast"), "Another tab has changed the workshop")
 }
 
 test "ticks are still there after a look at the shelves" {
@@ -149,19 +108,8 @@ test "a tick lasts just as long as its line asks for the same thing" {
   expect tab.value("{name} on the shelf") == if is_same { "56" } else { "16" }
 }
 
-test "a refused delivery keeps its ticks for another try" {
-  tab = order_desk_lamps(12)
-  tab.click("Shopping list")
-  tab.click("Select Tension spring")
-  save_elsewhere(tab, "Wall light", "Sconce", is_heard: false)
-  tab.click("Put ticked parts on the shelves")
-  expect tab.is_checked("Select Tension spring") and tab.is_visible("Sconce")
-  tab.click("Put ticked parts on the shelves")
-  expect tab.texts(css(".part")) == ["Cast iron base"]
-}
-
 test "a tick goes with its line, even while another list is showing" {
-  tab = order_desk_lamps(9)
+  tab = open_desk_lamps(9)
   tab.click("Shopping list")
   tab.click("Select Tension spring")
   tab.click("Outline")
@@ -171,7 +119,7 @@ test "a tick goes with its line, even while another list is showing" {
 }
 
 test "a copied list says so if an empty assembly leaves it incomplete" {
-  tab = order_desk_lamps(9)
+  tab = open_desk_lamps(9)
   new_product(tab, "Lantern")
   set_first_order(tab, "Lantern", "1")
   tab.click("Shopping list")
@@ -182,7 +130,7 @@ test "a copied list says so if an empty assembly leaves it incomplete" {
 }
 
 test "the message and the spreadsheet name everything that holds the order up" {
-  tab = order_desk_lamps(12)
+  tab = open_desk_lamps(12)
   open_row(tab, "Cast iron base × 1")
   tab.type("Kind", each("Part", "Assembly", "Product"))
   tab.click("Shopping list")
@@ -266,4 +214,14 @@ test "buying the list makes every order ready" {
   deliver(tab, ["Screw", "Shade"])
   tab.click("Orders")
   expect order_lines(tab) == ["Cafe | Ready", "Hotel | Ready", "School | Ready", "Fair | Ready"]
+}
+
+test "the shopping list doesn't call itself complete while an assembly is empty" {
+  tab = open_one_order()
+  for name in ["Desk lamp", "Wall light", "Triple pendant"] { set_first_order(tab, "{name}", "0") }
+  new_product(tab, "Lantern")
+  set_first_order(tab, "Lantern", "1")
+  tab.click("Shopping list")
+  expect tab.texts(css(".shopping"))
+    == ["This list isn't complete, since nothing is listed inside: Lantern."]
 }

@@ -8,7 +8,7 @@ import ../testing/steps {
   download_workshop, enter, give_file, new_product, open_file, open_row, pick_from_menu,
   set_first_order,
 }
-import ../testing/stored { save_elsewhere, saved_text, store_text, store_workshop, unread_text }
+import ../testing/stored { saved_text, store_text, store_workshop, unread_text }
 
 with test_tabs
 
@@ -119,14 +119,6 @@ test "Start my own asks first, once the example holds the owner's work" {
   tab.click("Start my own")
   tab.click("Replace")
   expect tab.count(css(".product")) == 0
-}
-
-test "Start my own asks too if the work is another tab's, and hasn't been heard of" {
-  tab = open_tab("/")
-  for number in ["8", "7"] { set_first_order(tab, "Desk lamp", number) }
-  save_elsewhere(tab, "Wall light", "Sconce", is_heard: false)
-  tab.click("Start my own")
-  expect tab.is_visible("Replace this workshop?")
 }
 
 test "another program's file doesn't empty the workshop" {

@@ -1,9 +1,12 @@
-import test_tabs { BrowserTab, css, wait }
-import ../rules/shops { hotel_then_fair, id_of }
+// Saves that fail, and the notice that says so.
+import test_tabs { BrowserTab, css, role, wait }
+import ../rules/shops { hotel_then_fair, id_of, short_hotel }
 import ../rules/workshop_file { read_workshop }
-import ../testing/opening { open_orders }
-import ../testing/reading { shelves, wants }
-import ../testing/steps { download_workshop, press_here, send, start_sending }
+import ../testing/opening { open_one_order, open_orders, open_shelves }
+import ../testing/reading { card_total, outline_rows, shelves, tells_of_loss, wants }
+import ../testing/steps {
+  deliver, download_workshop, press_here, send, set_first_order, start_sending,
+}
 import ../testing/stored { saved_text }
 
 with test_tabs
@@ -118,4 +121,37 @@ test "the notice doesn't come between the pointer and a + at the foot of the win
   }
 
   expect tab.value("Arm on the shelf") == "6" and says_unsaved(tab)
+}
+
+test "the owner is told when the browser has no room to save" {
+  tab = open_one_order()
+  tab.set_storage_full(true)
+  set_first_order(tab, "Desk lamp", "20")
+  expect tab.has_text(role(:alert), "Your changes couldn't be saved on this device.")
+  expect outline_rows(tab)[0] == "Desk lamp | 20 | 2 | build 18"
+}
+
+test "edits that there's no room to save can still be undone one at a time, and added to" {
+  tab = open_one_order()
+  if each(true, false) { set_first_order(tab, "Desk lamp", "19") }
+  tab.set_storage_full(true)
+  for number in ["20", "21"] { set_first_order(tab, "Desk lamp", number) }
+  tab.click("Undo")
+  expect card_total(tab, "Desk lamp") == "20"
+  tab.click("Start my own")
+  tab.click("Cancel")
+  deliver(tab, ["Tension spring"])
+  expect card_total(tab, "Desk lamp") == "20" and not tab.texts(css(".part")).has("Tension spring")
+}
+
+test "a window that couldn't save doesn't later save over another's edit, even by Undo" {
+  (tab, other) = (open_orders(short_hotel()), open_shelves())
+  tab.set_storage_full(true)
+  tab.click("Shelves")
+  tab.click("Shade on the shelf, one more")
+  tab.set_storage_full(false)
+  other.click("Screw on the shelf, one more")
+  tab.click(each("Shade on the shelf, one more", "Undo"))
+  expect other.value("Screw on the shelf") == "21"
+  expect not tells_of_loss(tab) and not tells_of_loss(other)
 }
