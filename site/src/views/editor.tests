@@ -1,5 +1,6 @@
 import test_tabs { css, open_tab }
-import ../testing/opening { open_one_order }
+import ../rules/shops { hotel_then_fair }
+import ../testing/opening { open_one_order, open_with }
 import ../testing/reading { card_total, outline_rows, summary_lines }
 import ../testing/steps { enter, open_row, press_here, set_first_order }
 import ../testing/stored { saved_text }
@@ -149,4 +150,14 @@ test "an item's stock is traced to each order in turn" {
   tab.click("Cast iron base")
   expect tab.texts(css(".shares li"))
     == ["Harbor Cafe › Desk lamp gets 5 of 5", "Station Hotel › Desk lamp gets 3 of 5"]
+}
+
+test "on a phone, Escape closes the editor and drops what was being typed" {
+  tab = open_with(hotel_then_fair())
+  tab.resize(390, 844)
+  tab.click(css(".product .item-link", text: "Lamp"))
+  tab.type("Stock", "9")
+  tab.press("escape")
+  expect not tab.is_visible(css(".editor"))
+  expect tab.texts(css(".finished"))[0] == "1 already built" and tab.is_disabled("Undo")
 }

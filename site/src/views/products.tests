@@ -1,5 +1,5 @@
 import test_tabs { BrowserTab, css, open_tab }
-import ../rules/shops { four_orders }
+import ../rules/shops { four_orders, hotel_then_fair }
 import ../rules/workshop { Workshop }
 import ../testing/opening { open_orders, open_with }
 import ../testing/reading { card_total, four_lines, order_lines }
@@ -92,4 +92,24 @@ test "a product that's deleted or changes its kind leaves every order, with a wa
 
   tab.click("Undo")
   expect order_lines(tab) == four_lines and card_total(tab, "Lamp") == "7"
+}
+
+test "a fifth product takes the charts off the cards, and the editor still has them" {
+  tab = open_with(hotel_then_fair())
+  for (product, shades) in [("Torch", "1"), ("Lantern", "2")] {
+    new_product(tab, product)
+    tab.type("How many to add", shades)
+    enter(tab, "What to add", "Shade")
+  }
+
+  expect tab.count(css(".product")) == 4 and tab.count(css(".product:has(.limit)")) == 4
+  tab.click("Shelves")
+  tab.click(css(".item .item-link", text: "Arm"))
+  tab.type("Kind", "Product")
+  expect tab.count(css(".product .limit")) == 0
+  expect tab.texts(css(".product :is(h3, .buildable strong)"))
+    == ["Lamp", "4", "Arm", "5", "Sconce", "4", "Torch", "4", "Lantern", "2"]
+  expect tab.texts(css(".product .first-out b"))
+    == ["Screw, Shade", "Screw", "Shade", "Shade", "Shade"]
+  expect tab.texts(css(".editor .limit :is(.names, .lasts)")) == ["Screw", "enough for 5"]
 }

@@ -1,8 +1,8 @@
 import test_tabs { BrowserTab, css, open_tab }
-import ../rules/shops { four_orders, set_order, set_stock }
+import ../rules/shops { four_orders, hotel_then_fair, id_of, set_order, set_stock }
 import ../rules/workshop { Workshop }
 import ../testing/opening { open_desk_lamps, open_one_order, open_with }
-import ../testing/reading { order_lines, summary_lines }
+import ../testing/reading { order_lines, shelves, summary_lines }
 import ../testing/steps {
   deliver, edit_first_order, enter, new_product, open_row, send, set_first_order,
 }
@@ -224,4 +224,68 @@ test "the shopping list doesn't call itself complete while an assembly is empty"
   tab.click("Shopping list")
   expect tab.texts(css(".shopping"))
     == ["This list isn't complete, since nothing is listed inside: Lantern."]
+}
+
+fn hotel_with_prices() -> Workshop {
+  var shop = hotel_then_fair()
+  (shade, screw) = (id_of(shop, "Shade"), id_of(shop, "Screw"))
+  shop.change(shade, :supplier("Holt"))
+  shop.change(shade, :pack_price(10.00))
+  shop.change(screw, :supplier("HOLT"))
+  shop.change(screw, :pack_price(4.90))
+  shop
+}
+
+test "suppliers that differ in case are listed apart" {
+  tab = open_with(hotel_with_prices())
+  tab.click("Shopping list")
+  expect tab.texts(css(".part, .buy")) == ["Shade", "1 pack of 4", "Screw", "1 pack of 50"]
+  expect tab.texts(css(".subtotal")) == ["10.00", "4.90"]
+  expect tab.texts(css(".total")) == ["Total 14.90"]
+}
+
+test "the CSV quotes a name that has a comma and a quotation mark" {
+  tab = open_with(hotel_with_prices())
+  tab.click("Shopping list")
+  tab.click(css(".part .item-link", text: "Screw"))
+  enter(tab, "Name", `Screw, 1/2" brass`)
+  tab.click("Download CSV")
+  expect tab.downloads()[0].text().lines()[1..]
+    == ["Holt,Shade,,4,4,1,10.00,2099-03-10", `HOLT,"Screw, 1/2"" brass",,24,50,1,4.90,2099-03-10`]
+}
+
+fn open_with_screws_in_packs_of(size: Int) -> BrowserTab {
+  var shop = hotel_then_fair()
+  shop.change(id_of(shop, "Screw"), :pack_size(size))
+  open_with(shop)
+}
+
+test "a delivery that would put a billion on one shelf puts nothing on any" {
+  tab = open_with_screws_in_packs_of(999_999_980)
+  deliver(tab, ["Screw", "Shade"])
+  expect tab.texts(css(".toast")) == ["That would put a billion or more on one shelf. ×"]
+  expect shelves(tab) == ["1", "3", "4", "20"]
+}
+
+test "a delivery can fill a shelf to the limit, where its + is disabled, as − is at 0" {
+  tab = open_with_screws_in_packs_of(999_999_979)
+  deliver(tab, ["Screw", "Shade"])
+  expect shelves(tab) == ["1", "3", "8", "999999999"]
+  tab.click("Shelves")
+  expect tab.is_disabled("Screw on the shelf, one more")
+  expect tab.is_enabled("Screw on the shelf, one fewer")
+  expect tab.is_disabled("Sconce on the shelf, one fewer")
+  expect tab.is_enabled("Sconce on the shelf, one more")
+}
+
+test "a reload clears the ticks, and delivers nothing" {
+  tab = open_with(hotel_then_fair())
+  tab.click("Shopping list")
+  tab.click("Select Screw")
+  expect tab.is_enabled("Put ticked parts on the shelves")
+  tab.reload()
+  tab.click("Shopping list")
+  expect not tab.is_checked("Select Screw") and not tab.is_checked("Select Shade")
+  expect tab.is_disabled("Put ticked parts on the shelves")
+  expect shelves(tab) == ["1", "3", "4", "20"]
 }
