@@ -4,6 +4,8 @@ import widgets/shortcuts { Command }
 import widgets/tabs
 import widgets/toasts
 import widgets/tooltips
+import ./edits
+import ./history
 import ./rules/workshop_file { read_workshop }
 import ./steady
 import ./store
@@ -20,14 +22,14 @@ import ./views/toolbar { Toolbar }
 import ./views/unsaved { UnsavedNotice }
 
 // The owner's workshop is only replaced if they've said yes, or have chosen a file in its place.
-claim before store.load_example() { dialog.confirm returned true }
+claim before edits.load_example() { dialog.confirm returned true }
 
-claim before store.replace_with(_) {
+claim before edits.replace_with(_) {
   dialog.confirm returned true or read_workshop returned _ or store.is_untouched returned true
 }
 
 // Nor is anything sent but the numbers that they've said yes to.
-claim before store.send_order(_, _, going) { send_dialog.wait_for_yes returned some(going) }
+claim before edits.send_order(_, _, going) { send_dialog.wait_for_yes returned some(going) }
 
 table Tab  | label: Str {
   outline  | "Outline"
@@ -36,9 +38,7 @@ table Tab  | label: Str {
   shopping | "Shopping list"
 }
 
-type Shortcut = undo | redo
-
-const commands: List<Command<Shortcut>> = [
+const commands: List<Command<history.Direction>> = [
   Command { id: :undo, label: "Undo", keys: "mod+z" },
   Command { id: :redo, label: "Redo", keys: "mod+shift+z" },
 ]
@@ -47,11 +47,8 @@ var keys = shortcuts.Listener()
 var shown_tab = Tab.outline
 
 fn hear(key: KeyEvent) {
-  shortcut = @keys.press(key, commands) else return
-  match shortcut {
-    :undo => store.undo_edit()
-    :redo => store.redo_edit()
-  }
+  direction = @keys.press(key, commands) else return
+  history.go(direction)
 }
 
 view Page() {

@@ -4,7 +4,10 @@ import ./rules/shops { four_orders, short_hotel }
 import ./rules/workshop { Workshop }
 import ./testing/opening { open_desk_lamps, open_one_order, open_orders, open_shelves }
 import ./testing/reading { card_total, order_lines, shelves, tells_of_loss, wants }
-import ./testing/steps { edit_first_order, enter, new_product, open_row, pick_from_menu, say_yes, send, set_first_order, start_sending }
+import ./testing/steps {
+  edit_first_order, enter, new_product, open_row, pick_from_menu, say_yes, send, set_first_order,
+  start_sending,
+}
 import ./testing/stored { save_elsewhere, saved_text, store_text }
 
 with test_tabs

@@ -4,6 +4,7 @@ import locale
 import text_search
 import unicode
 import widgets/combobox
+import ../edits
 import ../rules/item { Id, Item, Kind, Quantity }
 import ../rules/workshop { Workshop }
 import ../store
@@ -32,7 +33,7 @@ view ContentLine(parent: Id, item: Item, quantity: Quantity) {
       inputmode="numeric"
       aria-label="Quantity of {item.name}"
       value={quantity}
-      on.change={store.set_quantity(parent, item.id, value)}
+      on.change={edits.set_quantity(parent, item.id, value)}
     />
     <KindIcon kind={item.kind}/>
     <span class="what">
@@ -42,7 +43,7 @@ view ContentLine(parent: Id, item: Item, quantity: Quantity) {
     <button
       class="ghost icon small"
       aria-label="Take out {item.name}"
-      on.click={store.take_out(parent, item.id)}
+      on.click={edits.take_out(parent, item.id)}
     >
       <Icon name={icons.circle_minus}/>
     </button>
@@ -87,7 +88,7 @@ view AddForm(assembly: Item) {
       return
     }
 
-    store.add_inside(assembly.id, name, kind, number) catch refusal {
+    edits.add_inside(assembly.id, name, kind, number) catch refusal {
       @problem = refusal.message
       return
     }

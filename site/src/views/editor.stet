@@ -1,8 +1,8 @@
 // Everything about one item. A change here shows in every product that uses it.
 import icons { Icon }
+import ../edits
 import ../rules/item { Item, Kind }
 import ../selection
-import ../store
 import ./capacity { Capacity }
 import ./contents { Contents }
 import ./kind_icon { KindIcon }
@@ -24,7 +24,7 @@ pub view Editor(item: Item) {
     if not item.contents.is_empty() { <section><Capacity id={item.id} is_in_full/></section> }
     <Uses item={item}/>
     <section>
-      <button class="ghost small delete" on.click={store.delete(item.id)}>
+      <button class="ghost small delete" on.click={edits.delete(item.id)}>
         <Icon name={icons.trash_2}/>"Delete everywhere"
       </button>
     </section>
@@ -33,10 +33,10 @@ pub view Editor(item: Item) {
 
 view Basics(item: Item) {
   <div class="fields">
-    <label>"Name" <input value={item.name} on.change={store.change(item.id, :name(value))}/></label>
+    <label>"Name" <input value={item.name} on.change={edits.change(item.id, :name(value))}/></label>
     <label>
       "Kind"
-      <select value={item.kind} on.change={store.change(item.id, :kind(value))}>
+      <select value={item.kind} on.change={edits.change(item.id, :kind(value))}>
         for kind in Kind.all { <option value={kind.name}>{kind.label}</option> }
       </select>
     </label>
@@ -46,8 +46,8 @@ view Basics(item: Item) {
     <Stepper
       label="Stock"
       number={item.stock}
-      on.change={store.change(item.id, :stock(value))}
-      on.step={store.step_stock(item.id, value)}
+      on.change={edits.change(item.id, :stock(value))}
+      on.step={edits.step_stock(item.id, value)}
     />
   </div>
 }
@@ -59,7 +59,7 @@ view Buying(part: Item) {
       <input
         inputmode="numeric"
         value={part.pack_size}
-        on.change={store.change(part.id, :pack_size(value))}
+        on.change={edits.change(part.id, :pack_size(value))}
       />
     </label>
     <label>
@@ -68,19 +68,19 @@ view Buying(part: Item) {
         placeholder="pieces"
         maxlength="8"
         value={part.unit}
-        on.change={store.change(part.id, :unit(value))}
+        on.change={edits.change(part.id, :unit(value))}
       />
     </label>
     <label>
       "Supplier"
-      <input value={part.supplier} on.change={store.change(part.id, :supplier(value))}/>
+      <input value={part.supplier} on.change={edits.change(part.id, :supplier(value))}/>
     </label>
     <label>
       "Pack price"
       <input
         inputmode="decimal"
         value={part.pack_price}
-        on.change={store.change(part.id, :pack_price(value))}
+        on.change={edits.change(part.id, :pack_price(value))}
       />
     </label>
   </section>

@@ -1,8 +1,8 @@
 // The buttons that add a product or an order. Each asks for a name, and then opens the editor.
 import icons { Icon }
 import widgets/dialog
+import ../edits
 import ../selection
-import ../store
 
 pub table Addition | label: Str | question: Str {
   product          | "Product"  | "What do you make?"
@@ -24,8 +24,8 @@ view NameDialog(adds: Addition, on.close) {
 
   fn create() {
     added: selection.Subject = match adds {
-      :product => :item(store.add_product(@name))
-      :order => :order(store.add_order(@name))
+      :product => :item(edits.add_product(@name))
+      :order => :order(edits.add_order(@name))
     } catch refusal {
       @problem = refusal.message
       return

@@ -1,10 +1,11 @@
+import ../edits
 import ../rules/workshop { Workshop }
 import ../store
 import ./start_over
 
 fn start_my_own() {
   if store.is_untouched() {
-    store.replace_with(Workshop())
+    edits.replace_with(Workshop())
   } else {
     start_over.ask(with_example: false)
   }
@@ -25,7 +26,7 @@ pub view Notices() {
         "Change an order, or pick a row of the outline to edit it, and everything is recounted."
       </p>
       <button class="small" on.click={start_my_own()}>"Start my own"</button>
-      <button class="ghost small" on.click={store.keep_example()}>"Keep this one"</button>
+      <button class="ghost small" on.click={edits.keep_example()}>"Keep this one"</button>
     </div>
   }
 }

@@ -2,6 +2,7 @@
 import browser
 import icons { Icon }
 import time { Date }
+import ../edits
 import ../figures
 import ../rules/order { Order }
 import ../selection
@@ -23,15 +24,15 @@ pub view OrderEditor(order: Order) {
     </header>
     <div class="fields">
       <label>
-        "Name" <input value={order.name} on.change={store.change_order(order.id, :name(value))}/>
+        "Name" <input value={order.name} on.change={edits.change_order(order.id, :name(value))}/>
       </label>
-      <DueDate due={order.due} on.change={store.change_order(order.id, :due(value))}/>
+      <DueDate due={order.due} on.change={edits.change_order(order.id, :due(value))}/>
     </div>
     <Quantities order={order}/>
     <section>
       <div class="row">
         <Badges order={order}/>
-        <button class="ghost small end delete" on.click={store.delete_order(order.id)}>
+        <button class="ghost small end delete" on.click={edits.delete_order(order.id)}>
           <Icon name={icons.trash_2}/>"Delete this order"
         </button>
       </div>
@@ -114,8 +115,8 @@ view Quantities(order: Order) {
         <Stepper
           label="{product.name} ordered"
           number={order.quantity(product.id)}
-          on.change={store.change_order(order.id, :quantity(product.id, value))}
-          on.step={store.step_order(order.id, product.id, value)}
+          on.change={edits.change_order(order.id, :quantity(product.id, value))}
+          on.step={edits.step_order(order.id, product.id, value)}
         />
       </div>
     }

@@ -1,5 +1,6 @@
 // Asks how many of an order's products are going, and sends them after a yes.
 import widgets/dialog
+import ../edits
 import ../figures
 import ../rules/item { Count, Id, Item }
 import ../rules/movements { Unsendable }
@@ -28,7 +29,7 @@ pub action send(id: Id) {
   @problem = none
   while @question is not none {
     going = await wait_for_yes() else return
-    store.send_order(seen, id, going) catch refusal {
+    edits.send_order(seen, id, going) catch refusal {
       @problem = refusal
       continue
     }

@@ -1,6 +1,7 @@
 // Every item once, for counting what's on the shelves.
 import fields
 import extra/data_table { FilterOption, column }
+import ../edits
 import ../figures
 import ../rules/item { Id, Item, Kind }
 import ../rules/plan { Plan, count }
@@ -62,8 +63,8 @@ view Cell(item: Item, field: Str) {
       <Stepper
         label="{item.name} on the shelf"
         number={item.stock}
-        on.change={store.change(item.id, :stock(value))}
-        on.step={store.step_stock(item.id, value)}
+        on.change={edits.change(item.id, :stock(value))}
+        on.step={edits.step_stock(item.id, value)}
       />
       if not item.unit.is_empty() { <span class="unit">{item.unit}</span> }
     </span>

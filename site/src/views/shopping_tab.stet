@@ -3,6 +3,7 @@ import browser
 import icons { Icon }
 import extra/data_table { column }
 import widgets/toasts
+import ../edits
 import ../figures
 import ../rules/item { Money }
 import ../rules/movements { Delivery }
@@ -11,7 +12,6 @@ import ../selection
 import ../shopping_text { Line, as_csv, as_message }
 import ./item_link { ItemLink }
 import ./order_notes { NothingToBuy, Sum, Total, UnlistedWarning }
-import ../store
 import ../warnings { warn }
 import ../wording
 
@@ -48,7 +48,7 @@ live table = data_table.table(figures.lines, tick_for, @columns, is_paged: false
 
 // The lines that are delivered leave the list, and their ticks go with them.
 fn receive_ticked() {
-  store.receive(@table.selected_rows()
+  edits.receive(@table.selected_rows()
     .map(line => Delivery { part: line.id, number: line.packs * line.pack_size }))
 }
 

@@ -5,6 +5,8 @@ import json
 import uploads
 import widgets/dialog
 import widgets/menus { Menu, MenuItem }
+import ../edits
+import ../history
 import ../rules/workshop_file { BadFile, read_workshop }
 import ../selection
 import ../store
@@ -16,8 +18,8 @@ pub view Toolbar() {
     class="ghost icon"
     aria-label="Undo"
     data-tip="Undo"
-    disabled={not store.can_undo}
-    on.click={store.undo_edit()}
+    disabled={not history.can_undo}
+    on.click={history.go(:undo)}
   >
     <Icon name={icons.undo_2}/>
   </button>
@@ -25,8 +27,8 @@ pub view Toolbar() {
     class="ghost icon"
     aria-label="Redo"
     data-tip="Redo"
-    disabled={not store.can_redo}
-    on.click={store.redo_edit()}
+    disabled={not history.can_redo}
+    on.click={history.go(:redo)}
   >
     <Icon name={icons.redo_2}/>
   </button>
@@ -83,7 +85,7 @@ view OpenDialog(on.close) {
     }
 
     selection.close()
-    store.replace_with(workshop)
+    edits.replace_with(workshop)
     await on.close()
   }
 

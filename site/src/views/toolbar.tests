@@ -4,7 +4,10 @@ import ../rules/shops { four_orders }
 import ../rules/workshop_file { old_file }
 import ../testing/opening { open_one_order, open_orders }
 import ../testing/reading { card_total, four_lines, order_lines, outline_rows, summary_lines }
-import ../testing/steps { download_workshop, enter, give_file, new_product, open_file, open_row, pick_from_menu, set_first_order }
+import ../testing/steps {
+  download_workshop, enter, give_file, new_product, open_file, open_row, pick_from_menu,
+  set_first_order,
+}
 import ../testing/stored { saved_text, store_text, store_workshop, unread_text }
 
 with test_tabs

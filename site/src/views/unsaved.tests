@@ -4,7 +4,9 @@ import ../rules/shops { hotel_then_fair, id_of, short_hotel }
 import ../rules/workshop_file { read_workshop }
 import ../testing/opening { open_one_order, open_orders, open_shelves }
 import ../testing/reading { card_total, outline_rows, shelves, tells_of_loss, wants }
-import ../testing/steps { deliver, download_workshop, press_here, send, set_first_order, start_sending }
+import ../testing/steps {
+  deliver, download_workshop, press_here, send, set_first_order, start_sending,
+}
 import ../testing/stored { saved_text }
 
 with test_tabs
