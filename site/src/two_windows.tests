@@ -144,7 +144,7 @@ test "an order that two tabs both mark as sent comes off the shelves once" {
   for tab in [first, second] { expect shelves(tab) == ["0", "0", "2", "16"] }
 }
 
-test "a part that two tabs both say yes to comes off once" {
+test "a sending that two tabs both say yes to comes off once" {
   set_time_limit(2m)
   (first, second) = open_two_on_orders(short_hotel())
   for tab in [first, second] {

@@ -13,7 +13,9 @@ import ./workshop { Workshop }
 part book_lemmas
 part fairness
 part fairness_lemmas
-part partial_lemmas
+part sending_lemmas
+part sending_all_lemmas
+part sending_some_lemmas
 
 // What one order gets and lacks, and what all the orders before it need.
 pub data Share { order: Order, earlier: Counts, plan: Plan }

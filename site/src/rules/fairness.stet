@@ -1,5 +1,9 @@
 // Proves that orders don't disturb each other: a later one never changes what an earlier one gets,
 // and sending one changes nothing for the rest. None of this runs.
+//
+// Its lemmas are in four files. fairness_lemmas.stet is for every claim here, sending_lemmas.stet
+// is for both kinds of sending, and sending_all_lemmas.stet and sending_some_lemmas.stet are each
+// for one.
 part of book
 
 spec fn gets_and_lacks_the_same(items: [Item], a: Plan, b: Plan) -> Bool {
@@ -22,8 +26,8 @@ pub proof fn later_orders_change_nothing(shop: Workshop, other: Workshop, size: 
   starts_agree(shop, other, serve(shop).shares, serve(other).shares, size)
 }
 
-// Once the whole of an order is sent, every other keeps its turn, its share and its shortage.
-pub proof fn sending_changes_no_other_share(
+// Once all of an order is sent, every other keeps its turn, its share and its shortage.
+pub proof fn sending_all_changes_no_other_share(
   shop: Workshop,
   sent: Size,
   going: Counts,
@@ -41,11 +45,11 @@ pub proof fn sending_changes_no_other_share(
 
   (was, now) = (serve(shop).shares, serve(after).shares)
   its_share_is_found(shop, serve(shop), sent)
-  the_rest_keep_their_turns(shop, after, sent)
-  the_rest_agree(shop, after, was, now, sent, min(was.size - 1, now.size))
+  sending_all_keeps_the_turn(shop, after, sent)
+  sending_all_keeps_the_shares(shop, after, was, now, sent, min(was.size - 1, now.size))
   total = serve(shop).total else return
   a_share_is_in_the_total(shop.items, was, sent, total)
-  the_rest_can_be_counted(
+  what_stays_can_be_counted(
     shop,
     after,
     total,
@@ -56,8 +60,8 @@ pub proof fn sending_changes_no_other_share(
   prove can_count(after.items, in_turn(after.orders)[..after.orders.size])
 }
 
-// The same holds once part of one is sent. That order keeps its turn too, and lacks what it did.
-pub proof fn sending_part_changes_no_other_share(
+// The same holds once only some is sent. That order keeps its turn too, and lacks what it did.
+pub proof fn sending_some_changes_no_other_share(
   shop: Workshop,
   sent: Size,
   going: Counts,
@@ -78,8 +82,8 @@ pub proof fn sending_part_changes_no_other_share(
   claim if serve(shop).total is not none { serve(after).shares.size == serve(shop).shares.size }
 
   its_share_is_found(shop, serve(shop), sent)
-  all_keep_their_turns(shop, after, sent, going)
-  a_part_disturbs_nothing(shop, after, serve(shop), serve(after).shares, sent, going)
+  sending_some_keeps_the_turn(shop, after, sent, going)
+  sending_some_disturbs_nothing(shop, after, serve(shop), serve(after).shares, sent, going)
 }
 
 // Whether two plans are short of the same parts and empty assemblies, and by as many.

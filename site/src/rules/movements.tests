@@ -7,11 +7,11 @@ import ./shops {
 
 fn shelves(shop: Workshop) -> Text { shop.items.map(it => "{it.stock} {it.name}").join(", ") }
 
-fn send_whole(shop: Workshop, id: Id) -> Workshop {
+fn send_all(shop: Workshop, id: Id) -> Workshop {
   after_sending(shop, id, shop.find_order(id)?.wants else Counts())
 }
 
-fn send_part(shop: Workshop, order: Str, going: [(Str, Count)]) -> Workshop {
+fn send_some(shop: Workshop, order: Str, going: [(Str, Count)]) -> Workshop {
   after_sending(shop, order_id(shop, order), Map.of(going, it => (id_of(shop, it.0), it.1)))
 }
 
@@ -23,52 +23,52 @@ test "a sent order uses finished things first, and then the parts for the rest" 
   set_stock(edit shop, "Wheel", 3)
   set_stock(edit shop, "Spoke", 20)
   set_stock(edit shop, "Bolt", 6)
-  expect send_whole(shop, order) fails Unsendable.lacking(_, _)
+  expect send_all(shop, order) fails Unsendable.lacking(_, _)
 
   sent =
-    send_whole(after_receiving(shop, [Delivery { part: id_of(shop, "Bolt"), number: 10 }]), order)
+    send_all(after_receiving(shop, [Delivery { part: id_of(shop, "Bolt"), number: 10 }]), order)
   expect shelves(sent) == "0 Cart, 0 Barrow, 0 Wheel, 12 Spoke, 9 Bolt"
-  expect send_whole(sent, order) fails Refusal.not_counted
+  expect send_all(sent, order) fails Refusal.not_counted
 }
 
 test "an order that's sent out of turn takes just its own share" {
   var shop = four_orders()
-  sent = send_whole(shop, order_id(shop, "Hotel"))
+  sent = send_all(shop, order_id(shop, "Hotel"))
   expect shelves(sent) == "1 Lamp, 3 Arm, 2 Shade, 4 Screw"
   expect described(sent) == described(shop).filter(line => not line.starts_with("Hotel"))
-  expect send_whole(sent, order_id(shop, "School")) fails Unsendable.lacking(_, _)
+  expect send_all(sent, order_id(shop, "School")) fails Unsendable.lacking(_, _)
   empty = shop.add_order("Inn")
-  expect send_whole(shop, empty) fails Unsendable.nothing
+  expect send_all(shop, empty) fails Unsendable.nothing
 }
 
-test "part of a short order goes, and the rest lacks what it did" {
-  sent = send_part(short_hotel(), "Hotel", [("Lamp", 3)])
+test "some of a short order goes, and the rest lacks what it did" {
+  sent = send_some(short_hotel(), "Hotel", [("Lamp", 3)])
   expect described(sent) == [
     "Hotel is short | 2 Shade, 16 Screw | 16 Screw, 3 Shade",
     "Fair is short |  | 8 Screw, 1 Shade",
   ]
 }
 
-test "a part can't have what an earlier order holds, even one that's short" {
-  expect send_part(short_hotel(), "Fair", [("Lamp", 1)]) fails Unsendable.lacking(_, _)
+test "a sending can't have what an earlier order holds, even one that's short" {
+  expect send_some(short_hotel(), "Fair", [("Lamp", 1)]) fails Unsendable.lacking(_, _)
 }
 
-test "a part has to be something, and no more than the order wants" {
+test "a sending has to be something, and no more than the order wants" {
   shop = short_hotel()
   sconce = id_of(shop, "Sconce")
-  expect send_part(shop, "Hotel", [("Lamp", 1), ("Sconce", 3)]) fails Unsendable.out_of_range(
+  expect send_some(shop, "Hotel", [("Lamp", 1), ("Sconce", 3)]) fails Unsendable.out_of_range(
     sconce
   )
-  expect send_part(shop, "Hotel", [("Screw", 1)]) fails Unsendable.out_of_range(_)
-  expect send_part(shop, "Hotel", [("Lamp", 0), ("Sconce", 0)]) fails Unsendable.nothing
+  expect send_some(shop, "Hotel", [("Screw", 1)]) fails Unsendable.out_of_range(_)
+  expect send_some(shop, "Hotel", [("Lamp", 0), ("Sconce", 0)]) fails Unsendable.nothing
 }
 
-test "none of an order past the limit can go, but part of an earlier one can" {
+test "none of an order past the limit can go, but some of an earlier one can" {
   var shop = short_hotel()
   shop.change_order(order_id(shop, "Fair"), :quantity(id_of(shop, "Lamp"), max_count))
   set_stock(edit shop, "Lamp", 10)
-  expect send_part(shop, "Fair", [("Lamp", 1)]) fails Refusal.not_counted
-  expect send_part(shop, "Hotel", [("Lamp", 1)]).item(id_of(shop, "Lamp")).stock == 9
+  expect send_some(shop, "Fair", [("Lamp", 1)]) fails Refusal.not_counted
+  expect send_some(shop, "Hotel", [("Lamp", 1)]).item(id_of(shop, "Lamp")).stock == 9
 }
 
 test "a delivery can't take the stock past the limit" {
@@ -128,15 +128,15 @@ test "sending takes what packing by hand would, and changes no other share" (
 
     if not is_whole {
       if order.wants.is_empty() {
-        expect send_whole(shop, order.id) fails Unsendable.nothing
+        expect send_all(shop, order.id) fails Unsendable.nothing
       } else {
-        expect send_whole(shop, order.id) fails Unsendable.lacking(_, _)
+        expect send_all(shop, order.id) fails Unsendable.lacking(_, _)
       }
 
       continue
     }
 
-    sent = send_whole(shop, order.id)
+    sent = send_all(shop, order.id)
     expect sent.items
       == shop.items.map(it => Item { ..it, stock: it.stock - (before[it.id] - left[it.id]) })
     expect sent.orders == shop.orders.filter(other => other.id != order.id)
@@ -155,7 +155,7 @@ fn fetch_all(shop: Workshop, wanted: Counts, edit left: Map<Id, Int>) -> Bool {
   is_whole
 }
 
-test "part of an order takes what packing by hand would, and the rest can follow it" (
+test "some of an order takes what packing by hand would, and the rest can follow it" (
   sketches: Sketches,
   orders: OrderSketches,
   kept: [Few; 4],
@@ -188,7 +188,7 @@ test "part of an order takes what packing by hand would, and the rest can follow
       (was, now) = (described(shop), described(sent))
       expect now[..at] == was[..at] and now[at + 1..] == was[at + 1..]
       if share.standing(shop) == :ready {
-        expect send_whole(sent, order.id) == send_whole(shop, order.id)
+        expect send_all(sent, order.id) == send_all(shop, order.id)
       }
     }
   }

@@ -75,7 +75,7 @@ test "a wrong number, none of anything and a cancel all change nothing" {
   expect not tab.is_visible(css("dialog")) and saved_text(tab) == before and tab.is_disabled("Undo")
 }
 
-test "an order that goes in two parts leaves the book, and takes what it would have whole" {
+test "an order that goes in two sendings leaves the book, and takes what it would have whole" {
   tab = open_orders(short_hotel())
   deliver(tab, ["Shade", "Screw"])
   tab.click("Orders")
@@ -125,7 +125,7 @@ test "typing replaces a number, and Enter moves on until it reaches the yes" {
   expect wants(tab)[0] == "Lamp × 5"
 }
 
-test "part of a ready order is sent by touch on a phone" {
+test "some of a ready order is sent by touch on a phone" {
   open_with(four_orders()).close()
   tab = open_blank_tab()
   tab.add_touch_screen()
@@ -159,7 +159,7 @@ test "a double click on the yes sends once, and doesn't answer the next question
   expect tab.is_visible(css("dialog")) and wants(tab)[0] == "Lamp × 5, Sconce × 2"
 }
 
-test "part of a long book's first order goes, and no order lacks more" {
+test "some of a long book's first order goes, and no order lacks more" {
   set_time_limit(2m)
   tab = open_orders(large.busy_catalog(100))
   lacks = tab.texts(css(".lacks"))

@@ -1,5 +1,5 @@
-// The lemmas behind sending part of an order. What goes is a piece of that order's share, and the
-// rest of the share is the plan for what stays.
+// The lemmas behind sending only some of an order, which then stays in the book. What goes fits
+// within that order's share, and the rest of the share is the plan for what stays.
 part of book
 
 // Whether only the order at one place differs, and that has gone down.
@@ -9,7 +9,7 @@ spec fn is_lowered_at(before: [Order], after: [Order], place: Int, going: Counts
   }
 }
 
-proof fn all_keep_their_turns(shop: Workshop, after: Workshop, sent: Size, going: Counts) {
+proof fn sending_some_keeps_the_turn(shop: Workshop, after: Workshop, sent: Size, going: Counts) {
   require sent < shop.orders.size and every at, order in shop.orders {
     if order.id == in_turn(shop.orders)[sent].id {
       is_lowered_at(shop.orders, after.orders, at, going)
@@ -24,11 +24,11 @@ proof fn all_keep_their_turns(shop: Workshop, after: Workshop, sent: Size, going
   (was, now) = (in_turn(shop.orders), in_turn(after.orders))
   place = shop.orders.find_where(order => order.id == was[sent].id) else return
   prove identical(after.orders.without(place), shop.orders.without(place))
-  the_turn_is_the_same(shop, after, place, was, now, sent)
+  sending_some_sorts_alike(shop, after, place, was, now, sent)
 }
 
 // The turn goes by dates and places, and neither has changed.
-proof fn the_turn_is_the_same(
+proof fn sending_some_sorts_alike(
   shop: Workshop,
   after: Workshop,
   place: Size,
@@ -70,7 +70,7 @@ spec fn fares_as_before(items: [Item], was: [Share], now: [Share], sent: Int) ->
   }
 }
 
-proof fn a_part_disturbs_nothing(
+proof fn sending_some_disturbs_nothing(
   shop: Workshop,
   after: Workshop,
   served: Book,
@@ -113,16 +113,16 @@ proof fn a_part_disturbs_nothing(
   } by {
     a_plan_only_grows(shop, was[sent].earlier, going, gone, was[sent].plan)
     plan_decides_after(shop, was[sent].earlier, going, gone)
-    all_agree(shop, after, was, now, sent, going, gone, min(was.size, now.size))
+    sending_some_keeps_the_shares(shop, after, was, now, sent, going, gone, min(was.size, now.size))
     if served.total is some(total) {
       a_share_is_in_the_total(shop.items, was, sent, total)
-      the_rest_can_be_counted(shop, after, total, going, was[sent].earlier, gone)
+      what_stays_can_be_counted(shop, after, total, going, was[sent].earlier, gone)
     }
   }
 }
 
 // The first `size` orders get and lack what they did, but for what has `gone` from the one.
-proof fn all_agree(
+proof fn sending_some_keeps_the_shares(
   shop: Workshop,
   after: Workshop,
   was: [Share],
@@ -136,7 +136,7 @@ proof fn all_agree(
   require is_served(shop.items, was) and is_served(after.items, now)
   require is_plan_after(shop.items, was[sent].earlier, going, gone)
     and are_sent(shop.items, after.items, gone)
-  require is_part_of(shop.items, gone, was[sent].plan)
+  require fits_within(shop.items, gone, was[sent].plan)
   require every at in 0..size {
     if at == sent {
       is_lowered(was[at].order, now[at].order, going)
@@ -160,16 +160,16 @@ proof fn all_agree(
 
   if size == 0 { return }
   last = size - 1
-  all_agree(shop, after, was, now, sent, going, gone, last)
+  sending_some_keeps_the_shares(shop, after, was, now, sent, going, gone, last)
   if last == sent {
-    what_stays_has_the_rest(shop, after, was[sent], now[sent], going, gone)
+    sending_some_splits_its_share(shop, after, was[sent], now[sent], going, gone)
   } else {
     if last < sent { its_share_is_left(shop.items, was, sent, last) }
     plans_agree(shop, after.items, was[last], now[last], shop.items.size)
   }
 }
 
-proof fn what_stays_has_the_rest(
+proof fn sending_some_splits_its_share(
   shop: Workshop,
   after: Workshop,
   was: Share,
@@ -181,7 +181,7 @@ proof fn what_stays_has_the_rest(
   require is_plan_after(after.items, now.earlier, now.order.wants, now.plan)
   require is_plan_after(shop.items, was.earlier, going, gone)
     and are_sent(shop.items, after.items, gone)
-  require is_part_of(shop.items, gone, was.plan) and is_lowered(was.order, now.order, going)
+  require fits_within(shop.items, gone, was.plan) and is_lowered(was.order, now.order, going)
   require every at, item in shop.items {
     left_after(now.earlier, after.items[at])
       == left_after(was.earlier, item) - gone.from_shelf(item.id)
