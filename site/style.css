@@ -12,7 +12,7 @@
 
 /* The notice that saving has failed lies along the foot of the window, so all else makes room. */
 :root:has(.unsaved) {
-  --unsaved-height: 3.75rem;
+  --unsaved-height: 3.75rem; /* views/unsaved.stet has this in pixels, as bar_height. */
   scroll-padding-bottom: var(--unsaved-height);
 
   .toasts { --toasts-inset: auto 1rem calc(0.5rem + var(--unsaved-height)) auto }

@@ -52,7 +52,12 @@ fn hear(key: KeyEvent) {
 }
 
 view Page() {
-  <div class="page" on.mount={typing.finish_on_leaving()} on.keydown={hear(event)}>
+  <div
+    class="page"
+    data-steady={steady.mark(:page)}
+    on.mount={typing.finish_on_leaving()}
+    on.keydown={hear(event)}
+  >
     <header class="top">
       <h1><Icon name={icons.list_tree}/>"Nested Parts List"</h1>
       <Toolbar/>
@@ -60,7 +65,11 @@ view Page() {
     <main>
       <Notices/>
       <Products/>
-      <div class="bench" on.mount={steady.let_go_at_other_clicks()}>
+      <div
+        class="bench"
+        data-steady={steady.mark(:bench)}
+        on.mount={steady.let_go_at_other_clicks()}
+      >
         <Lists/>
         <Side shows_summary={@shown_tab != :shopping}/>
       </div>

@@ -3,6 +3,7 @@ import icons { Icon }
 import ../edits
 import ../rules/item { Item, Kind }
 import ../selection
+import ../steady
 import ./capacity { Capacity }
 import ./contents { Contents }
 import ./kind_icon { KindIcon }
@@ -10,7 +11,7 @@ import ./stepper { Stepper }
 import ./uses { Uses }
 
 pub view Editor(item: Item) {
-  <div class="editor">
+  <div class="editor" data-steady={steady.mark(:editor)}>
     <header>
       <KindIcon kind={item.kind}/>
       // The outline keeps the focus, so that its keys go on working.

@@ -6,6 +6,7 @@ import ../edits
 import ../figures
 import ../rules/order { Order }
 import ../selection
+import ../steady
 import ../store
 import ../warnings { warn }
 import ../wording
@@ -13,7 +14,7 @@ import ./order_status { Badges, Lacks }
 import ./stepper { Stepper }
 
 pub view OrderEditor(order: Order) {
-  <div class="editor">
+  <div class="editor" data-steady={steady.mark(:editor)}>
     <header>
       <Icon name={icons.clipboard_list}/>
       // The outline keeps the focus, so that its keys go on working.

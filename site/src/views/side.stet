@@ -1,6 +1,7 @@
 // The editor stands beside the lists if there's room, and otherwise slides over them.
 import widgets/dialog
 import ../selection
+import ../steady
 import ../typing
 import ./editor { Editor }
 import ./order_editor { OrderEditor }
@@ -23,9 +24,16 @@ pub view Side(shows_summary: Bool) {
 
   if selection.is_open {
     if @is_wide {
-      <aside class="panel" aria-label="Editor"><OpenEditor/></aside>
+      <aside class="panel" aria-label="Editor" data-steady={steady.mark(:side_panel)}>
+        <OpenEditor/>
+      </aside>
     } else {
-      <dialog.Sheet side={:bottom} aria-label="Editor" on.close={selection.close()}>
+      <dialog.Sheet
+        side={:bottom}
+        aria-label="Editor"
+        data-steady={steady.mark(:sheet)}
+        on.close={selection.close()}
+      >
         <OpenEditor/>
       </dialog.Sheet>
     }

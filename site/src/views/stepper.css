@@ -15,7 +15,7 @@ input {
   width: 100%;
   min-width: 0;
   min-height: 0;
-  height: 1.9rem;
+  height: 1.9rem; /* stepper_height in unsaved.stet allows for this. */
   padding: 0;
   border: 0;
   background: none;

@@ -22,7 +22,11 @@ pub view Stepper(label: Str, number: Count, on.change: Count, on.step: Int) {
     @entered = number
   }
 
-  <span class="stepper" on.mount={element.on_pointerenter(_ => steady.hold(element))}>
+  <span
+    class="stepper"
+    data-steady={steady.mark(:stepper)}
+    on.mount={element.on_pointerenter(_ => steady.hold(element))}
+  >
     <button
       type="button"
       class="ghost icon small"

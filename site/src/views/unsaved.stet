@@ -3,8 +3,13 @@ import ../steady
 import ../store
 import ./toolbar { save_to_file }
 
+// In pixels, the bar's height is style.css's --unsaved-height of 3.75rem, and a stepper's is
+// stepper.css's 1.9rem and its border, with a little to spare. A test compares both with the page.
+const bar_height = 60.0
+const stepper_height = 36.0
+
 // A stepper that begins within this many pixels of the window's foot would be under the notice.
-const reach = 96.0
+const reach = bar_height + stepper_height
 
 // The bar is moved into any dialog that opens, so it needs a parent that comes and goes with it.
 pub view UnsavedNotice() {

@@ -2,7 +2,7 @@
 import test_tabs { BrowserTab, css, role, wait }
 import ../rules/shops { hotel_then_fair, id_of, short_hotel }
 import ../rules/workshop_file { read_workshop }
-import ../testing/opening { open_one_order, open_orders, open_shelves }
+import ../testing/opening { open_one_order, open_orders, open_shelves, open_with }
 import ../testing/reading { card_total, outline_rows, shelves, tells_of_loss, wants }
 import ../testing/steps {
   deliver, download_workshop, press_here, send, set_first_order, start_sending,
@@ -121,6 +121,14 @@ test "the notice doesn't come between the pointer and a + at the foot of the win
   }
 
   expect tab.value("Arm on the shelf") == "6" and says_unsaved(tab)
+}
+
+test "the bar and a stepper are as tall as the notice supposes" {
+  tab = open_with(hotel_then_fair())
+  tab.set_storage_full(true)
+  for button in ["Shelves", "Arm on the shelf, one more"] { tab.click(button) }
+  expect tab.bounding_box(css(".unsaved")).height == bar_height
+  expect tab.bounding_boxes(css(".stepper"))[0].height <= stepper_height
 }
 
 test "the owner is told when the browser has no room to save" {
