@@ -1,11 +1,2 @@
-.editor { display: grid; grid-template-columns: minmax(0, 1fr); align-content: start; gap: 0.85rem }
-.editor > :global(section) { padding-top: 0.85rem; border-top: 1px solid var(--border) }
-
-header { display: flex; align-items: center; gap: 0.5rem }
-h2 { flex: 1; margin: 0; outline: none; font-size: 1.05rem; overflow-wrap: anywhere }
-
-.fields { display: grid; grid-template-columns: minmax(0, 3fr) minmax(0, 2fr); gap: 0.6rem }
-input, select { width: 100%; min-width: 0 }
-
+.fields { grid-template-columns: minmax(0, 3fr) minmax(0, 2fr) }
 .on-shelf { display: flex; align-items: center; justify-content: space-between; font-weight: 500 }
-.delete { color: var(--destructive) }

@@ -1,35 +1,22 @@
 // Everything about one item. A change here shows in every product that uses it.
-import icons { Icon }
 import ../edits
 import ../rules/item { Item, Kind }
-import ../selection
-import ../steady
 import ./capacity { Capacity }
 import ./contents { Contents }
+import ./editor_frame { DeleteButton, EditorFrame }
 import ./kind_icon { KindIcon }
 import ./stepper { Stepper }
 import ./uses { Uses }
 
 pub view Editor(item: Item) {
-  <div class="editor" data-steady={steady.mark(:editor)}>
-    <header>
-      <KindIcon kind={item.kind}/>
-      // The outline keeps the focus, so that its keys go on working.
-      <h2 tabindex="-1" autofocus={selection.row is none}>{item.name}</h2>
-      <button class="ghost icon small" aria-label="Close the editor" on.click={selection.close()}>
-        <Icon name={icons.x}/>
-      </button>
-    </header>
+  <EditorFrame title={item.name}>
+    view icon() { <KindIcon kind={item.kind}/> }
     <Basics item={item}/>
     if item.kind == :part { <Buying part={item}/> } else { <Contents assembly={item}/> }
     if not item.contents.is_empty() { <section><Capacity id={item.id} is_in_full/></section> }
     <Uses item={item}/>
-    <section>
-      <button class="ghost small delete" on.click={edits.delete(item.id)}>
-        <Icon name={icons.trash_2}/>"Delete everywhere"
-      </button>
-    </section>
-  </div>
+    <section><DeleteButton label="Delete everywhere" on.click={edits.delete(item.id)}/></section>
+  </EditorFrame>
 }
 
 view Basics(item: Item) {

@@ -5,24 +5,16 @@ import time { Date }
 import ../edits
 import ../figures
 import ../rules/order { Order }
-import ../selection
-import ../steady
 import ../store
 import ../warnings { warn }
-import ../wording
+import ./editor_frame { DeleteButton, EditorFrame }
 import ./order_status { Badges, Lacks }
 import ./stepper { Stepper }
+import ./too_many { TooManyWarning }
 
 pub view OrderEditor(order: Order) {
-  <div class="editor" data-steady={steady.mark(:editor)}>
-    <header>
-      <Icon name={icons.clipboard_list}/>
-      // The outline keeps the focus, so that its keys go on working.
-      <h2 tabindex="-1" autofocus={selection.row is none}>{order.name}</h2>
-      <button class="ghost icon small" aria-label="Close the editor" on.click={selection.close()}>
-        <Icon name={icons.x}/>
-      </button>
-    </header>
+  <EditorFrame class="order-editor" title={order.name}>
+    view icon() { <Icon name={icons.clipboard_list}/> }
     <div class="fields">
       <label>
         "Name" <input value={order.name} on.change={edits.change_order(order.id, :name(value))}/>
@@ -33,14 +25,16 @@ pub view OrderEditor(order: Order) {
     <section>
       <div class="row">
         <Badges order={order}/>
-        <button class="ghost small end delete" on.click={edits.delete_order(order.id)}>
-          <Icon name={icons.trash_2}/>"Delete this order"
-        </button>
+        <DeleteButton
+          class="end"
+          label="Delete this order"
+          on.click={edits.delete_order(order.id)}
+        />
       </div>
       <Lacks order={order.id}/>
-      if figures.whole_plan is none { <p class="alert warning">{wording.too_many}</p> }
+      if figures.whole_plan is none { <TooManyWarning/> }
     </section>
-  </div>
+  </EditorFrame>
 }
 
 // A date that's picked is saved at once. One that's typed waits for Enter or for the focus to

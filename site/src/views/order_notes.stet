@@ -4,6 +4,7 @@ import ../rules/shopping { Purchase, total_cost }
 import ../shopping_text { unlisted_warning }
 import ../store
 import ../wording
+import ./too_many { TooManyWarning }
 
 pub view Total() {
   <p class="total">
@@ -37,7 +38,7 @@ pub view UnlistedWarning() {
 
 pub view NothingToBuy() {
   if figures.whole_plan is none {
-    <p class="alert warning">{wording.too_many}</p>
+    <TooManyWarning/>
   } else if store.shop.orders.all(order => order.wants_nothing()) {
     <p class="empty">
       "Nothing is ordered. Put a product on an order, under Orders, to see what it needs."

@@ -9,6 +9,7 @@ import ../wording { so_many }
 import ./new_buttons { NewButton }
 import ./order_status { Badges, Lacks }
 import ./send_dialog { SendDialog }
+import ./too_many { TooManyWarning }
 
 pub view OrdersTab() {
   live products = store.shop.products()
@@ -18,7 +19,7 @@ pub view OrdersTab() {
       <p class="muted">"The earliest due date comes first. Each gets what those above it leave."</p>
       <NewButton adds={:order}/>
     </header>
-    if figures.whole_plan is none { <p class="alert warning">{wording.too_many}</p> }
+    if figures.whole_plan is none { <TooManyWarning/> }
     if store.shop.orders.is_empty() {
       <p class="empty">"There are no orders. Add one to see what it needs."</p>
     }

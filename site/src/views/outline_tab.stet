@@ -13,6 +13,7 @@ import ../wording { amount }
 import ./kind_icon { KindIcon }
 import ./order_status { Badges }
 import ./remainder { Remainder }
+import ./too_many { TooManyWarning }
 
 pub view OutlineTab() {
   if store.shop.products().is_empty() and store.shop.orders.is_empty() {
@@ -20,7 +21,7 @@ pub view OutlineTab() {
   } else if figures.unfolded is some(unfolded) {
     <OutlineTree unfolded={unfolded}/>
   } else {
-    <p class="alert warning">{wording.too_many}</p>
+    <TooManyWarning/>
   }
 }
 
