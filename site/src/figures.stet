@@ -22,7 +22,10 @@ pub live unfolded: List<Section>? = if @whole_plan is none {
 
 pub live is_cut_off = @unfolded is some(all) and all.any(section => section.outline.is_cut_off)
 pub live purchases: List<Purchase> = @whole_plan.map(it => shopping_list(store.shop, it)) else []
-pub live unlisted: List<Item> = @whole_plan.map(it => shopping.unlisted(store.shop, it)) else []
+
+pub live empty_assemblies: List<Item> =
+  @whole_plan.map(it => shopping.empty_assemblies(store.shop, it)) else []
+
 pub live lines: List<Line> = lines_of(@purchases, @served.shares)
 
 // It's none for an order that there are too many pieces to count.

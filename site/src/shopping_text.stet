@@ -59,13 +59,13 @@ fn what_to_ask_for(purchase: Purchase) -> Text {
   "{purchase.packs.with_noun("pack", "packs")} of {amount(part.pack_size, part)}"
 }
 
-pub fn unlisted_warning(unlisted: [Item]) -> Text? {
-  if unlisted.is_empty() { return none }
-  names = unlisted.map(item => item.name).join(", ")
+pub fn empty_assemblies_warning(empty_assemblies: [Item]) -> Text? {
+  if empty_assemblies.is_empty() { return none }
+  names = empty_assemblies.map(item => item.name).join(", ")
   "This list isn't complete, since nothing is listed inside: {names}."
 }
 
-pub fn as_message(lines: [Line], unlisted: [Item]) -> Text {
+pub fn as_message(lines: [Line], empty_assemblies: [Item]) -> Text {
   var sections = Map<Text, Text>()
   for line in lines {
     deadline = line.needed_by.map(day => ", needed by {wording.date(day)}") else ""
@@ -74,11 +74,11 @@ pub fn as_message(lines: [Line], unlisted: [Item]) -> Text {
   }
 
   var paragraphs = sections.values()
-  if unlisted_warning(unlisted) is some(warning) { paragraphs.push(warning) }
+  if empty_assemblies_warning(empty_assemblies) is some(warning) { paragraphs.push(warning) }
   paragraphs.join("\n\n")
 }
 
-pub fn as_csv(lines: [Line], unlisted: [Item]) -> Text {
+pub fn as_csv(lines: [Line], empty_assemblies: [Item]) -> Text {
   var sheet = csv.Writer.for_people(',', [:words, :words, :words])
   sheet.write_row(["Supplier", "Part", "Unit", "Short", "Pack size", "Packs", "Cost", "Needed by"])
   for line in lines {
@@ -95,7 +95,7 @@ pub fn as_csv(lines: [Line], unlisted: [Item]) -> Text {
     ])
   }
 
-  if unlisted_warning(unlisted) is some(warning) {
+  if empty_assemblies_warning(empty_assemblies) is some(warning) {
     sheet.write_row([warning, "", "", "", "", "", "", ""])
   }
 

@@ -1,7 +1,7 @@
 import ./rules/book { serve }
 import ./rules/order { in_turn }
 import ./rules/shopping { shopping_list }
-import ./rules/shops { OrderSketches, Sketches, from_sketches, need_of, on_order, with_orders }
+import ./rules/shops { OrderSketches, Sketches, from_sketches, need_of, all_wanted, with_orders }
 
 test "the table has a line for each part that's short, with that part's figures" (
   sketches: Sketches,
@@ -12,7 +12,7 @@ test "the table has a line for each part that's short, with that part's figures"
   lines =
     lines_of(shopping_list(shop, served.total else panic("the orders are small")), served.shares)
   for part in shop.items {
-    needed = need_of(shop, part, on_order(shop))
+    needed = need_of(shop, part, all_wanted(shop))
     var packs = 0
     while part.kind == :part and part.stock + packs * part.pack_size < needed { packs += 1 }
     expect lines.count(line => line.id == part.id) == min(packs, 1)

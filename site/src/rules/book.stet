@@ -56,7 +56,7 @@ spec fn plans_them_all(items: [Item], orders: [Order], plan: Plan) -> Bool {
 }
 
 // Whether these orders together need no item more than `max_count` times.
-spec fn can_count(items: [Item], orders: [Order]) -> Bool {
+spec fn can_count_orders(items: [Item], orders: [Order]) -> Bool {
   any plan: Plan { plans_them_all(items, orders, plan) }
 }
 
@@ -85,9 +85,12 @@ pub fn serve(shop: Workshop) -> Book {
   }
 
   // It stops just at the first order that takes the book past the limit.
-  claim every size in 0..=result.shares.size { can_count(shop.items, in_turn(shop.orders)[..size]) }
+  claim every size in 0..=result.shares.size {
+    can_count_orders(shop.items, in_turn(shop.orders)[..size])
+  }
+
   claim every size in result.shares.size + 1..=shop.orders.size {
-    not can_count(shop.items, in_turn(shop.orders)[..size])
+    not can_count_orders(shop.items, in_turn(shop.orders)[..size])
   }
 
   turn = in_turn(shop.orders)
@@ -97,7 +100,7 @@ pub fn serve(shop: Workshop) -> Book {
     invariant shares.size == at and follows_the_turn(shares, turn)
     invariant every id: Id { count(wanted, id) == wanted_by(turn[..at], id) }
     invariant is_plan_for(shop.items, wanted, total)
-    invariant every size in 0..=at { can_count(shop.items, turn[..size]) }
+    invariant every size in 0..=at { can_count_orders(shop.items, turn[..size]) }
     invariant is_served(shop.items, shares)
     invariant is_their_sum(shop.items, shares, total)
 

@@ -11,8 +11,8 @@ spec fn can_make(items: [Item], product: Item, number: Int) -> Bool {
   }
 }
 
-// Whether the order for `number` more of `product` needs at most `max_count` of everything.
-spec fn can_count(items: [Item], product: Item, number: Int) -> Bool {
+// Whether making `number` more of `product` needs at most `max_count` of everything.
+spec fn can_count_more(items: [Item], product: Item, number: Int) -> Bool {
   0 <= product.stock + number <= max_count
     and is_countable(items, only(product.id, product.stock + number))
 }
@@ -20,7 +20,9 @@ spec fn can_count(items: [Item], product: Item, number: Int) -> Bool {
 // Whether the stock lasts until one more would be too many to count.
 spec fn outlasts_counting(items: [Item], product: Item) -> Bool {
   any number: Int {
-    number >= 0 and can_make(items, product, number) and not can_count(items, product, number + 1)
+    number >= 0
+      and can_make(items, product, number)
+      and not can_count_more(items, product, number + 1)
   }
 }
 
@@ -47,7 +49,7 @@ pub proof fn the_shortage_is_exact(shop: Workshop, product: Item, limit: Limit) 
 
 // Returns how many new ones of `product` can be built if nothing else is, and what stops the next.
 pub fn buildable(shop: Workshop, product: Item) -> Limit {
-  require is_listed(shop, product)
+  require is_in_workshop(shop, product)
   claim if fails { outlasts_counting(shop.items, product) }
   claim if succeeds { can_make(shop.items, product, result.number) }
   claim if succeeds { not can_make(shop.items, product, result.number + 1) }
@@ -62,7 +64,7 @@ pub fn buildable(shop: Workshop, product: Item) -> Limit {
 // Returns up to `most` limits: today's, then the one that would follow if what ran out were
 // restocked, and so on.
 pub fn limits(shop: Workshop, product: Item, most: Size) -> List<Limit> {
-  require is_listed(shop, product)
+  require is_in_workshop(shop, product)
   claim if fails { outlasts_counting(shop.items, product) }
   claim terminates
   claim never panics
@@ -86,7 +88,8 @@ pub fn limits(shop: Workshop, product: Item, most: Size) -> List<Limit> {
   [today] + later
 }
 
-fn is_listed(shop: Workshop, product: Item) -> Bool {
+// Whether the workshop has this product, with the same stock.
+fn is_in_workshop(shop: Workshop, product: Item) -> Bool {
   shop.items.any(item => item.id == product.id and item.stock == product.stock)
 }
 
@@ -95,7 +98,7 @@ fn limit_of(shop: Workshop, product: Item, watched: [Item]) -> Limit {
   claim if fails {
     any number: Size {
       (number == 0 or lasts(shop, product, number, watched))
-        and not can_count(shop.items, product, number + 1)
+        and not can_count_more(shop.items, product, number + 1)
     }
   }
 
@@ -148,16 +151,16 @@ fn lasts(shop: Workshop, product: Item, number: Size, watched: [Item]) -> Bool {
 // count.
 fn plan_more(shop: Workshop, product: Item, number: Size) -> Plan? {
   claim never panics
-  claim (result is none) == not can_count(shop.items, product, number)
+  claim (result is none) == not can_count_more(shop.items, product, number)
   claim if result is some(plan) {
     0 <= product.stock + number <= max_count
       and is_plan_for(shop.items, only(product.id, product.stock + number), plan)
       and can_make(shop.items, product, number) == not shop.items.any(item => holds_up(item, plan))
   }
 
-  order = only(product.id, try Count.of(product.stock + number))
-  plan = plan_for(shop, order) catch TooMany(_) { return none }
-  proof plan_decides(shop, order, plan)
+  wanted = only(product.id, try Count.of(product.stock + number))
+  plan = plan_for(shop, wanted) catch TooMany(_) { return none }
+  proof plan_decides(shop, wanted, plan)
 
   plan
 }
@@ -174,7 +177,7 @@ fn only(id: Id, number: Count) -> Counts {
 
 // Building nothing leaves the shelves as they are.
 proof fn making_none_is_possible(shop: Workshop, product: Item, wanted: Counts, built: Counts) {
-  require is_listed(shop, product)
+  require is_in_workshop(shop, product)
   require every id: Id {
     count(built, id) == 0 and count(wanted, id) == if id == product.id { product.stock } else { 0 }
   }

@@ -57,7 +57,7 @@ pub proof fn sending_all_changes_no_other_share(
     was[sent].earlier,
     was[sent].plan,
   )
-  prove can_count(after.items, in_turn(after.orders)[..after.orders.size])
+  prove can_count_orders(after.items, in_turn(after.orders)[..after.orders.size])
 }
 
 // The same holds once only some is sent. That order keeps its turn too, and lacks what it did.

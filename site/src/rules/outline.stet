@@ -66,7 +66,7 @@ spec fn takes_its_share(row: Row, above: [Row], items: [Item], demand: Demand) -
 }
 
 // How many rows for `id` hang from the row at `parent`, or from nothing if that's none.
-pub spec fn times_listed(rows: [Row], id: Id, parent: Int?) -> Int {
+pub spec fn row_count(rows: [Row], id: Id, parent: Int?) -> Int {
   rows.count(
     row => row.item == id
       and if row.link is some(link) { parent == Int(link.parent) } else { parent is none }
@@ -78,7 +78,7 @@ spec fn lists_contents_once(items: [Item], rows: [Row], waiting: [Row]) -> Bool 
   every at, row in rows {
     every id: Id {
       if is_inside(items, row.item, id) {
-        times_listed(rows, id, at) + times_listed(waiting, id, at) == 1
+        row_count(rows, id, at) + row_count(waiting, id, at) == 1
       }
     }
   }
@@ -118,7 +118,7 @@ pub fn outline_of(shop: Workshop, demand: Demand, max_rows: Size) -> Outline {
   // Unless it's cut off, it has each product once, and each of a row's contents once beneath it.
   claim if succeeds and not result.is_cut_off {
     every item in shop.items {
-      if demand.products.has(item.id) { times_listed(result.rows, item.id, none) == 1 }
+      if demand.products.has(item.id) { row_count(result.rows, item.id, none) == 1 }
     }
   }
 
@@ -152,7 +152,7 @@ pub fn outline_of(shop: Workshop, demand: Demand, max_rows: Size) -> Outline {
     invariant every at, row in rows { takes_its_share(row, rows[..at], shop.items, demand) }
     invariant every item in shop.items {
       if demand.products.has(item.id) {
-        times_listed(rows, item.id, none) + times_listed(waiting, item.id, none) == 1
+        row_count(rows, item.id, none) + row_count(waiting, item.id, none) == 1
       }
     }
 
@@ -171,8 +171,8 @@ pub fn outline_of(shop: Workshop, demand: Demand, max_rows: Size) -> Outline {
     taken[item.id] = count(taken, item.id) + row.from_shelf
     rows.push(row)
     prove every id: Id {
-      times_listed(rows, id, none) + times_listed(waiting, id, none)
-        == times_listed(rows_before, id, none) + times_listed(waiting_before, id, none)
+      row_count(rows, id, none) + row_count(waiting, id, none)
+        == row_count(rows_before, id, none) + row_count(waiting_before, id, none)
     }
 
     proof a_row_uses_stock_first(shop, demand, rows_before, rows, row, item)
@@ -180,7 +180,7 @@ pub fn outline_of(shop: Workshop, demand: Demand, max_rows: Size) -> Outline {
       shop, demand, rows_before, waiting_before, rows, waiting, row, item,
     )
     under = rows_under(row, rows.size - 1, item.contents)
-    prove every id: Id { times_listed(under, id, none) == 0 }
+    prove every id: Id { row_count(under, id, none) == 0 }
     prove every id: Id {
       if is_inside(shop.items, row.item, id) { item.contents.has(id) }
     }
@@ -211,7 +211,7 @@ fn product_rows(shop: Workshop, demand: Demand) -> List<Row> {
   }
 
   claim every item in shop.items {
-    if demand.products.has(item.id) { times_listed(result, item.id, none) == 1 }
+    if demand.products.has(item.id) { row_count(result, item.id, none) == 1 }
   }
 
   claim every item in shop.items { demanded(result, item.id) == count(demand.products, item.id) }
@@ -219,7 +219,7 @@ fn product_rows(shop: Workshop, demand: Demand) -> List<Row> {
   products = shop.products().filter(it => demand.products.has(it.id))
   rows = products.map(it => Row { item: it.id, link: none, needed: count(demand.products, it.id) })
   prove every at, row in rows {
-    times_listed(rows, row.item, none) == 1 and demanded(rows, row.item) == row.needed
+    row_count(rows, row.item, none) == 1 and demanded(rows, row.item) == row.needed
   } by {
     the_only_row(rows, at)
   }
@@ -238,7 +238,7 @@ fn rows_under(row: Row, parent: Size, contents: Map<Id, Quantity>) -> List<Row> 
   }
 
   claim if succeeds {
-    every id, _ in contents { times_listed(result, id, parent) == 1 }
+    every id, _ in contents { row_count(result, id, parent) == 1 }
   }
 
   claim if succeeds {
@@ -259,7 +259,7 @@ fn rows_under(row: Row, parent: Size, contents: Map<Id, Quantity>) -> List<Row> 
     }
 
     invariant every id: Id {
-      times_listed(rows, id, parent) == if contents.has(id) and not _rest.has(id) { 1 } else { 0 }
+      row_count(rows, id, parent) == if contents.has(id) and not _rest.has(id) { 1 } else { 0 }
     }
 
     needed = Count.of(row.short() * quantity) else fail TooMany {}

@@ -37,7 +37,7 @@ spec fn needs_no_extra(items: [Item], demand: Demand, rows: [Row]) -> Bool {
 proof fn the_only_row(rows: [Row], at: Int) {
   require 0 <= at < rows.size and rows[at].link is none
   require every other, row in rows { other == at or row.item != rows[at].item }
-  claim times_listed(rows, rows[at].item, none) == 1
+  claim row_count(rows, rows[at].item, none) == 1
   claim demanded(rows, rows[at].item) == rows[at].needed
 }
 
@@ -50,8 +50,7 @@ proof fn more_rows_wait(before: [Row], under: [Row], waiting: [Row]) {
 
   claim every id: Id {
     every parent: Int? {
-      times_listed(waiting, id, parent)
-        == times_listed(before, id, parent) + times_listed(under, id, parent)
+      row_count(waiting, id, parent) == row_count(before, id, parent) + row_count(under, id, parent)
     }
   }
 }
@@ -72,21 +71,21 @@ proof fn a_row_lists_its_contents(
   require every earlier in waiting_before { follows_its_parent(earlier, rows_before) }
   require every added in under { added.link is some(link) and link.parent == rows_before.size }
   require every id: Id {
-    if is_inside(items, row.item, id) { times_listed(under, id, rows_before.size) == 1 }
+    if is_inside(items, row.item, id) { row_count(under, id, rows_before.size) == 1 }
   }
 
   require every at in 0..rows.size {
     every id: Id {
-      times_listed(rows, id, at) + times_listed(waiting, id, at)
-        == times_listed(rows_before, id, at)
-          + times_listed(waiting_before, id, at)
-          + times_listed(under, id, at)
+      row_count(rows, id, at) + row_count(waiting, id, at)
+        == row_count(rows_before, id, at)
+          + row_count(waiting_before, id, at)
+          + row_count(under, id, at)
     }
   }
 
   claim lists_contents_once(items, rows, waiting)
 
-  prove every id: Id { times_listed(waiting_before, id, rows_before.size) == 0 }
+  prove every id: Id { row_count(waiting_before, id, rows_before.size) == 0 }
 }
 
 proof fn a_row_uses_stock_first(

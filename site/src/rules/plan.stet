@@ -1,5 +1,6 @@
-// Works out how many of everything an order needs, taking finished assemblies off the shelves
-// before breaking the rest down.
+// Works out how many of everything it takes to supply what's `wanted`, which may be one order, the
+// whole book or some number of one product. Finished assemblies come off the shelves before the
+// rest is broken down.
 import ./item { Count, Id, Item, max_count }
 import ./workshop { Workshop }
 
@@ -30,47 +31,47 @@ pub fn left_after(earlier: Counts, item: Item) -> Count {
   max(item.stock - count(earlier, item.id), 0)
 }
 
-// An item is needed for the order itself, and for the assemblies that have to be built. Those that
-// come off the shelf add nothing. Its stock is set against that whole need, once.
-pub spec fn is_plan_for(items: [Item], order: Counts, plan: Plan) -> Bool {
+// An item is needed where it's wanted itself, and for the assemblies that have to be built. Those
+// that come off the shelf add nothing. Its stock is set against that whole need, once.
+pub spec fn is_plan_for(items: [Item], wanted: Counts, plan: Plan) -> Bool {
   every item in items {
-    count(plan.needed, item.id) == count(order, item.id) + used_up(items, plan.short, item.id)
+    count(plan.needed, item.id) == count(wanted, item.id) + used_up(items, plan.short, item.id)
       and count(plan.short, item.id) == max(count(plan.needed, item.id) - item.stock, 0)
   }
 }
 
-// The same, for an order that has only the stock that's left after `earlier` needs.
-pub spec fn is_plan_after(items: [Item], earlier: Counts, order: Counts, plan: Plan) -> Bool {
+// The same, with only the stock that's left after `earlier` needs.
+pub spec fn is_plan_after(items: [Item], earlier: Counts, wanted: Counts, plan: Plan) -> Bool {
   every item in items {
-    count(plan.needed, item.id) == count(order, item.id) + used_up(items, plan.short, item.id)
+    count(plan.needed, item.id) == count(wanted, item.id) + used_up(items, plan.short, item.id)
       and count(plan.short, item.id)
         == max(count(plan.needed, item.id) - left_after(earlier, item), 0)
   }
 }
 
 // Whether no item is needed more than `max_count` times, which is all that a Plan can hold.
-pub spec fn is_countable(items: [Item], order: Counts) -> Bool {
-  any plan: Plan { is_plan_for(items, order, plan) }
+pub spec fn is_countable(items: [Item], wanted: Counts) -> Bool {
+  any plan: Plan { is_plan_for(items, wanted, plan) }
 }
 
-// Whether a plan provides for an order, and perhaps for more besides, after `earlier` needs.
-pub spec fn covers(items: [Item], earlier: Counts, order: Counts, plan: Plan) -> Bool {
+// Whether a plan provides for what's wanted, and perhaps for more besides, after `earlier` needs.
+pub spec fn covers(items: [Item], earlier: Counts, wanted: Counts, plan: Plan) -> Bool {
   every item in items {
-    count(plan.needed, item.id) >= count(order, item.id) + used_up(items, plan.short, item.id)
+    count(plan.needed, item.id) >= count(wanted, item.id) + used_up(items, plan.short, item.id)
       and count(plan.short, item.id) >= count(plan.needed, item.id) - left_after(earlier, item)
   }
 }
 
-// Plans an order that has the shelves to itself.
-pub fn plan_for(shop: Workshop, order: Counts) -> Plan {
+// Plans what's wanted, from all the stock.
+pub fn plan_for(shop: Workshop, wanted: Counts) -> Plan {
   claim terminates
   claim never panics
-  claim succeeds == is_countable(shop.items, order)
-  claim if succeeds { is_plan_for(shop.items, order, result) }
+  claim succeeds == is_countable(shop.items, wanted)
+  claim if succeeds { is_plan_for(shop.items, wanted, result) }
 
-  // If it's too large to count, so is any larger order.
+  // If it's too large to count, so is anything larger.
   claim if fails {
-    not any plan: Plan { covers(shop.items, Counts(), order, plan) }
+    not any plan: Plan { covers(shop.items, Counts(), wanted, plan) }
   }
 
   // Nobody is sent to a shelf for more than it holds.
@@ -78,25 +79,25 @@ pub fn plan_for(shop: Workshop, order: Counts) -> Plan {
     every item in shop.items { 0 <= result.from_shelf(item.id) <= item.stock }
   }
 
-  plan_after(shop, Counts(), order)
+  plan_after(shop, Counts(), wanted)
 }
 
-// Plans an order from the stock that's left after `earlier` needs.
-pub fn plan_after(shop: Workshop, earlier: Counts, order: Counts) -> Plan {
+// Plans what's wanted, from the stock that's left after `earlier` needs.
+pub fn plan_after(shop: Workshop, earlier: Counts, wanted: Counts) -> Plan {
   claim terminates
   claim if succeeds {
-    is_plan_after(shop.items, earlier, order, result)
+    is_plan_after(shop.items, earlier, wanted, result)
   } else {
-    not any plan: Plan { covers(shop.items, earlier, order, plan) }
+    not any plan: Plan { covers(shop.items, earlier, wanted, plan) }
   }
 
-  var needed = order, short = Counts()
+  var needed = wanted, short = Counts()
   for at, item in shop.items {
     invariant every id: Id {
-      count(needed, id) == count(order, id) + used_up(shop.items[..at], short, id)
+      count(needed, id) == count(wanted, id) + used_up(shop.items[..at], short, id)
     }
 
-    invariant starts_a_plan(shop.items[..at], earlier, order, short)
+    invariant starts_a_plan(shop.items[..at], earlier, wanted, short)
     invariant every done in shop.items[..at] {
       count(short, done.id) == max(count(needed, done.id) - left_after(earlier, done), 0)
     }
@@ -113,17 +114,17 @@ pub fn plan_after(shop: Workshop, earlier: Counts, order: Counts) -> Plan {
       sum_same(shop.items[..at], p => used_by(p, short, id), p => used_by(p, before, id))
     }
 
-    prove starts_a_plan(shop.items[..at + 1], earlier, order, short)
+    prove starts_a_plan(shop.items[..at + 1], earlier, wanted, short)
 
     // If there's a plan at all, it has room for all that has been counted so far.
     prove every plan: Plan {
-      if covers(shop.items, earlier, order, plan) {
+      if covers(shop.items, earlier, wanted, plan) {
         every inner in shop.items {
-          count(order, inner.id) + used_up(shop.items[..at + 1], short, inner.id) <= max_count
+          count(wanted, inner.id) + used_up(shop.items[..at + 1], short, inner.id) <= max_count
         }
       }
     } by {
-      a_start_fits(shop, earlier, order, plan, short, at + 1)
+      a_start_fits(shop, earlier, wanted, plan, short, at + 1)
     }
 
     break_down(item, missing, edit needed)
@@ -150,10 +151,10 @@ fn break_down(assembly: Item, number: Count, edit needed: Counts) {
 }
 
 // Whether `short` is right for the items at the `top` of a workshop's list.
-spec fn starts_a_plan(top: [Item], earlier: Counts, order: Counts, short: Counts) -> Bool {
+spec fn starts_a_plan(top: [Item], earlier: Counts, wanted: Counts, short: Counts) -> Bool {
   every item in top {
     count(short, item.id)
-      == max(count(order, item.id) + used_up(top, short, item.id) - left_after(earlier, item), 0)
+      == max(count(wanted, item.id) + used_up(top, short, item.id) - left_after(earlier, item), 0)
   }
 }
 
@@ -161,19 +162,19 @@ spec fn starts_a_plan(top: [Item], earlier: Counts, order: Counts, short: Counts
 proof fn a_start_fits(
   shop: Workshop,
   earlier: Counts,
-  order: Counts,
+  wanted: Counts,
   plan: Plan,
   short: Counts,
   size: Int,
 ) {
   require 0 <= size <= shop.items.size
-  require covers(shop.items, earlier, order, plan)
-    and starts_a_plan(shop.items[..size], earlier, order, short)
+  require covers(shop.items, earlier, wanted, plan)
+    and starts_a_plan(shop.items[..size], earlier, wanted, short)
   claim every inner in shop.items {
-    count(order, inner.id) + used_up(shop.items[..size], short, inner.id) <= max_count
+    count(wanted, inner.id) + used_up(shop.items[..size], short, inner.id) <= max_count
   }
 
-  a_start_builds_least(shop, earlier, order, plan, short, size, size)
+  a_start_builds_least(shop, earlier, wanted, plan, short, size, size)
   top = shop.items[..size]
   prove every inner in shop.items {
     used_up(top, short, inner.id) <= used_up(shop.items, plan.short, inner.id)
@@ -182,25 +183,25 @@ proof fn a_start_fits(
   }
 }
 
-// A plan that covers the order builds at least as many, of each of the first `done` items.
+// A plan that covers what's wanted builds at least as many, of each of the first `done` items.
 proof fn a_start_builds_least(
   shop: Workshop,
   earlier: Counts,
-  order: Counts,
+  wanted: Counts,
   plan: Plan,
   short: Counts,
   size: Int,
   done: Int,
 ) {
   require 0 <= done <= size <= shop.items.size
-  require covers(shop.items, earlier, order, plan)
-    and starts_a_plan(shop.items[..size], earlier, order, short)
+  require covers(shop.items, earlier, wanted, plan)
+    and starts_a_plan(shop.items[..size], earlier, wanted, short)
   claim every at in 0..done {
     count(short, shop.items[at].id) <= count(plan.short, shop.items[at].id)
   }
 
   if done == 0 { return }
-  a_start_builds_least(shop, earlier, order, plan, short, size, done - 1)
+  a_start_builds_least(shop, earlier, wanted, plan, short, size, done - 1)
   id = shop.items[done - 1].id
   sum_le(shop.items[..size], p => used_by(p, short, id), p => used_by(p, plan.short, id))
   prove used_up(shop.items[size..], plan.short, id) == 0
@@ -210,13 +211,13 @@ proof fn a_start_builds_least(
 pub proof fn a_plan_only_grows(
   shop: Workshop,
   earlier: Counts,
-  order: Counts,
+  wanted: Counts,
   plan: Plan,
   grown: Plan,
 ) {
-  require is_plan_after(shop.items, earlier, order, plan)
-    and covers(shop.items, earlier, order, grown)
+  require is_plan_after(shop.items, earlier, wanted, plan)
+    and covers(shop.items, earlier, wanted, grown)
   claim every item in shop.items { count(plan.needed, item.id) <= count(grown.needed, item.id) }
 
-  a_start_builds_least(shop, earlier, order, grown, plan.short, shop.items.size, shop.items.size)
+  a_start_builds_least(shop, earlier, wanted, grown, plan.short, shop.items.size, shop.items.size)
 }

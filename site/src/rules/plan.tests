@@ -1,5 +1,5 @@
 import ./shops {
-  Sketches, carts, enlarged, id_of, need_of, needs_a_billion, on_order, set_order, set_stock,
+  Sketches, carts, enlarged, id_of, need_of, needs_a_billion, all_wanted, set_order, set_stock,
 }
 
 // What's needed of an item, what comes off the shelf, and what's short.
@@ -62,12 +62,12 @@ expect plan_for(Workshop(), Counts()).needed.is_empty()
 
 test "a large order is refused just when it needs a billion of something" (sketches: Sketches) {
   shop = enlarged(sketches)
-  if needs_a_billion(shop, on_order(shop)) {
+  if needs_a_billion(shop, all_wanted(shop)) {
     expect plan_for(shop, shop.orders[0].wants) fails TooMany {}
   } else {
     plan = plan_for(shop, shop.orders[0].wants)
     expect shop.items.all(
-      item => count(plan.needed, item.id) == need_of(shop, item, on_order(shop))
+      item => count(plan.needed, item.id) == need_of(shop, item, all_wanted(shop))
     )
   }
 }

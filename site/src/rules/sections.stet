@@ -3,7 +3,7 @@ import ./book { Share, follows_the_turn, held, is_served }
 import ./edit_terms { has_product }
 import ./item { Id, Item }
 import ./order { Order, in_turn }
-import ./outline { Demand, Outline, Row, adds_up_to, outline_of, plans_it, promised, times_listed }
+import ./outline { Demand, Outline, Row, adds_up_to, outline_of, plans_it, promised, row_count }
 import ./plan { Counts, Plan, count, is_plan_after, left_after }
 import ./workshop { Workshop }
 
@@ -71,7 +71,7 @@ fn outline_for(shop: Workshop, share: Share, max_rows: Size) -> Outline {
   claim succeeds and fits(result, max_rows)
   claim succeeds
     and (result.is_cut_off or every id, number in share.order.wants {
-      number == 0 or times_listed(result.rows, id, none) == 1
+      number == 0 or row_count(result.rows, id, none) == 1
     })
 
   claim succeeds and (result.is_cut_off or adds_up_to(share.plan, result.rows, shop.items))
@@ -94,7 +94,7 @@ fn on_no_order(shop: Workshop, max_rows: Size) -> Outline {
   claim succeeds and fits(result, max_rows)
   claim succeeds
     and (result.is_cut_off or every item in shop.items {
-      not is_on_no_order(shop, item) or times_listed(result.rows, item.id, none) == 1
+      not is_on_no_order(shop, item) or row_count(result.rows, item.id, none) == 1
     })
 
   claim succeeds and every row in result.rows { row.needed == 0 }

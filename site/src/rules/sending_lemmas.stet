@@ -87,7 +87,7 @@ proof fn what_stays_can_be_counted(
     wanted_by(after.orders, id) == wanted_by(shop.orders, id) - count(going, id)
   }
 
-  claim can_count(after.items, in_turn(after.orders))
+  claim can_count_orders(after.items, in_turn(after.orders))
 
   less_is_used(shop.items, after.items, total, gone)
   prove every id: Id {

@@ -100,7 +100,7 @@ proof fn sending_some_disturbs_nothing(
 
   claim fares_as_before(shop.items, was, now, sent)
   claim if served.total is not none {
-    can_count(after.items, in_turn(after.orders)[..after.orders.size])
+    can_count_orders(after.items, in_turn(after.orders)[..after.orders.size])
   }
 
   prove every id: Id { count(going, id) <= count(was[sent].order.wants, id) }
@@ -108,7 +108,7 @@ proof fn sending_some_disturbs_nothing(
     if is_plan_after(shop.items, was[sent].earlier, going, gone)
         and are_sent(shop.items, after.items, gone) {
       fares_as_before(shop.items, was, now, sent)
-        and if served.total is not none { can_count(after.items, in_turn(after.orders)) }
+        and if served.total is not none { can_count_orders(after.items, in_turn(after.orders)) }
     }
   } by {
     a_plan_only_grows(shop, was[sent].earlier, going, gone, was[sent].plan)

@@ -41,9 +41,9 @@ pub fn shopping_list(shop: Workshop, plan: Plan) -> List<Purchase> {
   parts.map(part => purchase(part, count(plan.short, part.id)))
 }
 
-// Whoever buys the list isn't left short of any part that the order needs.
-pub proof fn the_list_is_enough(shop: Workshop, order: Counts, plan: Plan) {
-  require is_plan_for(shop.items, order, plan)
+// Whoever buys the list isn't left short of any part that the plan needs.
+pub proof fn the_list_is_enough(shop: Workshop, wanted: Counts, plan: Plan) {
+  require is_plan_for(shop.items, wanted, plan)
   claim every part in shop.items {
     part.kind != :part
       or part.stock >= count(plan.needed, part.id)
@@ -76,26 +76,26 @@ pub fn total_cost(list: [Purchase]) -> Money? {
 
 // The assemblies that the plan has to build, but that have nothing listed in them. No shopping will
 // make up for those.
-pub fn unlisted(shop: Workshop, plan: Plan) -> List<Item> {
+pub fn empty_assemblies(shop: Workshop, plan: Plan) -> List<Item> {
   shop.items.filter(item => item.kind != :part and holds_up(item, plan))
 }
 
 // Whatever the shelves lack and nobody can build is on the list or in the warning, and nothing else
 // is.
-pub proof fn nothing_lacking_goes_unsaid(shop: Workshop, order: Counts, plan: Plan) {
-  require is_plan_for(shop.items, order, plan)
+pub proof fn nothing_lacking_goes_unsaid(shop: Workshop, wanted: Counts, plan: Plan) {
+  require is_plan_for(shop.items, wanted, plan)
   claim every item in shop.items {
     (item.contents.is_empty() and item.stock < count(plan.needed, item.id))
       == (shopping_list(shop, plan).any(line => line.part.id == item.id)
-        or unlisted(shop, plan).any(empty => empty.id == item.id))
+        or empty_assemblies(shop, plan).any(empty => empty.id == item.id))
   }
 }
 
-// The page says that the whole order can be made from stock if both of those lists are empty.
-pub proof fn nothing_to_buy_means_ready(shop: Workshop, order: Counts, plan: Plan) {
-  require is_plan_for(shop.items, order, plan)
-  claim can_supply(shop.items, order)
-    == (shopping_list(shop, plan).is_empty() and unlisted(shop, plan).is_empty())
+// The page says that the whole book can be made from stock if both of those lists are empty.
+pub proof fn nothing_to_buy_means_ready(shop: Workshop, wanted: Counts, plan: Plan) {
+  require is_plan_for(shop.items, wanted, plan)
+  claim can_supply(shop.items, wanted)
+    == (shopping_list(shop, plan).is_empty() and empty_assemblies(shop, plan).is_empty())
 
-  plan_decides(shop, order, plan)
+  plan_decides(shop, wanted, plan)
 }

@@ -25,7 +25,7 @@ test "an empty assembly is pointed out, and isn't bought" {
   set_order(edit shop, "Barrow", 1)
   set_stock(edit shop, "Wheel", 1)
   expect list_for(shop).is_empty()
-  expect unlisted(shop, plan_for(shop, shop.orders[0].wants)).map(item => item.id) == [tray]
+  expect empty_assemblies(shop, plan_for(shop, shop.orders[0].wants)).map(item => item.id) == [tray]
 }
 
 test "once the list is bought, there's nothing more to buy" (sketches: Sketches) {

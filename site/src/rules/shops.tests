@@ -144,22 +144,23 @@ pub fn enlarged(sketches: Sketches) -> Workshop {
   shop
 }
 
-// A slow model of what an order needs, which asks each assembly in turn and has no limit.
-pub fn need_of(shop: Workshop, item: Item, order: Map<Id, Int>) -> Int {
-  var need = order.get(item.id) else 0
+// A slow model of an item's need, which asks each assembly in turn and has no limit.
+pub fn need_of(shop: Workshop, item: Item, wanted: Map<Id, Int>) -> Int {
+  var need = wanted.get(item.id) else 0
   for parent in shop.items {
     quantity = parent.contents.get(item.id) else continue
-    need += quantity * max(need_of(shop, parent, order) - parent.stock, 0)
+    need += quantity * max(need_of(shop, parent, wanted) - parent.stock, 0)
   }
 
   need
 }
 
-pub fn needs_a_billion(shop: Workshop, order: Map<Id, Int>) -> Bool {
-  shop.items.any(item => need_of(shop, item, order) >= 1_000_000_000)
+pub fn needs_a_billion(shop: Workshop, wanted: Map<Id, Int>) -> Bool {
+  shop.items.any(item => need_of(shop, item, wanted) >= 1_000_000_000)
 }
 
-pub fn on_order(shop: Workshop) -> Map<Id, Int> {
+// What the whole book wants of each item.
+pub fn all_wanted(shop: Workshop) -> Map<Id, Int> {
   Map.of(shop.items, item => (item.id, shop.orders.sum(order => order.wants.get(item.id) else 0)))
 }
 

@@ -25,14 +25,14 @@ pub view Badges(order: Order) {
 }
 
 // The parts that a plan lacks, and the empty assemblies that it does, in words.
-pub data Shortages { parts: List<Text> = [], unlisted: List<Text> = [] }
+pub data Shortages { parts: List<Text> = [], empty_assemblies: List<Text> = [] }
 
 pub fn shortages_of(take lacking: List<Item>, plan: Plan) -> Shortages {
   locale.sort_by(edit lacking, item => item.name)
   var found = Shortages {}
   for item in lacking {
     words = so_many(count(plan.short, item.id), item)
-    if item.kind == :part { found.parts.push(words) } else { found.unlisted.push(words) }
+    if item.kind == :part { found.parts.push(words) } else { found.empty_assemblies.push(words) }
   }
 
   found
@@ -50,7 +50,7 @@ pub view Lacks(order: Id) {
 
 pub view ShortageLists(shortages: Shortages) {
   <LackList heading="Lacks" lacks={shortages.parts}/>
-  <LackList heading="Held up, since nothing is listed inside" lacks={shortages.unlisted}/>
+  <LackList heading="Held up, since nothing is listed inside" lacks={shortages.empty_assemblies}/>
 }
 
 view LackList(heading: Str, lacks: [Text]) {

@@ -9,4 +9,4 @@
 }
 
 .unneeded { --ink: var(--muted-foreground); font-weight: 400 }
-.unlisted { --ink: var(--destructive); --tint: var(--destructive-soft) }
+.no-contents { --ink: var(--destructive); --tint: var(--destructive-soft) }

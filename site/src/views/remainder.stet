@@ -10,7 +10,7 @@ pub view Remainder(item: Item, needed: Int, short: Int) {
   } else if item.kind == :part {
     <span class="tag to-buy">"buy {amount(short, item)}"</span>
   } else if item.contents.is_empty() {
-    <span class="tag unlisted">"no contents"</span>
+    <span class="tag no-contents">"no contents"</span>
   } else {
     <span class="tag to-build">"build {short.with_commas()}"</span>
   }

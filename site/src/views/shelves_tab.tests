@@ -7,7 +7,7 @@ import ../testing/steps { enter }
 
 with test_tabs
 
-test "each item shows its need across the whole order, and what's not promised" {
+test "each item shows its need across the whole book, and what's not promised" {
   tab = open_shelves()
   tab.type("Find an item", "lamp")
   expect tab.texts(css(".item")) == ["Desk lamp", "Lamp head"]

@@ -11,13 +11,13 @@ import ../rules/shopping { Purchase }
 import ../selection
 import ../shopping_text { Line, as_csv, as_message }
 import ./item_link { ItemLink }
-import ./order_notes { NothingToBuy, Sum, Total, UnlistedWarning }
+import ./shopping_notes { NothingToBuy, Sum, Total, EmptyAssembliesWarning }
 import ../warnings { warn }
 import ../wording
 
 pub view ShoppingTab() {
   <div class="stack shopping">
-    <UnlistedWarning/>
+    <EmptyAssembliesWarning/>
     if figures.lines.is_empty() { <NothingToBuy/> } else { <ShoppingTable/> }
   </div>
 }
@@ -98,13 +98,13 @@ fn purchases_from(supplier: Str) -> List<Purchase> {
 }
 
 fn download_list() {
-  Files.download(File([as_csv(figures.lines, figures.unlisted)], "shopping-list.csv"))
+  Files.download(File([as_csv(figures.lines, figures.empty_assemblies)], "shopping-list.csv"))
 }
 
 action copy_list() {
   skip if running
 
-  if await Clipboard.write(as_message(figures.lines, figures.unlisted)) {
+  if await Clipboard.write(as_message(figures.lines, figures.empty_assemblies)) {
     toasts.show("The list is copied.", kind: :success)
   } else {
     warn("This browser wouldn't copy the list.")

@@ -9,7 +9,7 @@ import ../testing/steps {
 
 with test_tabs
 
-test "the list rounds the whole order's shortages to packs, and prices them" {
+test "the list rounds the whole book's shortages to packs, and prices them" {
   tab = open_tab("/")
   tab.click("Shopping list")
   cells = tab.texts(css("tr:has(.part) td:not(:has([type=checkbox], .needed-by))"))

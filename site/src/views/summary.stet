@@ -1,11 +1,11 @@
 // The shopping list in brief, which stays beside the other tabs so that each edit's effect shows.
 import ../figures
-import ./order_notes { NothingToBuy, Total, UnlistedWarning }
+import ./shopping_notes { NothingToBuy, Total, EmptyAssembliesWarning }
 
 pub view Summary() {
   <div class="summary stack">
     <h2>"To buy for all orders"</h2>
-    <UnlistedWarning/>
+    <EmptyAssembliesWarning/>
     if figures.lines.is_empty() {
       <NothingToBuy/>
     } else {

@@ -7,27 +7,28 @@ import ../store
 import ../wording { amount }
 import ./item_link { ItemLink }
 
-data Share { key position: Int, branch: Text, needed: Int, from_shelf: Int }
+// One row of the outline that needs the item, with the names on the way down to it.
+data Branch { key position: Int, path: Text, needed: Int, from_shelf: Int }
 
-fn shares_of(id: Id, unfolded: [Section], shop: Workshop) -> List<Share> {
-  var shares = List<Share>()
+fn branches_needing(id: Id, unfolded: [Section], shop: Workshop) -> List<Branch> {
+  var branches = List<Branch>()
   for section in unfolded {
     order = section.order else continue
     for row in section.outline.rows {
       if row.item != id or row.needed == 0 { continue }
       above = if row.link is some(link) { section.outline.path(link.parent) } else { [] }
-      branch = ([copy order.name] + above.map(it => shop.item(it).name)).join(" › ")
-      position = shares.size
-      shares.push(Share { position, branch, needed: row.needed, from_shelf: row.from_shelf })
+      path = ([copy order.name] + above.map(it => shop.item(it).name)).join(" › ")
+      position = branches.size
+      branches.push(Branch { position, path, needed: row.needed, from_shelf: row.from_shelf })
     }
   }
 
-  shares
+  branches
 }
 
 pub view Uses(item: Item) {
   live parents = store.shop.items.filter(it => it.contents.has(item.id)).sorted_by(it => it.id)
-  live shares = figures.unfolded.map(it => shares_of(item.id, it, store.shop)) else []
+  live branches = figures.unfolded.map(it => branches_needing(item.id, it, store.shop)) else []
 
   if not @parents.is_empty() {
     <section>
@@ -35,19 +36,19 @@ pub view Uses(item: Item) {
       <ul class="parents">
         for parent in @parents { <li><ItemLink id={parent.id} name={parent.name}/></li> }
       </ul>
-      if not @shares.is_empty() { <Shares item={item} shares={@shares}/> }
+      if not @branches.is_empty() { <Branches item={item} branches={@branches}/> }
     </section>
   }
 }
 
-view Shares(item: Item, shares: [Share]) {
+view Branches(item: Item, branches: [Branch]) {
   <h3 class="eyebrow">"Where the stock goes"</h3>
   <ul class="shares">
-    for share in shares {
+    for branch in branches {
       <li>
-        <span>"{share.branch} "</span>
-        <b class.from-shelf={share.from_shelf == share.needed}>
-          "gets {share.from_shelf.with_commas()} of {amount(share.needed, item)}"
+        <span>"{branch.path} "</span>
+        <b class.from-shelf={branch.from_shelf == branch.needed}>
+          "gets {branch.from_shelf.with_commas()} of {amount(branch.needed, item)}"
         </b>
       </li>
     }

@@ -1,7 +1,7 @@
-// What both the shopping list and its summary say about the orders.
+// The totals and messages that the shopping list and its summary share.
 import ../figures
 import ../rules/shopping { Purchase, total_cost }
-import ../shopping_text { unlisted_warning }
+import ../shopping_text { empty_assemblies_warning }
 import ../store
 import ../wording
 import ./too_many { TooManyWarning }
@@ -32,8 +32,10 @@ pub view Sum(purchases: [Purchase]) {
   }
 }
 
-pub view UnlistedWarning() {
-  if unlisted_warning(figures.unlisted) is some(warning) { <p class="alert warning">{warning}</p> }
+pub view EmptyAssembliesWarning() {
+  if empty_assemblies_warning(figures.empty_assemblies) is some(warning) {
+    <p class="alert warning">{warning}</p>
+  }
 }
 
 pub view NothingToBuy() {
@@ -43,7 +45,7 @@ pub view NothingToBuy() {
     <p class="empty">
       "Nothing is ordered. Put a product on an order, under Orders, to see what it needs."
     </p>
-  } else if figures.unlisted.is_empty() {
+  } else if figures.empty_assemblies.is_empty() {
     <p class="alert success">
       "There's nothing to buy. Everything on order can be made from stock."
     </p>
