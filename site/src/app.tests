@@ -1,10 +1,59 @@
-import test_tabs { css, open_tab }
+import test_tabs { BrowserTab, css, open_tab }
 import ./testing/large
 import ./testing/opening { open_with }
-import ./testing/reading { outline_rows, summary_lines }
-import ./testing/steps { edit_first_order }
+import ./testing/reading { order_lines, outline_rows, shelves, shopping_rows, summary_lines }
+import ./testing/steps { deliver, edit_first_order, enter, new_product, send }
 
 with test_tabs
+
+fn fill_in_part(tab: BrowserTab, stock: Str, pack_size: Str, price: Str) {
+  tab.type("Stock", stock)
+  tab.type("Pack size", pack_size)
+  tab.type("Pack price", price)
+  tab.click("Close the editor")
+}
+
+test "README.md's example runs as shown" {
+  set_time_limit(2m)
+  tab = open_tab("/")
+  tab.resize(1366, 900)
+  tab.click("Start my own")
+  new_product(tab, "Lamp")
+  enter(tab, "What to add", "Shade")
+  tab.type("How many to add", "2")
+  tab.type("What to add", "Arm")
+  tab.click(css(".choice", text: "New assembly “Arm”"))
+  tab.click(css(".contents .item-link", text: "Arm"))
+  tab.type("Stock", "3")
+  tab.type("How many to add", "4")
+  enter(tab, "What to add", "Screw")
+  tab.click(css(".contents .item-link", text: "Screw"))
+  fill_in_part(tab, "20", "50", "4.90")
+  tab.click("Shelves")
+  tab.click("Shade")
+  fill_in_part(tab, "5", "4", "10")
+  expect tab.texts(css(".buildable, .first-out"))
+    == ["4 can be built today", "Runs out first: Screw (8 short for the next)"]
+
+  for button in ["Orders", "New order"] { tab.click(button) }
+  enter(tab, "Order name", "Hotel")
+  tab.type("Lamp ordered", "6")
+  tab.click("Close the editor")
+  expect order_lines(tab) == ["Hotel | Short | Lacks: Screw × 16, Shade × 1"]
+  tab.click("Outline")
+  expect outline_rows(tab)[2..] == ["Arm × 2 | 12 | 3 | build 9", "Screw × 4 | 36 | 20 | buy 16"]
+  expect shopping_rows(tab) == [
+    "Screw | 1 pack of 50 |  | 36 | 20 | 16 | 34 | 4.90",
+    "Shade | 1 pack of 4 |  | 6 | 5 | 1 | 3 | 10.00",
+  ]
+  expect tab.texts(css(".total")) == ["Total 14.90"]
+
+  deliver(tab, ["Screw", "Shade"])
+  tab.click("Orders")
+  expect order_lines(tab) == ["Hotel | Ready"]
+  send(tab, "Hotel")
+  expect order_lines(tab).is_empty() and shelves(tab) == ["0", "0", "3", "34"]
+}
 
 test "no list is wider than the screen, with or without the editor" {
   set_time_limit(2m)

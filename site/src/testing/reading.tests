@@ -26,6 +26,13 @@ pub const four_lines: List<Text> = [
 // What each order on the Orders tab wants.
 pub fn wants(tab: BrowserTab) -> List<Text> { tab.texts(css(".wants")) }
 
+// Goes to the shopping list, and gives each line's cells.
+pub fn shopping_rows(tab: BrowserTab) -> List<Text> {
+  tab.click("Shopping list")
+  cells = tab.texts(css("tr:has(.part) td:not(:has([type=checkbox]))"))
+  cells.chunks(8).map(row => row.join(" | "))
+}
+
 pub fn summary_lines(tab: BrowserTab) -> List<Text> { tab.texts(css(".summary li")) }
 
 // The total on a product's card.

@@ -12,7 +12,7 @@ import ../typing
 import ../wording { amount }
 import ./order_status { ShortageLists, shortages_of }
 
-// It keeps the workshop as the owner saw it, whatever another tab does meanwhile.
+// It keeps the workshop as the owner saw it, whatever another window does meanwhile.
 data Question { seen: Workshop, order: Order, is_ready: Bool, is_first: Bool }
 
 var question: Question? = none

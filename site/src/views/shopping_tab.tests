@@ -2,7 +2,7 @@ import test_tabs { BrowserTab, css, open_tab }
 import ../rules/shops { four_orders, hotel_then_fair, id_of, set_order, set_stock }
 import ../rules/workshop { Workshop }
 import ../testing/opening { open_desk_lamps, open_one_order, open_with }
-import ../testing/reading { order_lines, shelves, summary_lines }
+import ../testing/reading { order_lines, shelves, shopping_rows, summary_lines }
 import ../testing/steps {
   deliver, edit_first_order, enter, new_product, open_row, send, set_first_order,
 }
@@ -170,12 +170,6 @@ test "the total and a subtotal each give the whole cost, or say why not" {
   tab = open_with(shop)
   tab.click("Shopping list")
   expect tab.texts(css(".total, .subtotal")) == ["Total {cost}", cost]
-}
-
-fn shopping_rows(tab: BrowserTab) -> List<Text> {
-  tab.click("Shopping list")
-  cells = tab.texts(css("tr:has(.part) td:not(:has([type=checkbox]))"))
-  cells.chunks(8).map(row => row.join(" | "))
 }
 
 test "one list serves the whole book, and sending an order leaves it as it was" {
